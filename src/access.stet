@@ -1,0 +1,78 @@
+// Who is calling, and which tables they may reach. A statement takes each table from one of these
+// functions, so a handler can't write to one without the right officer in hand.
+
+import error
+import json { Json }
+import keys
+import sql { Row }
+import server/auth
+import server/http { SignedIn, Staff }
+import server/row_ids
+import server/tables
+import server/verbs
+
+// ## Callers
+
+// The library knows a role by its number, and takes the last for its `Staff`. The two officers are
+// equals, and the admin can't act for either.
+pub type Role = treasurer | secretary | admin
+pub Role is Json
+pub Role is Row
+
+pub check Secretary { pub caller: SignedIn<Text> }
+
+pub Secretary is verbs.Caller<Text> {
+  checks = ["secretary"]
+  fn admit(take by: SignedIn<Text>, _given: (), edit _tx: verbs.NoDatabase) -> Secretary {
+    if by.role != Int(Role.secretary) { fail error.forbidden("only the secretary may do that") }
+    Secretary { caller: by }
+  }
+}
+
+// The first migration adds this account.
+const admin_id: Str = "1"
+
+data TokenOwner is Row { id: Int, role: Role }
+
+// The admin's token is a setting. Every other is stored, as its hash.
+pub fn sign_in(request: http.SignInRequest, admin_token: keys.Key) -> auth.SignIn<Text> {
+  proof = auth.verify_key("ADMIN_TOKEN", request.bearer(), admin_token) catch e {
+    return auth.key_unavailable(e)
+  }
+
+  if proof is not none {
+    return auth.by_proof_lookup(proof, _ => :found(copy admin_id, Int(Role.admin)))
+  }
+
+  auth.by_hash(request.bearer(), hash => {
+    owner = Accounts.whole().find_by_token<TokenOwner>("token_hash", hash) else return :unknown
+    :found("{owner.id}", Int(owner.role))
+  })
+}
+
+// ## Accounts
+
+pub type Accounts {}
+
+Accounts is tables.OfMember {
+  name = "account"
+  member_column = "id"
+}
+
+pub fn accounts(admin: Staff<Text>) -> sql.Writable<Accounts, sql.Everyone> {
+  Accounts.whole().for_staff(admin)
+}
+
+// ## The secretary's records
+// Anyone who's signed in may read these.
+
+pub type Classes {}
+Classes is tables.Shared { name = "class" }
+
+pub Classes is row_ids.Table {
+  Key = Int
+  fn column() -> row_ids.Column { Classes.whole().ids_in("id") }
+}
+
+pub fn classes() -> sql.Rows<Classes> { Classes.rows().read_only() }
+pub fn edit_classes(_: Secretary) -> sql.Writable<Classes, sql.Everyone> { Classes.rows() }

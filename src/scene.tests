@@ -1,0 +1,44 @@
+// Helpers for the tests that run the real server, beside an empty database, on a simulated network
+// and clock. The clock starts on 2027-03-01.
+import json
+import keys { FakeKeys }
+import server/scenarios { Reply, TestClient, as_user }
+
+const admin_token: Str = "the admin's token for tests"
+
+// The test database accepts any client, so its password is empty.
+pub fn fake_keys() -> FakeKeys {
+  FakeKeys.with_keys([("DATABASE_URL", "".bytes), ("ADMIN_TOKEN", admin_token.bytes)])
+}
+
+fn with_token(name: Str, token: Str) -> TestClient {
+  as_user(name).with_header("authorization", "Bearer {token}")
+}
+
+pub fn admin() -> TestClient { with_token("admin", admin_token) }
+
+pub fn add_officer(name: Str, role: Str) -> TestClient {
+  id = created(
+    admin().post("/accounts", json.object().put("name", name).put("role", role).finish())
+  )
+  with_token(name, admin().post("/accounts/{id}/token", "").text_at("token"))
+}
+
+// Returns the id of what a request added.
+pub fn created(reply: Reply) -> Int {
+  expect reply.status() == 201
+  reply.int_at("id")
+}
+
+pub data Guild { secretary: TestClient, treasurer: TestClient }
+
+pub fn Guild.new() -> Guild {
+  Guild {
+    secretary: add_officer("sirje", "secretary"),
+    treasurer: add_officer("tiina", "treasurer"),
+  }
+}
+
+pub fn Guild.add_class(self, name: Str) -> Int {
+  created(@secretary.post("/classes", json.object().put("name", name).finish()))
+}
