@@ -76,3 +76,23 @@ pub Classes is row_ids.Table {
 
 pub fn classes() -> sql.Rows<Classes> { Classes.rows().read_only() }
 pub fn edit_classes(_: Secretary) -> sql.Writable<Classes, sql.Everyone> { Classes.rows() }
+
+pub type Members {}
+Members is tables.Shared { name = "member" }
+
+pub Members is row_ids.Table {
+  Key = Int
+  fn column() -> row_ids.Column { Members.whole().ids_in("id") }
+}
+
+pub fn members() -> sql.Rows<Members> { Members.rows().read_only() }
+pub fn edit_members(_: Secretary) -> sql.Writable<Members, sql.Everyone> { Members.rows() }
+
+pub type ClassChanges {}
+ClassChanges is tables.Shared { name = "class_change" }
+
+pub fn class_changes() -> sql.Rows<ClassChanges> { ClassChanges.rows().read_only() }
+
+pub fn edit_class_changes(_: Secretary) -> sql.Writable<ClassChanges, sql.Everyone> {
+  ClassChanges.rows()
+}

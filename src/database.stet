@@ -27,5 +27,16 @@ pub Migrations is db.Schema {
       "create_class",
       "create table class (id bigserial primary key, name text not null unique)",
     ),
+    db.step(
+      "create_member",
+      """
+        create table member (id bigserial primary key, name text not null);
+        create table class_change (
+          member_id bigint not null references member,
+          effective_on date not null,
+          class_id bigint references class,
+          primary key (member_id, effective_on))
+        """,
+    ),
   ]
 }

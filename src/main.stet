@@ -12,10 +12,12 @@ import ./access { Role }
 import ./accounts
 import ./classes
 import ./database
+import ./members
 
 fn add_routes(edit router: http.Router<Text>) {
   accounts.add_routes(edit router)
   classes.add_routes(edit router)
+  members.add_routes(edit router)
   router.health("/healthz", () => true)
 }
 

@@ -42,3 +42,13 @@ pub fn Guild.new() -> Guild {
 pub fn Guild.add_class(self, name: Str) -> Int {
   created(@secretary.post("/classes", json.object().put("name", name).finish()))
 }
+
+pub fn Guild.add_member(self, name: Str, class_id: Int, joined_on: Str) -> Int {
+  body = json.object().put("name", name).put("class_id", class_id).put("joined_on", joined_on)
+  created(@secretary.post("/members", body.finish()))
+}
+
+pub fn Guild.set_class(self, member: Int, effective_on: Str, class_id: Int?) {
+  body = if class_id is some(id) { "\{\"class_id\":{id}}" } else { `{"class_id":null}` }
+  expect @secretary.put("/members/{member}/classes/{effective_on}", body).status() == 204
+}

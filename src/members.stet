@@ -1,0 +1,93 @@
+// The knitters, and the class that each has been in over time.
+import error
+import json { Json }
+import sql { Row }
+import server/db { Page, Tx }
+import server/http { Created, SignedIn }
+import server/row
+import server/row_ids { Id }
+import server/verbs { Verbs }
+import ./access { Members, Secretary }
+import ./classes
+import ./fields { Day, Name, Paging }
+import ./membership { ClassChange }
+
+pub fn add_routes(edit router: http.Router<Text>) {
+  router.read("GET /members", list_members)
+  router.change("POST /members", add_member)
+  router.query("GET /members/:id", show_member)
+  router.change("PATCH /members/:id", rename_member)
+  router.change("PUT /members/:id/classes/:effective_on", set_class)
+  router.change("DELETE /members/:id/classes/:effective_on", remove_class_change)
+}
+
+pub data Member { id: Id<Members>, name: Text }
+pub Member is Json
+pub Member is Row
+
+// Fails with 404 if there's no such member.
+pub fn find(edit tx: Tx, id: Int) -> Member { error.found(tx.find<Member>(access.members(), id)) }
+
+pub fn class_changes(edit tx: Tx, id: Int) -> List<ClassChange> {
+  tx.all<ClassChange>("""
+    select effective_on, class_id from {access.class_changes()}
+    where member_id = {id} order by effective_on
+    """)
+}
+
+fn list_members(_: SignedIn<Text>, paging: Paging) -> Page<Member> {
+  db.page<Member>(access.members(), "id", paging.page())
+}
+
+data NewMember is Json { name: Name, class_id: Int, joined_on: Day }
+
+fn add_member(secretary: Secretary, edit tx: Tx, new: NewMember) -> Created<Member> {
+  classes.check_known(edit tx, [new.class_id])
+  member = row.required(
+    tx.execute_one<Member>(
+      "insert into {access.edit_members(secretary)} (name) values ({new.name}) returning *"
+    )
+  )
+  tx.execute("""
+    insert into {access.edit_class_changes(secretary)} (member_id, effective_on, class_id)
+    values ({member.id}, {new.joined_on}, {new.class_id})
+    """)
+  Created(member)
+}
+
+data MemberRecord is Json { id: Int, name: Text, classes: List<ClassChange> }
+
+fn show_member(_: SignedIn<Text>, edit tx: Tx, id: Int) -> MemberRecord {
+  MemberRecord { id, name: find(edit tx, id).name, classes: class_changes(edit tx, id) }
+}
+
+data NewName is Json { name: Name }
+
+fn rename_member(secretary: Secretary, edit tx: Tx, id: Int, new: NewName) -> Member {
+  error.found(
+    tx.execute_one<Member>(
+      "update {access.edit_members(secretary)} set name = {new.name} where id = {id} returning *"
+    )
+  )
+}
+
+// A null means that they've left the guild. It has to be sent, so that `{}` can't expel anyone.
+data NewClass is Json { class_id: Int?? }
+
+fn set_class(secretary: Secretary, edit tx: Tx, id: Int, effective_on: Day, new: NewClass) {
+  class_id = error.check_field("class_id", new.class_id, "is needed, and is null for leaving")
+  _ = find(edit tx, id)
+  if class_id is some(known) { classes.check_known(edit tx, [known]) }
+  tx.execute("""
+    insert into {access.edit_class_changes(secretary)} (member_id, effective_on, class_id)
+    values ({id}, {effective_on}, {class_id})
+    on conflict (member_id, effective_on) do update set class_id = excluded.class_id
+    """)
+}
+
+fn remove_class_change(secretary: Secretary, edit tx: Tx, id: Int, effective_on: Day) {
+  tx.must_change("""
+    delete from {access.edit_class_changes(secretary)}
+    where member_id = {id} and effective_on = {effective_on}
+    """)
+}
