@@ -96,3 +96,9 @@ pub fn class_changes() -> sql.Rows<ClassChanges> { ClassChanges.rows().read_only
 pub fn edit_class_changes(_: Secretary) -> sql.Writable<ClassChanges, sql.Everyone> {
   ClassChanges.rows()
 }
+
+pub type BylawsTable {}
+BylawsTable is tables.Shared { name = "bylaws" }
+
+pub fn bylaws() -> sql.Rows<BylawsTable> { BylawsTable.rows().read_only() }
+pub fn edit_bylaws(_: Secretary) -> sql.Writable<BylawsTable, sql.Everyone> { BylawsTable.rows() }

@@ -1,13 +1,12 @@
 // The admin adds the officers' accounts, and hands out their tokens.
 import json { Json }
-import sql { Row }
 import server/auth
 import server/db { Tx }
 import server/http { Created, Staff }
 import server/row
 import server/verbs { Verbs }
 import ./access { Role }
-import ./fields { Name }
+import ./fields { Added, Name }
 
 pub fn add_routes(edit router: http.Router<Text>) {
   router.change("POST /accounts", add_account)
@@ -17,7 +16,6 @@ pub fn add_routes(edit router: http.Router<Text>) {
 }
 
 data NewAccount is Json { name: Name, role: Role }
-data Added is Json, Row { id: Int }
 
 fn add_account(admin: Staff<Text>, edit tx: Tx, new: NewAccount) -> Created<Added> {
   Created(row.required(tx.execute_one<Added>("""

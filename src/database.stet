@@ -38,5 +38,14 @@ pub Migrations is db.Schema {
           primary key (member_id, effective_on))
         """,
     ),
+    db.step(
+      "create_bylaws",
+      """
+        create table bylaws (
+          id bigserial primary key,
+          effective_on date not null unique,
+          rules jsonb not null)
+        """,
+    ),
   ]
 }

@@ -1,4 +1,6 @@
-// The kinds of value that several routes read.
+// The kinds of value that several routes read or send.
+import json { Json }
+import sql { Row }
 import time { Date }
 import unicode
 import server/owned
@@ -13,3 +15,7 @@ pub type Day = Date where 1800 <= it.year <= 2199, "must be in the years 1800 to
 
 // A list's `after` and `limit`, from the query string.
 pub type Paging = owned.Wanted<500>
+
+pub data Added { id: Int }
+pub Added is Json
+pub Added is Row

@@ -10,6 +10,7 @@ import server/db { Db, Tx }
 import server/http
 import ./access { Role }
 import ./accounts
+import ./bylaws
 import ./classes
 import ./database
 import ./members
@@ -18,6 +19,7 @@ fn add_routes(edit router: http.Router<Text>) {
   accounts.add_routes(edit router)
   classes.add_routes(edit router)
   members.add_routes(edit router)
+  bylaws.add_routes(edit router)
   router.health("/healthz", () => true)
 }
 

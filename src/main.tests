@@ -1,7 +1,8 @@
 import server/db { Schema }
 import server/scenarios { anonymous }
 import server/test_db
-import ./scene { Guild, admin }
+import ./rules { Rules }
+import ./scene { Guild, admin, bylaws_body, usual_rules }
 
 with scenarios
 with Keys, KeyChecks = scene.fake_keys()
@@ -73,5 +74,43 @@ test "a class is refused if it's unknown, left out, or has an impossible date" {
     mistyped = `{"name":"Eha","class_id":1,"joined_on":"0220-01-01"}`
     expect secretary.post("/members", mistyped).status() == 400
     expect secretary.get("/members").int_at("items.size") == 1
+  })
+}
+
+// ## Bylaws
+
+test "bylaws are in force from their own date until the next, whatever order they're entered in" {
+  with_server(() => {
+    guild = Guild()
+    _ = guild.add_class("full")
+    newer = guild.add_bylaws("2025-06-01", Rules { ..usual_rules(), grace_days: 60 })
+    older = guild.add_bylaws("2020-01-01", usual_rules())
+    reader = guild.treasurer
+    expect reader.get("/bylaws/in-force/2019-12-31").status() == 404
+    expect reader.get("/bylaws/in-force/2025-05-31").int_at("id") == older
+    expect reader.get("/bylaws/in-force/2025-06-01").int_at("rules.grace_days") == 60
+
+    expect guild.secretary.delete("/bylaws/{newer}").status() == 204
+    expect reader.get("/bylaws/in-force/2025-06-01").int_at("id") == older
+    expect reader.get("/bylaws").int_at("items.size") == 1
+  })
+}
+
+test "bylaws that make no sense are refused" {
+  with_server(() => {
+    guild = Guild()
+    _ = guild.add_class("full")
+    body = bylaws_body("2020-01-01", usual_rules())
+    for (good, bad, status) in [
+      (`"class_ids":[1]`, `"class_ids":[1,2]`, 422),
+      (`"grace_days":30`, `"grace_days":364`, 400),
+      (`"denominator":2`, `"denominator":0`, 400),
+      (`"denominator":2`, `"denominator":1`, 400),
+    ] {
+      expect guild.secretary.post("/bylaws", body.replace(good, bad)).status() == status
+    }
+
+    expect guild.secretary.post("/bylaws", body).status() == 201
+    expect guild.secretary.post("/bylaws", body).status() == 409
   })
 }

@@ -1,0 +1,53 @@
+// The routes for bylaws. A set is never edited. It's replaced from a later date, or deleted if it
+// was entered by mistake.
+import error
+import json { Json }
+import sql { Row }
+import time { Date }
+import server/db { Tx }
+import server/http { Created, SignedIn }
+import server/verbs { Verbs }
+import ./access { Secretary }
+import ./classes
+import ./fields { Added, Day }
+import ./rules { Bylaws, Rules }
+
+pub fn add_routes(edit router: http.Router<Text>) {
+  router.query("GET /bylaws", list_bylaws)
+  router.query("GET /bylaws/in-force/:day", show_in_force)
+  router.change("POST /bylaws", add_bylaws)
+  router.change("DELETE /bylaws/:id", remove_bylaws)
+}
+
+data Stored is Row { id: Int, effective_on: Date, rules: json.AsText<Rules> }
+
+pub fn load(edit tx: Tx) -> List<Bylaws> {
+  tx.all<Stored>("select * from {access.bylaws()} order by effective_on").map(stored => {
+    Bylaws { id: stored.id, effective_on: stored.effective_on, rules: stored.rules.value }
+  })
+}
+
+data Listed is Json { items: List<Bylaws> }
+
+fn list_bylaws(_: SignedIn<Text>, edit tx: Tx) -> Listed { Listed { items: load(edit tx) } }
+
+fn show_in_force(_: SignedIn<Text>, edit tx: Tx, day: Day) -> Bylaws {
+  all_bylaws = load(edit tx)
+  rules.in_force(all_bylaws, day) else fail error.not_found("no bylaws are in force on that day")
+}
+
+data NewBylaws is Json { effective_on: Day, rules: Rules }
+
+fn add_bylaws(secretary: Secretary, edit tx: Tx, new: NewBylaws) -> Created<Added> {
+  classes.check_known(edit tx, new.rules.voting.class_ids)
+  added = tx.execute_one<Added>("""
+    insert into {access.edit_bylaws(secretary)} (effective_on, rules)
+    values ({new.effective_on}, {json.AsText(new.rules)})
+    on conflict (effective_on) do nothing returning *
+    """)
+  Created(added else fail error.conflict("other bylaws take effect that day", code: "date_taken"))
+}
+
+fn remove_bylaws(secretary: Secretary, edit tx: Tx, id: Int) {
+  tx.must_change("delete from {access.edit_bylaws(secretary)} where id = {id}")
+}
