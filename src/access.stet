@@ -29,6 +29,16 @@ pub Secretary is verbs.Caller<Text> {
   }
 }
 
+pub check Treasurer { pub caller: SignedIn<Text> }
+
+pub Treasurer is verbs.Caller<Text> {
+  checks = ["treasurer"]
+  fn admit(take by: SignedIn<Text>, _given: (), edit _tx: verbs.NoDatabase) -> Treasurer {
+    if by.role != Int(Role.treasurer) { fail error.forbidden("only the treasurer may do that") }
+    Treasurer { caller: by }
+  }
+}
+
 // The first migration adds this account.
 const admin_id: Str = "1"
 
@@ -102,3 +112,15 @@ BylawsTable is tables.Shared { name = "bylaws" }
 
 pub fn bylaws() -> sql.Rows<BylawsTable> { BylawsTable.rows().read_only() }
 pub fn edit_bylaws(_: Secretary) -> sql.Writable<BylawsTable, sql.Everyone> { BylawsTable.rows() }
+
+// ## The treasurer's records
+// Hardship is private, so nobody else may read these.
+
+pub type Settlements {}
+
+Settlements is tables.Shared {
+  name = "settlement"
+  fixed = ["member_id", "year", "kind", "settled_on", "amount", "reason", "recorded_at"]
+}
+
+pub fn ledger(_: Treasurer) -> sql.Writable<Settlements, sql.Everyone> { Settlements.rows() }

@@ -47,5 +47,22 @@ pub Migrations is db.Schema {
           rules jsonb not null)
         """,
     ),
+    db.step(
+      "create_settlement",
+      """
+        create table settlement (
+          id bigserial primary key,
+          member_id bigint not null references member,
+          year integer not null,
+          kind text not null check (kind in ('payment', 'waiver')),
+          settled_on date not null,
+          amount numeric(9, 2) check ((amount is not null) = (kind = 'payment')),
+          reason text check ((reason is not null) = (kind = 'waiver')),
+          recorded_at timestamptz not null default now(),
+          voided_at timestamptz);
+        create index settlement_by_member on settlement (member_id);
+        create unique index settled_once on settlement (member_id, year) where voided_at is null
+        """,
+    ),
   ]
 }

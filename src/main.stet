@@ -13,6 +13,7 @@ import ./accounts
 import ./bylaws
 import ./classes
 import ./database
+import ./dues
 import ./members
 
 fn add_routes(edit router: http.Router<Text>) {
@@ -20,6 +21,7 @@ fn add_routes(edit router: http.Router<Text>) {
   classes.add_routes(edit router)
   members.add_routes(edit router)
   bylaws.add_routes(edit router)
+  dues.add_routes(edit router)
   router.health("/healthz", () => true)
 }
 

@@ -1,8 +1,9 @@
+import tasks
 import server/db { Schema }
-import server/scenarios { anonymous }
+import server/scenarios { anonymous, wait }
 import server/test_db
 import ./rules { Rules }
-import ./scene { Guild, admin, bylaws_body, usual_rules }
+import ./scene { Guild, admin, bylaws_body, created, usual_rules }
 
 with scenarios
 with Keys, KeyChecks = scene.fake_keys()
@@ -112,5 +113,65 @@ test "bylaws that make no sense are refused" {
 
     expect guild.secretary.post("/bylaws", body).status() == 201
     expect guild.secretary.post("/bylaws", body).status() == 409
+  })
+}
+
+// ## Dues
+
+test "a year is settled once, unless its entry is voided, and the ledger keeps both" {
+  with_server(() => {
+    guild = Guild()
+    anu = guild.add_member("Anu", guild.add_class("full"), "2026-01-01")
+    mistake = created(guild.pay(anu, 2026, "2026-01-05"))
+    expect guild.waive(anu, 2026, "2026-01-06").text_at("code") == "already_settled"
+    expect guild.treasurer.post("/dues/{mistake}/void", "").status() == 204
+    expect guild.waive(anu, 2026, "2026-01-06").status() == 201
+    expect guild.pay(9, 2026, "2026-01-05").status() == 404
+
+    ledger = guild.treasurer.get("/members/{anu}/dues")
+    expect ledger.json_at("items.0.amount") == "25.00"
+    expect ledger.is_time_near("items.0.voided_at", 0s)
+    expect ledger.text_at("items.1.reason") == "house fire"
+    for other in [guild.secretary, admin()] {
+      expect other.get("/members/{anu}/dues").status() == 403
+    }
+  })
+}
+
+test "nothing is paid or waived on a day that hasn't come in Estonia" {
+  with_server(() => {
+    guild = Guild()
+    anu = guild.add_member("Anu", guild.add_class("full"), "2026-01-01")
+    expect guild.pay(anu, 2027, "2027-03-02").text_at("code") == "future_date"
+    expect guild.waive(anu, 2027, "2027-03-02").text_at("code") == "future_date"
+    wait(13h + 5m)  // It's now past midnight in Tallinn, but not in UTC.
+    expect guild.pay(anu, 2027, "2027-03-02").status() == 201
+  })
+}
+
+test "when a year is paid and waived at once, only one is recorded" {
+  with_server(() => {
+    guild = Guild()
+    anu = guild.add_member("Anu", guild.add_class("full"), "2026-01-01")
+    statuses = tasks.map_index(2, i => {
+      if i == 0 {
+        guild.pay(anu, 2026, "2026-01-05").status()
+      } else {
+        guild.waive(anu, 2026, "2026-01-05").status()
+      }
+    })
+
+    expect statuses.sorted() == [201, 409]
+  })
+}
+
+test "a payment that's sent again after a lost reply is recorded once" {
+  with_server(() => {
+    guild = Guild()
+    anu = guild.add_member("Anu", guild.add_class("full"), "2026-01-01")
+    retrying = Guild { ..guild, treasurer: guild.treasurer.with_header("idempotency-key", "k") }
+    _ = simulate(only: [:lost_reply], () => retrying.pay(anu, 2026, "2026-01-05"))
+    expect retrying.pay(anu, 2026, "2026-01-05").status() == 201
+    expect guild.treasurer.get("/members/{anu}/dues").int_at("items.size") == 1
   })
 }

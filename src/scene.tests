@@ -70,3 +70,13 @@ pub fn bylaws_body(effective_on: Str, said: Rules) -> Text {
 pub fn Guild.add_bylaws(self, effective_on: Str, said: Rules) -> Int {
   created(@secretary.post("/bylaws", bylaws_body(effective_on, said)))
 }
+
+pub fn Guild.pay(self, member: Int, year: Int, paid_on: Str) -> Reply {
+  body = json.object().put("year", year).put("paid_on", paid_on).put("amount", 25)
+  @treasurer.post("/members/{member}/payments", body.finish())
+}
+
+pub fn Guild.waive(self, member: Int, year: Int, granted_on: Str) -> Reply {
+  body = json.object().put("year", year).put("granted_on", granted_on).put("reason", "house fire")
+  @treasurer.post("/members/{member}/waivers", body.finish())
+}
