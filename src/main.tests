@@ -3,7 +3,8 @@ import server/db { Schema }
 import server/scenarios { anonymous, wait }
 import server/test_db
 import ./rules { Rules }
-import ./scene { Guild, admin, bylaws_body, created, usual_rules }
+import ./samples { usual_rules }
+import ./scene { Guild, admin, bylaws_body, created }
 
 with scenarios
 with Keys, KeyChecks = scene.fake_keys()

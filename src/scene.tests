@@ -3,7 +3,7 @@
 import json
 import keys { FakeKeys }
 import server/scenarios { Reply, TestClient, as_user }
-import ./rules { Qualification, Quorum, Rules }
+import ./rules { Rules }
 
 const admin_token: Str = "the admin's token for tests"
 
@@ -52,15 +52,6 @@ pub fn Guild.add_member(self, name: Str, class_id: Int, joined_on: Str) -> Int {
 pub fn Guild.set_class(self, member: Int, effective_on: Str, class_id: Int?) {
   body = if class_id is some(id) { "\{\"class_id\":{id}}" } else { `{"class_id":null}` }
   expect @secretary.put("/members/{member}/classes/{effective_on}", body).status() == 204
-}
-
-// Class 1 may vote, and over half of the roll has to attend. Dues are in time until 31 January.
-pub fn usual_rules() -> Rules {
-  Rules {
-    grace_days: 30,
-    voting: Qualification { class_ids: [1], min_years: 0 },
-    quorum: Quorum { comparison: :more_than, numerator: 1, denominator: 2 },
-  }
 }
 
 pub fn bylaws_body(effective_on: Str, said: Rules) -> Text {
