@@ -7,3 +7,57 @@ import time { Date }
 pub data ClassChange { effective_on: Date, class_id: Int? }
 pub ClassChange is Json { writes_null = true }
 pub ClassChange is Row
+
+// Returns the class that they're in, or none if they aren't a member on that day.
+pub fn class_on(changes: [ClassChange], day: Date) -> Int? {
+  claim if changes.all(change => day < change.effective_on) {
+    result is none
+  } else {
+    any latest in changes {
+      result == latest.class_id and latest.effective_on <= day and every other in changes {
+        other.effective_on <= latest.effective_on or day < other.effective_on
+      }
+    }
+  }
+
+  changes
+    .filter(change => change.effective_on <= day)
+    .max_by(change => change.effective_on)?.class_id
+}
+
+// This change put them in a class by `day`, and they haven't left since.
+spec fn is_current(changes: [ClassChange], change: ClassChange, day: Date) -> Bool {
+  change.class_id is not none and change.effective_on <= day and every other in changes {
+    other.class_id is not none or not (change.effective_on <= other.effective_on <= day)
+  }
+}
+
+// Returns the first day of the membership that they hold on `day`. Moving between classes doesn't
+// end a membership, but leaving does.
+pub fn joined_on(changes: [ClassChange], day: Date) -> Date? {
+  claim if result is some(joined) {
+    any change in changes {
+      change.effective_on == joined and is_current(changes, change, day)
+    }
+  }
+
+  claim every change in changes {
+    if is_current(changes, change, day) { result is some(joined) and joined <= change.effective_on }
+  }
+
+  left_on = last_left(changes, day)
+  var joined: Date? = none
+  for change in changes {
+    if change.class_id is none or change.effective_on > day { continue }
+    if left_on is some(left) and change.effective_on <= left { continue }
+    joined = min(joined else change.effective_on, change.effective_on)
+  }
+
+  joined
+}
+
+fn last_left(changes: [ClassChange], day: Date) -> Date? {
+  changes
+    .filter(change => change.class_id is none and change.effective_on <= day)
+    .max_by(change => change.effective_on)?.effective_on
+}
