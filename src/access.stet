@@ -5,6 +5,7 @@ import error
 import json { Json }
 import keys
 import sql { Row }
+import time { Date }
 import server/auth
 import server/http { SignedIn, Staff }
 import server/row_ids
@@ -114,7 +115,7 @@ pub fn bylaws() -> sql.Rows<BylawsTable> { BylawsTable.rows().read_only() }
 pub fn edit_bylaws(_: Secretary) -> sql.Writable<BylawsTable, sql.Everyone> { BylawsTable.rows() }
 
 // ## The treasurer's records
-// Hardship is private, so nobody else may read these.
+// Hardship is private, so others only learn when a year was settled, and not how or why.
 
 pub type Settlements {}
 
@@ -124,3 +125,10 @@ Settlements is tables.Shared {
 }
 
 pub fn ledger(_: Treasurer) -> sql.Writable<Settlements, sql.Everyone> { Settlements.rows() }
+
+pub data SettledYear { member_id: Int, year: Int, settled_on: Date }
+pub SettledYear is Row
+
+pub fn settled_years() -> sql.Rows<SettledYear> {
+  "select member_id, year, settled_on from {Settlements.rows()} where voided_at is null"
+}

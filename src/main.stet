@@ -14,6 +14,7 @@ import ./bylaws
 import ./classes
 import ./database
 import ./dues
+import ./knitters
 import ./members
 
 fn add_routes(edit router: http.Router<Text>) {
@@ -22,6 +23,7 @@ fn add_routes(edit router: http.Router<Text>) {
   members.add_routes(edit router)
   bylaws.add_routes(edit router)
   dues.add_routes(edit router)
+  knitters.add_routes(edit router)
   router.health("/healthz", () => true)
 }
 

@@ -176,3 +176,50 @@ test "a payment that's sent again after a lost reply is recorded once" {
     expect guild.treasurer.get("/members/{anu}/dues").int_at("items.size") == 1
   })
 }
+
+// ## Standing
+
+test "standing follows payments, a waiver, a lapse and a reinstatement" {
+  with_server(() => {
+    guild = Guild()
+    anu = guild.add_member("Anu", guild.add_class("full"), "2022-05-01")
+    _ = guild.add_bylaws("2020-01-01", usual_rules())
+    _ = created(guild.pay(anu, 2022, "2022-05-03"))
+    _ = created(guild.waive(anu, 2023, "2023-01-31"))
+    _ = created(guild.pay(anu, 2024, "2024-04-10"))
+    _ = created(guild.pay(anu, 2025, "2024-12-20"))
+
+    in_grace = guild.secretary.get("/members/{anu}/standing?on=2024-01-31")
+    expect in_grace.text_at("status") == "in_grace" and in_grace.int_at("continuous_years") == 1
+    expect in_grace.text_at("since") == "2022-05-03"
+    expect in_grace.text_at("grace_ends_on") == "2024-01-31"
+
+    reinstated = guild.secretary.get("/members/{anu}/standing?on=2025-04-09")
+    expect reinstated.text_at("status") == "good" and reinstated.int_at("continuous_years") == 0
+    expect reinstated.int_at("history.size") == 4
+    expect reinstated.json_at("history.2") == `{"on":"2024-02-01","event":"lapsed"}`
+    expect reinstated.json_at("history.3") == `{"on":"2024-04-10","event":"reinstated"}`
+
+    today = guild.secretary.get("/members/{anu}/standing")
+    expect today.text_at("on") == "2027-03-01" and today.text_at("status") == "lapsed"
+    expect not today.contains("waiver") and not today.contains("house fire")
+  })
+}
+
+test "each knitter's standing is their own, and a voided payment counts for nothing" {
+  with_server(() => {
+    guild = Guild()
+    full = guild.add_class("full")
+    (anu, eha) =
+      (guild.add_member("Anu", full, "2027-01-01"), guild.add_member("Eha", full, "2027-01-01"))
+    mistake = created(guild.pay(anu, 2027, "2027-01-10"))
+    _ = created(guild.pay(eha, 2027, "2027-01-10"))
+    expect guild.treasurer.post("/dues/{mistake}/void", "").status() == 204
+
+    first = guild.treasurer.get("/standings?limit=1")
+    expect first.int_at("items.size") == 1 and first.text_at("items.0.status") == "unpaid"
+    second = guild.treasurer.get("/standings?after={first.text_at("next")}")
+    expect second.text_at("items.0.name") == "Eha" and second.text_at("items.0.status") == "good"
+    expect guild.treasurer.get("/members/9/standing").status() == 404
+  })
+}

@@ -28,13 +28,6 @@ pub Member is Row
 // Fails with 404 if there's no such member.
 pub fn find(edit tx: Tx, id: Int) -> Member { error.found(tx.find<Member>(access.members(), id)) }
 
-pub fn class_changes(edit tx: Tx, id: Int) -> List<ClassChange> {
-  tx.all<ClassChange>("""
-    select effective_on, class_id from {access.class_changes()}
-    where member_id = {id} order by effective_on
-    """)
-}
-
 fn list_members(_: SignedIn<Text>, paging: Paging) -> Page<Member> {
   db.page<Member>(access.members(), "id", paging.page())
 }
@@ -58,7 +51,11 @@ fn add_member(secretary: Secretary, edit tx: Tx, new: NewMember) -> Created<Memb
 data MemberRecord is Json { id: Int, name: Text, classes: List<ClassChange> }
 
 fn show_member(_: SignedIn<Text>, edit tx: Tx, id: Int) -> MemberRecord {
-  MemberRecord { id, name: find(edit tx, id).name, classes: class_changes(edit tx, id) }
+  member = find(edit tx, id)
+  changes = tx.all<ClassChange>(
+    "select * from {access.class_changes()} where member_id = {id} order by effective_on"
+  )
+  MemberRecord { id, name: member.name, classes: changes }
 }
 
 data NewName is Json { name: Name }
