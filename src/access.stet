@@ -114,6 +114,17 @@ BylawsTable is tables.Shared { name = "bylaws" }
 pub fn bylaws() -> sql.Rows<BylawsTable> { BylawsTable.rows().read_only() }
 pub fn edit_bylaws(_: Secretary) -> sql.Writable<BylawsTable, sql.Everyone> { BylawsTable.rows() }
 
+pub type Meetings {}
+Meetings is tables.Shared { name = "meeting" }
+
+pub Meetings is row_ids.Table {
+  Key = Int
+  fn column() -> row_ids.Column { Meetings.whole().ids_in("id") }
+}
+
+pub fn meetings() -> sql.Rows<Meetings> { Meetings.rows().read_only() }
+pub fn edit_meetings(_: Secretary) -> sql.Writable<Meetings, sql.Everyone> { Meetings.rows() }
+
 // ## The treasurer's records
 // Hardship is private, so others only learn when a year was settled, and not how or why.
 

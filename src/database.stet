@@ -64,5 +64,15 @@ pub Migrations is db.Schema {
         create unique index settled_once on settlement (member_id, year) where voided_at is null
         """,
     ),
+    db.step(
+      "create_meeting",
+      """
+        create table meeting (
+          id bigserial primary key,
+          title text not null,
+          held_on date not null,
+          cutoff_on date not null check (cutoff_on <= held_on))
+        """,
+    ),
   ]
 }

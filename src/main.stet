@@ -15,6 +15,7 @@ import ./classes
 import ./database
 import ./dues
 import ./knitters
+import ./meetings
 import ./members
 
 fn add_routes(edit router: http.Router<Text>) {
@@ -24,6 +25,7 @@ fn add_routes(edit router: http.Router<Text>) {
   bylaws.add_routes(edit router)
   dues.add_routes(edit router)
   knitters.add_routes(edit router)
+  meetings.add_routes(edit router)
   router.health("/healthz", () => true)
 }
 

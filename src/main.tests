@@ -2,9 +2,9 @@ import tasks
 import server/db { Schema }
 import server/scenarios { anonymous, wait }
 import server/test_db
-import ./rules { Rules }
+import ./rules { Qualification, Rules }
 import ./samples { usual_rules }
-import ./scene { Guild, admin, bylaws_body, created }
+import ./scene { Guild, admin, bylaws_body, created, names }
 
 with scenarios
 with Keys, KeyChecks = scene.fake_keys()
@@ -221,5 +221,44 @@ test "each knitter's standing is their own, and a voided payment counts for noth
     second = guild.treasurer.get("/standings?after={first.text_at("next")}")
     expect second.text_at("items.0.name") == "Eha" and second.text_at("items.0.status") == "good"
     expect guild.treasurer.get("/members/9/standing").status() == 404
+  })
+}
+
+// ## Meetings
+
+test "a meeting goes by the bylaws and the standing of its cutoff date, and not of its own day" {
+  with_server(() => {
+    guild = Guild()
+    (full, apprentice) = (guild.add_class("full"), guild.add_class("apprentice"))
+    _ = guild.add_paid_member("Anu", full)
+    _ = guild.add_paid_member("Eha", apprentice)
+    _ = created(guild.pay(guild.add_member("Liis", full, "2026-01-01"), 2027, "2027-02-11"))
+    (early, late) =
+      (guild.add_meeting("2027-02-10", "2027-02-20"), guild.add_meeting("2027-02-11", "2027-02-20"))
+    expect guild.secretary.get("/meetings/{early}").text_at("code") == "no_bylaws"
+
+    older = guild.add_bylaws("2020-01-01", usual_rules())
+    everyone = Qualification { class_ids: [full, apprentice], min_years: 0 }
+    newer = guild.add_bylaws("2027-02-11", Rules { ..usual_rules(), voting: everyone })
+
+    before = guild.treasurer.get("/meetings/{early}")
+    expect before.int_at("roll.bylaws_id") == older and names(before, "roll.voters") == ["Anu"]
+    expect before.int_at("roll.required_attendance") == 1
+
+    after = guild.treasurer.get("/meetings/{late}")
+    expect after.int_at("roll.bylaws_id") == newer and after.int_at("roll.required_attendance") == 2
+    expect names(after, "roll.voters") == ["Anu", "Eha", "Liis"]
+  })
+}
+
+test "a meeting's cutoff isn't after it, and a meeting can be called off" {
+  with_server(() => {
+    guild = Guild()
+    backward = `{"title":"Spring","held_on":"2027-04-01","cutoff_on":"2027-04-02"}`
+    expect guild.secretary.post("/meetings", backward).status() == 400
+    id = guild.add_meeting("2027-04-01", "2027-04-01")
+    expect guild.treasurer.get("/meetings").int_at("items.0.id") == id
+    expect guild.secretary.delete("/meetings/{id}").status() == 204
+    expect guild.secretary.get("/meetings/{id}").status() == 404
   })
 }

@@ -71,3 +71,21 @@ pub fn Guild.waive(self, member: Int, year: Int, granted_on: Str) -> Reply {
   body = json.object().put("year", year).put("granted_on", granted_on).put("reason", "house fire")
   @treasurer.post("/members/{member}/waivers", body.finish())
 }
+
+pub fn Guild.add_meeting(self, cutoff_on: Str, held_on: Str) -> Int {
+  body =
+    json.object().put("title", "Üldkoosolek").put("held_on", held_on).put("cutoff_on", cutoff_on)
+  created(@secretary.post("/meetings", body.finish()))
+}
+
+// Adds a member who joined on 1 January 2026, and has paid for 2026 and 2027 in time.
+pub fn Guild.add_paid_member(self, name: Str, class_id: Int) -> Int {
+  id = @add_member(name, class_id, "2026-01-01")
+  for year in [2026, 2027] { _ = created(@pay(id, year, "{year}-01-01")) }
+  id
+}
+
+// The names in a list of people, such as "roll.voters".
+pub fn names(reply: Reply, list: Str) -> List<Text> {
+  List.filled_by(reply.int_at("{list}.size"), i => reply.text_at("{list}.{i}.name"))
+}
