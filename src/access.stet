@@ -125,6 +125,28 @@ pub Meetings is row_ids.Table {
 pub fn meetings() -> sql.Rows<Meetings> { Meetings.rows().read_only() }
 pub fn edit_meetings(_: Secretary) -> sql.Writable<Meetings, sql.Everyone> { Meetings.rows() }
 
+pub type Offices {}
+Offices is tables.Shared { name = "office" }
+
+pub Offices is row_ids.Table {
+  Key = Int
+  fn column() -> row_ids.Column { Offices.whole().ids_in("id") }
+}
+
+pub fn offices() -> sql.Rows<Offices> { Offices.rows().read_only() }
+pub fn edit_offices(_: Secretary) -> sql.Writable<Offices, sql.Everyone> { Offices.rows() }
+
+pub type Terms {}
+Terms is tables.Shared { name = "term" }
+
+pub Terms is row_ids.Table {
+  Key = Int
+  fn column() -> row_ids.Column { Terms.whole().ids_in("id") }
+}
+
+pub fn terms() -> sql.Rows<Terms> { Terms.rows().read_only() }
+pub fn edit_terms(_: Secretary) -> sql.Writable<Terms, sql.Everyone> { Terms.rows() }
+
 // ## The treasurer's records
 // Hardship is private, so others only learn when a year was settled, and not how or why.
 

@@ -1,5 +1,6 @@
 // The tables, and the rules that the database itself keeps.
 import server/db
+import server/db_rules
 import server/idempotency_sql
 
 pub type Migrations {}
@@ -73,6 +74,31 @@ pub Migrations is db.Schema {
           held_on date not null,
           cutoff_on date not null check (cutoff_on <= held_on))
         """,
+    ),
+    db.step(
+      "create_office",
+      """
+        create table office (id bigserial primary key, name text not null unique);
+        create table term (
+          id bigserial primary key,
+          member_id bigint not null references member,
+          office_id bigint not null references office,
+          starts_on date not null,
+          ends_on date not null check (starts_on <= ends_on));
+        create index term_by_holder on term (member_id, office_id)
+        """,
+    ),
+    db_rules.always(
+      "terms_never_overlap",
+      "term",
+      """
+        not exists (
+          select 1 from term other
+          where other.member_id = term.member_id and other.office_id = term.office_id
+            and other.id <> term.id
+            and other.starts_on <= term.ends_on and term.starts_on <= other.ends_on)
+        """,
+      message: "that member already holds that office on some of those days",
     ),
   ]
 }

@@ -17,6 +17,7 @@ import ./dues
 import ./knitters
 import ./meetings
 import ./members
+import ./offices
 
 fn add_routes(edit router: http.Router<Text>) {
   accounts.add_routes(edit router)
@@ -26,6 +27,7 @@ fn add_routes(edit router: http.Router<Text>) {
   dues.add_routes(edit router)
   knitters.add_routes(edit router)
   meetings.add_routes(edit router)
+  offices.add_routes(edit router)
   router.health("/healthz", () => true)
 }
 

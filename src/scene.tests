@@ -89,3 +89,12 @@ pub fn Guild.add_paid_member(self, name: Str, class_id: Int) -> Int {
 pub fn names(reply: Reply, list: Str) -> List<Text> {
   List.filled_by(reply.int_at("{list}.size"), i => reply.text_at("{list}.{i}.name"))
 }
+
+pub fn Guild.add_office(self, name: Str) -> Int {
+  created(@secretary.post("/offices", json.object().put("name", name).finish()))
+}
+
+pub fn Guild.add_term(self, member: Int, office: Int, starts_on: Str, ends_on: Str) -> Reply {
+  holder = json.object().put("member_id", member).put("office_id", office)
+  @secretary.post("/terms", holder.put("starts_on", starts_on).put("ends_on", ends_on).finish())
+}
