@@ -10,6 +10,7 @@ import server/verbs { Verbs }
 import ./access { Secretary }
 import ./classes
 import ./fields { Added, Day }
+import ./offices
 import ./rules { Bylaws, Rules }
 
 pub fn add_routes(edit router: http.Router<Text>) {
@@ -39,7 +40,12 @@ fn show_in_force(_: SignedIn<Text>, edit tx: Tx, day: Day) -> Bylaws {
 data NewBylaws is Json { effective_on: Day, rules: Rules }
 
 fn add_bylaws(secretary: Secretary, edit tx: Tx, new: NewBylaws) -> Created<Added> {
-  classes.check_known(edit tx, new.rules.voting.class_ids)
+  office_ids = new.rules.offices.map(office => office.office_id)
+  error.check(Set.of(office_ids).size == office_ids.size, "an office is listed twice")
+  offices.check_known(edit tx, office_ids)
+  holder_classes = new.rules.offices.flat_map(office => office.holders.class_ids)
+  classes.check_known(edit tx, new.rules.voting.class_ids + holder_classes)
+
   added = tx.execute_one<Added>("""
     insert into {access.edit_bylaws(secretary)} (effective_on, rules)
     values ({new.effective_on}, {json.AsText(new.rules)})

@@ -100,5 +100,13 @@ pub Migrations is db.Schema {
         """,
       message: "that member already holds that office on some of those days",
     ),
+    db.step(
+      "add_terms_start",
+      """
+        alter table meeting add terms_start_on date check (held_on <= terms_start_on);
+        update meeting set terms_start_on = held_on;
+        alter table meeting alter terms_start_on set not null
+        """,
+    ),
   ]
 }

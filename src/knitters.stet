@@ -11,6 +11,7 @@ import ./fields { Day, Paging }
 import ./members { Member }
 import ./membership { ClassChange }
 import ./standing { Knitter, Report }
+import ./terms { Term }
 
 pub fn add_routes(edit router: http.Router<Text>) {
   router.query("GET /standings", list_standings)
@@ -18,6 +19,7 @@ pub fn add_routes(edit router: http.Router<Text>) {
 }
 
 data MemberChange is Row { member_id: Int, change: ClassChange }
+data MemberTerm is Row { member_id: Int, term: Term }
 
 // Returns a knitter for each of these members, in the same order.
 pub fn load(edit tx: Tx, wanted: [Member]) -> List<Knitter> {
@@ -39,6 +41,10 @@ pub fn load(edit tx: Tx, wanted: [Member]) -> List<Knitter> {
     "select * from {access.settled_years()} where member_id = any({ids})"
   ) {
     found[paid.member_id].settled[paid.year] = paid.settled_on
+  }
+
+  for served in tx.all<MemberTerm>("select * from {access.terms()} where member_id = any({ids})") {
+    found[served.member_id].terms.push(served.term)
   }
 
   found.values()

@@ -2,7 +2,7 @@ import tasks
 import server/db { Schema }
 import server/scenarios { anonymous, wait }
 import server/test_db
-import ./rules { Qualification, Rules }
+import ./rules { OfficeRules, Qualification, Rules, TermLimit }
 import ./samples { usual_rules }
 import ./scene { Guild, admin, bylaws_body, created, names }
 
@@ -297,5 +297,57 @@ test "when overlapping terms are sent at once, only one is recorded" {
     statuses =
       tasks.map_index(2, i => guild.add_term(anu, board, "{2022 + i}-01-01", "2023-12-31").status())
     expect statuses.sorted() == [201, 409]
+  })
+}
+
+// Class 1 may hold office 1, for two terms in a row. A year out of it is a break.
+fn two_terms() -> OfficeRules {
+  OfficeRules {
+    office_id: 1,
+    holders: Qualification { class_ids: [1], min_years: 0 },
+    term_limit: TermLimit { max_terms: 2, break_days: 365 },
+  }
+}
+
+test "a meeting names those who are barred, and counts a break up to the day that new terms start" {
+  with_server(() => {
+    guild = Guild()
+    (full, chair) = (guild.add_class("full"), guild.add_office("chair"))
+    _ = guild.add_bylaws("2020-01-01", Rules { ..usual_rules(), offices: [two_terms()] })
+    (anu, eha) = (guild.add_paid_member("Anu", full), guild.add_paid_member("Eha", full))
+    _ = created(guild.add_term(anu, chair, "2024-04-01", "2025-03-31"))
+    _ = created(guild.add_term(anu, chair, "2025-04-05", "2026-03-31"))
+    _ = created(guild.add_term(eha, chair, "2026-04-01", "2027-03-31"))
+
+    at_once = guild.secretary.get("/meetings/{guild.add_meeting("2027-03-01", "2027-03-15")}")
+    expect names(at_once, "roll.offices.0.barred") == ["Anu"]
+    expect names(at_once, "roll.offices.0.eligible") == ["Eha"]
+
+    body = `{"title":"Spring","cutoff_on":"2027-03-01","held_on":"2027-03-15","terms_start_on":"2027-04-01"}`
+    from_april = guild.secretary.get("/meetings/{created(guild.secretary.post("/meetings", body))}")
+    expect names(from_april, "roll.offices.0.barred") == []
+    expect names(from_april, "roll.offices.0.eligible") == ["Anu", "Eha"]
+    expect guild.secretary.post("/meetings", body.replace("04-01", "03-14")).status() == 400
+  })
+}
+
+test "bylaws list an office once, and only with classes and offices that exist" {
+  with_server(() => {
+    guild = Guild()
+    _ = (guild.add_class("full"), guild.add_office("chair"))
+    unknown_class = OfficeRules {
+      ..two_terms(),
+      holders: Qualification { class_ids: [2], min_years: 0 },
+    }
+
+    cases: List<(List<OfficeRules>, Int)> = [
+      ([two_terms(), two_terms()], 400),
+      ([OfficeRules { ..two_terms(), office_id: 2 }], 422),
+      ([unknown_class], 422),
+    ]
+    for (listed, status) in cases {
+      body = bylaws_body("2020-01-01", Rules { ..usual_rules(), offices: listed })
+      expect guild.secretary.post("/bylaws", body).status() == status
+    }
   })
 }

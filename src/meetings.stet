@@ -22,19 +22,29 @@ pub fn add_routes(edit router: http.Router<Text>) {
   router.query("GET /meetings/:id", show_meeting)
 }
 
-data Meeting is Json, Row { id: Id<Meetings>, title: Text, held_on: Date, cutoff_on: Date }
+data Meeting is Json, Row {
+  id: Id<Meetings>,
+  title: Text,
+  held_on: Date,
+  cutoff_on: Date,
+  terms_start_on: Date,
+}
 
 fn list_meetings(_: SignedIn<Text>, paging: Paging) -> Page<Meeting> {
   db.page<Meeting>(access.meetings(), "id", paging.page())
 }
 
-data NewMeeting is Json { title: Name, held_on: Day, cutoff_on: Day }
+// Those who are elected take office on `terms_start_on`, which is usually the day of the meeting.
+data NewMeeting is Json { title: Name, held_on: Day, cutoff_on: Day, terms_start_on: Day? }
 
 fn add_meeting(secretary: Secretary, edit tx: Tx, new: NewMeeting) -> Created<Meeting> {
   error.check(new.cutoff_on <= new.held_on, "the cutoff can't be after the meeting")
+  terms_start_on = new.terms_start_on else new.held_on
+  error.check(new.held_on <= terms_start_on, "new terms can't start before the meeting")
+
   Created(row.required(tx.execute_one<Meeting>("""
-    insert into {access.edit_meetings(secretary)} (title, held_on, cutoff_on)
-    values ({new.title}, {new.held_on}, {new.cutoff_on}) returning *
+    insert into {access.edit_meetings(secretary)} (title, held_on, cutoff_on, terms_start_on)
+    values ({new.title}, {new.held_on}, {new.cutoff_on}, {terms_start_on}) returning *
     """)))
 }
 
@@ -53,6 +63,10 @@ fn show_meeting(_: SignedIn<Text>, edit tx: Tx, id: Int) -> Papers {
 fn draft_roll(edit tx: Tx, meeting: Meeting) -> Roll {
   everyone = tx.all<Member>("select * from {access.members()} order by id")
   all_bylaws = bylaws.load(edit tx)
-  roll.draw_up(knitters.load(edit tx, everyone), all_bylaws, meeting.cutoff_on)
-    else fail error.conflict("no bylaws are in force on the cutoff date", code: "no_bylaws")
+  roll.draw_up(
+    knitters.load(edit tx, everyone),
+    all_bylaws,
+    meeting.cutoff_on,
+    meeting.terms_start_on,
+  ) else fail error.conflict("no bylaws are in force on the cutoff date", code: "no_bylaws")
 }

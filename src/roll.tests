@@ -1,5 +1,5 @@
 import ./membership { ClassChange }
-import ./rules { Rules }
+import ./rules { Rules, TermLimit }
 import ./samples { date, usual_rules }
 
 // They joined on this day, and paid each year to 2026 in advance.
@@ -10,6 +10,10 @@ fn paid_up(id: Int, class_id: Int, joined_on: Str) -> Knitter {
     changes: [ClassChange { effective_on: date(joined_on), class_id }],
     settled: Map.of([2023, 2024, 2025, 2026], year => (year, date("2023-01-01"))),
   }
+}
+
+fn drawn_on(knitters: [Knitter], all_bylaws: [Bylaws], day: Str) -> Roll? {
+  draw_up(knitters, all_bylaws, date(day), date(day))
 }
 
 fn voter_ids(drawn: Roll?) -> List<Int> {
@@ -28,9 +32,44 @@ test "the roll goes by class, years and standing on the cutoff date" {
     promoted,
   ]
 
-  expect voter_ids(draw_up(knitters, all_bylaws, date("2026-06-01"))) == [1]
-  expect voter_ids(draw_up(knitters, all_bylaws, date("2026-06-02"))) == [1, 2, 4]
-  expect voter_ids(draw_up(knitters, all_bylaws, date("2027-01-31"))) == [1, 2, 4]
-  expect voter_ids(draw_up(knitters, all_bylaws, date("2027-02-01"))) == []
-  expect draw_up(knitters, all_bylaws, date("2019-12-31")) is none
+  expect voter_ids(drawn_on(knitters, all_bylaws, "2026-06-01")) == [1]
+  expect voter_ids(drawn_on(knitters, all_bylaws, "2026-06-02")) == [1, 2, 4]
+  expect voter_ids(drawn_on(knitters, all_bylaws, "2027-01-31")) == [1, 2, 4]
+  expect voter_ids(drawn_on(knitters, all_bylaws, "2027-02-01")) == []
+  expect drawn_on(knitters, all_bylaws, "2019-12-31") is none
+}
+
+test "a candidate is barred at the limit, and only from that office" {
+  holders = Qualification { class_ids: [1], min_years: 1 }
+  offices: List<OfficeRules> = [
+    OfficeRules { office_id: 1, holders, term_limit: TermLimit { max_terms: 2, break_days: 365 } },
+    OfficeRules { office_id: 2, holders },
+  ]
+  all_bylaws = [
+    Bylaws { id: 1, effective_on: date("2020-01-01"), rules: Rules { ..usual_rules(), offices } },
+  ]
+
+  var knitters =
+    List.filled_by(4, i => paid_up(i + 1, 1, if i < 3 { "2023-01-01" } else { "2026-01-01" }))
+  for (at, office_id, year) in [
+    (0, 1, 2024),
+    (0, 1, 2025),
+    (1, 1, 2025),
+    (2, 1, 2023),
+    (2, 1, 2024),
+    (0, 2, 2025),
+  ] {
+    knitters[at].terms.push(terms.Term {
+      office_id,
+      starts_on: date("{year}-01-01"),
+      ends_on: date("{year}-12-31"),
+    })
+  }
+
+  drawn = drawn_on(knitters, all_bylaws, "2026-01-01") else panic("bylaws are in force")
+  expect drawn.offices[0].barred == [Candidate { member_id: 1, name: "knitter 1" }]
+  expect drawn.offices[0].eligible.map(candidate => candidate.member_id) == [2, 3]
+  expect drawn.offices[1].barred.is_empty()
+  expect drawn.offices[1].eligible.map(candidate => candidate.member_id) == [1, 2, 3]
+  expect voter_ids(drawn) == [1, 2, 3, 4]
 }

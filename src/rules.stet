@@ -5,7 +5,13 @@ import time { Date }
 pub data Bylaws { id: Int, effective_on: Date, rules: Rules }
 pub Bylaws is Json
 
-pub data Rules { grace_days: GraceDays, voting: Qualification, quorum: Quorum }
+pub data Rules {
+  grace_days: GraceDays,
+  voting: Qualification,
+  quorum: Quorum,
+  offices: List<OfficeRules> = [],
+}
+
 pub Rules is Json { is_saved = true }
 
 // The days after 1 January on which dues are still in time. With any more, a lapse could fall in
@@ -17,6 +23,11 @@ pub type Positive = Int where 1 <= it <= 1_000_000
 
 // It takes good standing, one of these classes, and this many continuous years.
 pub data Qualification { class_ids: List<Int>, min_years: Count }
+
+pub data OfficeRules { office_id: Int, holders: Qualification, term_limit: TermLimit? = none }
+
+// Terms are consecutive unless their holder was out of that office for `break_days` between them.
+pub data TermLimit { max_terms: Positive, break_days: Positive }
 
 pub type Comparison = at_least | more_than
 

@@ -4,9 +4,16 @@ import time { Date }
 import ./continuity { Continuity, Settled }
 import ./membership { ClassChange }
 import ./rules { Bylaws }
+import ./terms { Term }
 
 // `changes` is in order of date.
-pub data Knitter { id: Int, name: Text, changes: List<ClassChange>, settled: Settled }
+pub data Knitter {
+  id: Int,
+  name: Text,
+  changes: List<ClassChange>,
+  settled: Settled,
+  terms: List<Term> = [],
+}
 
 pub data Standing { class_id: Int, since: Date, continuous_years: Int }
 
