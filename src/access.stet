@@ -30,6 +30,10 @@ pub Secretary is verbs.Caller<Text> {
   }
 }
 
+pub fn Secretary.account_id(self) -> Int {
+  @caller.id.to_int() else panic("sign_in gives an account's id")
+}
+
 pub check Treasurer { pub caller: SignedIn<Text> }
 
 pub Treasurer is verbs.Caller<Text> {
@@ -146,6 +150,15 @@ pub Terms is row_ids.Table {
 
 pub fn terms() -> sql.Rows<Terms> { Terms.rows().read_only() }
 pub fn edit_terms(_: Secretary) -> sql.Writable<Terms, sql.Everyone> { Terms.rows() }
+
+pub type Certificates {}
+Certificates is tables.Shared { name = "certificate" }
+
+pub fn certificates() -> sql.Rows<Certificates> { Certificates.rows().read_only() }
+
+pub fn edit_certificates(_: Secretary) -> sql.Writable<Certificates, sql.Everyone> {
+  Certificates.rows()
+}
 
 // ## The treasurer's records
 // Hardship is private, so others only learn when a year was settled, and not how or why.

@@ -1,5 +1,5 @@
 // The routes for bylaws. A set is never edited. It's replaced from a later date, or deleted if it
-// was entered by mistake.
+// was entered by mistake and no certified meeting went by it.
 import error
 import json { Json }
 import sql { Row }
@@ -55,5 +55,10 @@ fn add_bylaws(secretary: Secretary, edit tx: Tx, new: NewBylaws) -> Created<Adde
 }
 
 fn remove_bylaws(secretary: Secretary, edit tx: Tx, id: Int) {
+  if tx.one<Int>("select meeting_id from {access.certificates()} where bylaws_id = {id} limit 1")
+      is some(meeting_id) {
+    fail error.conflict("meeting {meeting_id} was certified under those bylaws", code: "certified")
+  }
+
   tx.must_change("delete from {access.edit_bylaws(secretary)} where id = {id}")
 }

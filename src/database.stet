@@ -108,5 +108,23 @@ pub Migrations is db.Schema {
         alter table meeting alter terms_start_on set not null
         """,
     ),
+    db.step(
+      "create_certificate",
+      """
+        create table certificate (
+          meeting_id bigint primary key references meeting,
+          bylaws_id bigint not null references bylaws,
+          certified_by bigint not null references account,
+          certified_at timestamptz not null default now(),
+          roll jsonb not null)
+        """,
+    ),
+    db_rules.on_update("certificate_is_final", "certificate", "false"),
+    db_rules.on_delete("certificate_is_kept", "certificate", "false"),
+    db_rules.on_update(
+      "certified_meeting_is_final",
+      "meeting",
+      "not exists (select 1 from certificate where meeting_id = old.id)",
+    ),
   ]
 }

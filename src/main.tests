@@ -1,8 +1,9 @@
+import error
 import tasks
 import server/db { Schema }
-import server/scenarios { anonymous, wait }
+import server/scenarios { anonymous, day, kill, start, wait }
 import server/test_db
-import ./rules { OfficeRules, Qualification, Rules, TermLimit }
+import ./rules { OfficeRules, Qualification, Quorum, Rules, TermLimit }
 import ./samples { usual_rules }
 import ./scene { Guild, admin, bylaws_body, created, names }
 
@@ -349,5 +350,117 @@ test "bylaws list an office once, and only with classes and offices that exist" 
       body = bylaws_body("2020-01-01", Rules { ..usual_rules(), offices: listed })
       expect guild.secretary.post("/bylaws", body).status() == status
     }
+  })
+}
+
+// ## Certifying
+
+// Anu and Eha may vote, and Anu has had two terms in the chair. Returns the meeting's id.
+fn set_up_meeting(guild: Guild) -> Int {
+  (full, chair) = (guild.add_class("full"), guild.add_office("chair"))
+  _ = guild.add_bylaws("2020-01-01", Rules { ..usual_rules(), offices: [two_terms()] })
+  (anu, _) = (guild.add_paid_member("Anu", full), guild.add_paid_member("Eha", full))
+  for year in [2025, 2026] {
+    _ = created(guild.add_term(anu, chair, "{year}-01-01", "{year}-12-31"))
+  }
+
+  guild.add_meeting("2027-03-01", "2027-03-15")
+}
+
+test "a certified roll stays exactly the same, whatever is changed behind it" {
+  with_server(() => {
+    guild = Guild()
+    id = set_up_meeting(guild)
+    twin = guild.add_meeting("2027-03-01", "2027-03-15")
+    draft = guild.secretary.get("/meetings/{id}")
+    certified = guild.secretary.post("/meetings/{id}/certify", "")
+    expect draft.json_at("certified_at") == "null" and certified.is_time_near("certified_at", 0s)
+    expect certified.json_at("roll") == draft.json_at("roll")
+    expect names(certified, "roll.voters") == ["Anu", "Eha"]
+    expect names(certified, "roll.offices.0.barred") == ["Anu"]
+    expect certified.int_at("roll.required_attendance") == 2
+
+    expect guild.secretary.patch("/members/1", `{"name":"Anu Õun"}`).status() == 200
+    expect guild.secretary.delete("/terms/1").status() == 204
+    expect guild.treasurer.post("/dues/4/void", "").status() == 204
+    guild.set_class(2, "2027-02-15", none)
+    _ = guild.add_paid_member("Liis", 1)
+    quorum = Quorum { comparison: :at_least, numerator: 1, denominator: 1, minimum: 9 }
+    _ = guild.add_bylaws("2027-02-01", Rules { ..usual_rules(), quorum })
+    expect guild.secretary.delete("/bylaws/1").text_at("code") == "certified"
+    expect guild.secretary.delete("/meetings/{id}").text_at("code") == "certified"
+    kill()
+    wait(day * 400)
+    start([])
+
+    expect guild.treasurer.get("/meetings/{id}").body == certified.body
+    expect guild.secretary.post("/meetings/{id}/certify", "").body == certified.body
+
+    uncertified = guild.treasurer.get("/meetings/{twin}")
+    expect names(uncertified, "roll.voters") == ["Anu Õun", "Liis"]
+    expect uncertified.int_at("roll.required_attendance") == 9
+  })
+}
+
+test "a meeting isn't certified before its cutoff date, or without bylaws" {
+  with_server(() => {
+    guild = Guild()
+    _ = set_up_meeting(guild)
+    (early, lawless) =
+      (guild.add_meeting("2027-03-02", "2027-03-02"), guild.add_meeting("2019-03-02", "2019-03-02"))
+    expect guild.secretary.post("/meetings/{early}/certify", "").text_at("code") == "before_cutoff"
+    expect guild.secretary.post("/meetings/{lawless}/certify", "").text_at("code") == "no_bylaws"
+    expect guild.secretary.post("/meetings/9/certify", "").status() == 404
+    expect test_db.rows("select 1 from certificate").is_empty()
+  })
+}
+
+test "certifying twice at once, while a payment is voided, gives one whole roll" {
+  with_server(() => {
+    guild = Guild()
+    id = set_up_meeting(guild)
+    replies = simulate(only: [], () => tasks.map_index(3, i => {
+      if i == 0 {
+        guild.treasurer.post("/dues/4/void", "")
+      } else {
+        guild.secretary.post("/meetings/{id}/certify", "")
+      }
+    }))
+
+    expect replies.map(reply => reply.status()) == [204, 200, 200]
+
+    shown = guild.secretary.get("/meetings/{id}")
+    expect replies[1].body == shown.body and replies[2].body == shown.body
+    outcome = (names(shown, "roll.voters").join(" "), shown.int_at("roll.required_attendance"))
+    expect outcome is ("Anu Eha", 2) | ("Anu", 1)
+  })
+}
+
+test "a certificate that was sent out is never replaced, whatever fails" {
+  with_server(() => {
+    guild = Guild()
+    id = set_up_meeting(guild)
+    first = simulate(() => guild.secretary.post("/meetings/{id}/certify", ""))
+    expect guild.treasurer.post("/dues/4/void", "").status() == 204
+    again = guild.secretary.post("/meetings/{id}/certify", "")
+    expect again.status() == 200
+    if first.end is :status(200) { expect again.body == first.body }
+  })
+}
+
+test "the database itself refuses to change a certificate or its meeting" {
+  with_server(() => {
+    guild = Guild()
+    id = set_up_meeting(guild)
+    certified = guild.secretary.post("/meetings/{id}/certify", "")
+    with db.Pool = db.new_pool(), db.Db = test_db.of_scene() {
+      expect db.execute("update certificate set roll = '\{}'") fails error.Error { .. }
+      expect db.execute("delete from certificate") fails error.Error { .. }
+      expect db.execute("update meeting set cutoff_on = '2020-01-01'") fails error.Error { .. }
+      expect db.execute("delete from meeting") fails error.Error { .. }
+      expect db.execute("update member set name = 'Anon'") == 2  // Other writes do get through.
+    }
+
+    expect guild.secretary.get("/meetings/{id}").body == certified.body
   })
 }

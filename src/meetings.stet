@@ -1,4 +1,6 @@
-// Meetings, and their rolls.
+// Meetings, and their rolls. A roll follows the records until it's certified. From then on it's
+// read from the certificate, which holds a whole copy and which the database won't let anyone
+// change.
 import error
 import json { Json }
 import sql { Row }
@@ -10,6 +12,7 @@ import server/row_ids { Id }
 import server/verbs { Verbs }
 import ./access { Meetings, Secretary }
 import ./bylaws
+import ./calendar
 import ./fields { Day, Name, Paging }
 import ./knitters
 import ./members { Member }
@@ -20,6 +23,9 @@ pub fn add_routes(edit router: http.Router<Text>) {
   router.change("POST /meetings", add_meeting)
   router.change("DELETE /meetings/:id", remove_meeting)
   router.query("GET /meetings/:id", show_meeting)
+
+  // Certifying twice changes nothing, so a retry needs no key.
+  router.change("POST /meetings/:id/certify", certify, key: :ignored)
 }
 
 data Meeting is Json, Row {
@@ -49,14 +55,52 @@ fn add_meeting(secretary: Secretary, edit tx: Tx, new: NewMeeting) -> Created<Me
 }
 
 fn remove_meeting(secretary: Secretary, edit tx: Tx, id: Int) {
+  if find_certificate(edit tx, id) is not none {
+    fail error.conflict("that meeting has been certified", code: "certified")
+  }
+
   tx.must_change("delete from {access.edit_meetings(secretary)} where id = {id}")
 }
 
-data Papers is Json { meeting: Meeting, roll: Roll }
+data Certificate is Row { certified_at: Moment, roll: json.AsText<Roll> }
+
+fn find_certificate(edit tx: Tx, meeting_id: Int) -> Certificate? {
+  tx.one<Certificate>("select * from {access.certificates()} where meeting_id = {meeting_id}")
+}
+
+data Papers { meeting: Meeting, certified_at: Moment?, roll: Roll }
+Papers is Json { writes_null = true }
+Papers is row_ids.Searchable { skip roll }  // A certified roll outlasts the rows that it came from.
+
+fn Papers.certified(take meeting: Meeting, take certificate: Certificate) -> Papers {
+  Papers { meeting, certified_at: certificate.certified_at, roll: certificate.roll.value }
+}
 
 fn show_meeting(_: SignedIn<Text>, edit tx: Tx, id: Int) -> Papers {
   meeting = error.found(tx.find<Meeting>(access.meetings(), id))
-  Papers { roll: draft_roll(edit tx, meeting), meeting }
+  if find_certificate(edit tx, id) is some(certificate) {
+    return Papers.certified(meeting, certificate)
+  }
+
+  Papers { certified_at: none, roll: draft_roll(edit tx, meeting), meeting }
+}
+
+fn certify(secretary: Secretary, edit tx: Tx, id: Int) -> Papers {
+  meeting = error.found(tx.find<Meeting>(access.meetings(), id))
+  if find_certificate(edit tx, id) is some(certificate) {
+    return Papers.certified(meeting, certificate)
+  }
+
+  if calendar.today(edit tx) < meeting.cutoff_on {
+    fail error.conflict("the cutoff date hasn't come yet", code: "before_cutoff")
+  }
+
+  drawn = draft_roll(edit tx, meeting)
+  certificate = tx.execute_one<Certificate>("""
+    insert into {access.edit_certificates(secretary)} (meeting_id, bylaws_id, certified_by, roll)
+    values ({id}, {drawn.bylaws_id}, {secretary.account_id()}, {json.AsText(drawn)}) returning *
+    """)
+  Papers.certified(meeting, row.required(certificate))
 }
 
 // Works the roll out from the records as they are now.

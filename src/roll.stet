@@ -18,7 +18,7 @@ pub data Roll {
   offices: List<Slate>,
 }
 
-pub Roll is Json
+pub Roll is Json { is_saved = true }
 
 spec fn qualifies(
   knitter: Knitter,
