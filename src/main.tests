@@ -1,11 +1,13 @@
 import error
 import tasks
+import server/access_test { Customer }
 import server/db { Schema }
+import server/request_search
 import server/scenarios { anonymous, day, kill, start, wait }
 import server/test_db
 import ./rules { OfficeRules, Qualification, Quorum, Rules, TermLimit }
 import ./samples { usual_rules }
-import ./scene { Guild, admin, bylaws_body, created, names }
+import ./scene { Guild, add_officer, admin, bylaws_body, created, names }
 
 with scenarios
 with Keys, KeyChecks = scene.fake_keys()
@@ -20,6 +22,8 @@ test "only the admin hands out tokens, and a new token ends the last one" {
     expect guild.secretary.get("/classes").status() == 200
     expect anonymous().get("/classes").status() == 401
     expect guild.secretary.post("/accounts/3/token", "").status() == 403
+    expect admin().get("/accounts").json_at("items.1")
+      == `{"id":2,"name":"sirje","role":"secretary"}`
     expect admin().post("/accounts/2/token", "").status() == 201
     expect guild.secretary.get("/classes").status() == 401
   })
@@ -463,4 +467,78 @@ test "the database itself refuses to change a certificate or its meeting" {
 
     expect guild.secretary.get("/meetings/{id}").body == certified.body
   })
+}
+
+// ## Every route
+
+// Sends each kind of request once. The searches below call it twice on one server.
+fn set_up_officers(name: Str) -> Customer {
+  guild = Guild {
+    secretary: add_officer("{name} secretary", "secretary"),
+    treasurer: add_officer("{name} treasurer", "treasurer"),
+  }
+
+  (class_id, office) = (guild.add_class(name), guild.add_office(name))
+  said = Rules { ..usual_rules(), offices: [two_terms()] }
+  _ = guild.add_bylaws("{2000 + class_id}-01-01", said)
+  _ = guild.add_bylaws("{2030 + class_id}-01-01", said)
+  member = guild.add_paid_member(name, class_id)
+  guild.set_class(member, "2027-06-01", none)
+  _ = created(guild.waive(member, 2028, "2027-02-01"))
+  _ = created(guild.add_term(member, office, "2026-01-01", "2026-12-31"))
+  _ = guild.add_meeting("2027-02-01", "2027-03-15")
+  expect guild.secretary.post(
+    "/meetings/{guild.add_meeting("2027-03-01", "2027-03-15")}/certify",
+    "",
+  ).status() == 200
+
+  (secretary, treasurer) = (guild.secretary, guild.treasurer)
+  Customer {
+    people: [secretary, treasurer],
+    staff: [admin()],
+    staff_only: ["/accounts/*"],
+    never_sees: [([secretary, admin()], "select reason from settlement where reason is not null")],
+    never_changes: [
+      ([secretary, admin()], "select * from settlement"),
+      ([secretary, treasurer, admin()], "select * from certificate where meeting_id = 2"),
+    ],
+    refused: [
+      (
+        treasurer,
+        "POST PUT PATCH DELETE /* except /members/:id/payments /members/:id/waivers /dues/*",
+      ),
+      (admin(), "POST PUT PATCH DELETE /* except /accounts/*"),
+    ],
+  }
+}
+
+// This finds each route by itself, including any that's added later. There's one guild, so its
+// records are shared, and only the roles are kept apart.
+test "each officer keeps to their own work" {
+  set_time_limit(5m)
+  access_test.run(with_server, set_up_officers, [:shared("/*")], read_rows: test_db.rows)
+}
+
+// The search above can't repeat these writes, since each only works once.
+test "dues, waivers and bylaws aren't taken from the wrong officer" {
+  with_server(() => {
+    guild = Guild()
+    anu = guild.add_member("Anu", guild.add_class("full"), "2026-01-01")
+    for other in [guild.secretary, admin()] {
+      posing = Guild { ..guild, treasurer: other }
+      expect posing.pay(anu, 2026, "2026-01-01").status() == 403
+      expect posing.waive(anu, 2026, "2026-01-01").status() == 403
+    }
+
+    for other in [guild.treasurer, admin()] {
+      expect other.post("/bylaws", bylaws_body("2020-01-01", usual_rules())).status() == 403
+    }
+
+    expect test_db.rows("select id from settlement union all select id from bylaws").is_empty()
+  })
+}
+
+test "no request gets a 500" (seed: request_search.Seed) {
+  set_time_limit(5m)
+  request_search.run(with_server, seed, set_up_officers)
 }
