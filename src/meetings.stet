@@ -22,10 +22,14 @@ pub fn add_routes(edit router: http.Router<Text>) {
   router.read("GET /meetings", list_meetings)
   router.change("POST /meetings", add_meeting)
   router.change("DELETE /meetings/:id", remove_meeting)
-  router.query("GET /meetings/:id", show_meeting)
 
-  // Certifying twice changes nothing, so a retry needs no key.
-  router.change("POST /meetings/:id/certify", certify, key: :ignored)
+  // These read every knitter's whole history.
+  router.with(http.Options { cpu: 10s }, group => {
+    group.query("GET /meetings/:id", show_meeting)
+
+    // Certifying twice changes nothing, so a retry needs no key.
+    group.change("POST /meetings/:id/certify", certify, key: :ignored)
+  })
 }
 
 data Meeting is Json, Row {

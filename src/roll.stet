@@ -3,7 +3,7 @@ import json { Json }
 import time { Date }
 import ./rules { Bylaws, OfficeRules, Qualification }
 import ./standing { Knitter, Standing }
-import ./terms
+import ./terms { Term }
 
 pub data Voter { member_id: Int, name: Text, class_id: Int, since: Date, continuous_years: Int }
 pub data Candidate { member_id: Int, name: Text }
@@ -20,21 +20,50 @@ pub data Roll {
 
 pub Roll is Json { is_saved = true }
 
-spec fn qualifies(
-  knitter: Knitter,
-  needed: Qualification,
-  all_bylaws: [Bylaws],
-  cutoff: Date,
-) -> Bool {
-  knitter.standing_on(all_bylaws, cutoff) is some(found)
+// A knitter with their standing on the cutoff date, which is worked out once for all of the lists.
+data Assessed { id: Int, name: Text, terms: List<Term>, standing: Standing? }
+
+fn assess(knitters: [Knitter], all_bylaws: [Bylaws], cutoff: Date) -> List<Assessed> {
+  claim result.size == knitters.size and every at, knitter in knitters {
+    result[at].id == knitter.id
+      and result[at].terms == knitter.terms
+      and result[at].standing == knitter.standing_on(all_bylaws, cutoff)
+  }
+
+  knitters.map(knitter => Assessed {
+    id: knitter.id,
+    name: knitter.name,
+    terms: knitter.terms,
+    standing: knitter.standing_on(all_bylaws, cutoff),
+  })
+}
+
+spec fn qualifies(one: Assessed, needed: Qualification) -> Bool {
+  one.standing is some(found)
     and needed.class_ids.has(found.class_id)
     and found.continuous_years >= needed.min_years
 }
 
-spec fn is_at_limit(knitter: Knitter, office: OfficeRules, new_start: Date) -> Bool {
-  served = terms.served_in(knitter.terms, office.office_id, new_start)
+spec fn is_at_limit(one: Assessed, office: OfficeRules, new_start: Date) -> Bool {
+  served = terms.served_in(one.terms, office.office_id, new_start)
   office.term_limit is some(limit)
     and terms.in_a_row(served, new_start, limit.break_days) >= limit.max_terms
+}
+
+spec fn is_right_slate(
+  slate: Slate,
+  office: OfficeRules,
+  everyone: [Assessed],
+  new_start: Date,
+) -> Bool {
+  at_limit =
+    everyone.filter(one => qualifies(one, office.holders) and is_at_limit(one, office, new_start))
+  others = everyone.filter(
+    one => qualifies(one, office.holders) and not is_at_limit(one, office, new_start)
+  )
+  slate.office_id == office.office_id
+    and slate.barred.map(candidate => candidate.member_id) == at_limit.map(one => one.id)
+    and slate.eligible.map(candidate => candidate.member_id) == others.map(one => one.id)
 }
 
 // Returns none if no bylaws are in force on the cutoff date. `new_start` is the day on which those
@@ -42,63 +71,38 @@ spec fn is_at_limit(knitter: Knitter, office: OfficeRules, new_start: Date) -> B
 pub fn draw_up(knitters: [Knitter], all_bylaws: [Bylaws], cutoff: Date, new_start: Date) -> Roll? {
   claim (result is none) == (rules.in_force(all_bylaws, cutoff) is none)
   claim if result is some(drawn) and rules.in_force(all_bylaws, cutoff) is some(bylaws) {
-    voting = knitters.filter(knitter => qualifies(knitter, bylaws.rules.voting, all_bylaws, cutoff))
+    voting = assess(knitters, all_bylaws, cutoff).filter(one => qualifies(one, bylaws.rules.voting))
     drawn.bylaws_id == bylaws.id
-      and drawn.voters.map(voter => voter.member_id) == voting.map(knitter => knitter.id)
+      and drawn.voters.map(voter => voter.member_id) == voting.map(one => one.id)
       and drawn.required_attendance == bylaws.rules.quorum.required_attendance(drawn.voters.size)
   }
 
   claim if result is some(drawn) and rules.in_force(all_bylaws, cutoff) is some(bylaws) {
+    everyone = assess(knitters, all_bylaws, cutoff)
     drawn.offices.size == bylaws.rules.offices.size and every at, office in bylaws.rules.offices {
-      is_right_slate(drawn.offices[at], office, knitters, all_bylaws, cutoff, new_start)
+      is_right_slate(drawn.offices[at], office, everyone, new_start)
     }
   }
 
   bylaws = try rules.in_force(all_bylaws, cutoff)
-  voters = voters_among(knitters, bylaws.rules.voting, all_bylaws, cutoff)
+  everyone = assess(knitters, all_bylaws, cutoff)
+  voters = voters_among(everyone, bylaws.rules.voting)
   Roll {
     bylaws_id: bylaws.id,
     required_attendance: bylaws.rules.quorum.required_attendance(voters.size),
     voters,
-    offices: bylaws.rules.offices.map(
-      office => slate_for(office, knitters, all_bylaws, cutoff, new_start)
-    ),
+    offices: bylaws.rules.offices.map(office => slate_for(office, everyone, new_start)),
   }
 }
 
-spec fn is_right_slate(
-  slate: Slate,
-  office: OfficeRules,
-  knitters: [Knitter],
-  all_bylaws: [Bylaws],
-  cutoff: Date,
-  new_start: Date,
-) -> Bool {
-  qualified = knitters.filter(knitter => qualifies(knitter, office.holders, all_bylaws, cutoff))
-  slate.office_id == office.office_id
-    and slate.barred.map(candidate => candidate.member_id)
-      == qualified
-        .filter(knitter => is_at_limit(knitter, office, new_start))
-        .map(knitter => knitter.id)
-    and slate.eligible.map(candidate => candidate.member_id)
-      == qualified
-        .filter(knitter => not is_at_limit(knitter, office, new_start))
-        .map(knitter => knitter.id)
-}
-
-fn voters_among(
-  knitters: [Knitter],
-  needed: Qualification,
-  all_bylaws: [Bylaws],
-  cutoff: Date,
-) -> List<Voter> {
+fn voters_among(everyone: [Assessed], needed: Qualification) -> List<Voter> {
   var voters = List<Voter>()
-  for knitter in knitters {
-    found = knitter.standing_on(all_bylaws, cutoff) else continue
+  for one in everyone {
+    found = one.standing else continue
     if not meets(found, needed) { continue }
     voters.push(Voter {
-      member_id: knitter.id,
-      name: knitter.name,
+      member_id: one.id,
+      name: one.name,
       class_id: found.class_id,
       since: found.since,
       continuous_years: found.continuous_years,
@@ -108,21 +112,15 @@ fn voters_among(
   voters
 }
 
-fn slate_for(
-  office: OfficeRules,
-  knitters: [Knitter],
-  all_bylaws: [Bylaws],
-  cutoff: Date,
-  new_start: Date,
-) -> Slate {
-  claim is_right_slate(result, office, knitters, all_bylaws, cutoff, new_start)
+fn slate_for(office: OfficeRules, everyone: [Assessed], new_start: Date) -> Slate {
+  claim is_right_slate(result, office, everyone, new_start)
 
   var eligible = List<Candidate>(), barred = List<Candidate>()
-  for knitter in knitters {
-    found = knitter.standing_on(all_bylaws, cutoff) else continue
+  for one in everyone {
+    found = one.standing else continue
     if not meets(found, office.holders) { continue }
-    candidate = Candidate { member_id: knitter.id, name: knitter.name }
-    if is_barred(knitter, office, new_start) {
+    candidate = Candidate { member_id: one.id, name: one.name }
+    if is_barred(one, office, new_start) {
       barred.push(candidate)
     } else {
       eligible.push(candidate)
@@ -136,8 +134,8 @@ fn meets(found: Standing, needed: Qualification) -> Bool {
   needed.class_ids.has(found.class_id) and found.continuous_years >= needed.min_years
 }
 
-fn is_barred(knitter: Knitter, office: OfficeRules, new_start: Date) -> Bool {
+fn is_barred(one: Assessed, office: OfficeRules, new_start: Date) -> Bool {
   limit = office.term_limit else return false
-  served = terms.served_in(knitter.terms, office.office_id, new_start)
+  served = terms.served_in(one.terms, office.office_id, new_start)
   terms.in_a_row(served, new_start, limit.break_days) >= limit.max_terms
 }

@@ -1,0 +1,117 @@
+#!/usr/bin/env python3
+"""Runs the built server on a guild of 10,000 knitters with 50 years of dues and 20 offices."""
+import json
+import os
+import subprocess
+import time
+import urllib.error
+import urllib.request
+
+MEMBERS, OFFICES, FIRST_YEAR, LAST_YEAR = 10_000, 20, 1976, 2025
+ADMIN = "a token that only this script uses"
+
+
+def call(token, method, path, body=None):
+    request = urllib.request.Request(
+        os.environ["URL"] + path,
+        method=method,
+        data=None if body is None else json.dumps(body).encode(),
+        headers={"authorization": f"Bearer {token}", "content-type": "application/json"},
+    )
+    with urllib.request.urlopen(request, timeout=60) as reply:
+        return json.loads(reply.read() or "null")
+
+
+def timed(token, method, path):
+    began = time.monotonic()
+    reply = call(token, method, path)
+    print(f"{method} {path}: {time.monotonic() - began:.2f} s")
+    return reply
+
+
+def sql(statements):
+    command = ["psql", os.environ["DATABASE_URL"], "-q", "-v", "ON_ERROR_STOP=1", "-c", statements]
+    subprocess.run(command, check=True)
+
+
+def wait_until_up():
+    for _ in range(300):
+        try:
+            return urllib.request.urlopen(os.environ["URL"] + "/healthz").close()
+        except urllib.error.URLError:
+            time.sleep(0.1)
+    raise SystemExit("the server didn't start")
+
+
+def add_officer(role):
+    account = call(ADMIN, "POST", "/accounts", {"name": role, "role": role})
+    return call(ADMIN, "POST", f"/accounts/{account['id']}/token")["token"]
+
+
+def fill(secretary):
+    call(secretary, "POST", "/classes", {"name": "full"})
+    for number in range(OFFICES):
+        call(secretary, "POST", "/offices", {"name": f"office {number}"})
+
+    offices = [
+        {
+            "office_id": office_id,
+            "holders": {"class_ids": [1], "min_years": 5},
+            "term_limit": {"max_terms": 2, "break_days": 365},
+        }
+        for office_id in range(1, OFFICES + 1)
+    ]
+    rules = {
+        "grace_days": 30,
+        "voting": {"class_ids": [1], "min_years": 1},
+        "quorum": {"comparison": "more_than", "numerator": 1, "denominator": 2},
+        "offices": offices,
+    }
+    for year in range(FIRST_YEAR, LAST_YEAR + 1):
+        call(secretary, "POST", "/bylaws", {"effective_on": f"{year}-01-01", "rules": rules})
+
+    # Everyone pays on the last day of grace, but in the last year every tenth is a day late.
+    # Member n has held office n in every year.
+    sql(f"""
+        insert into member (name) select 'Kuduja ' || n from generate_series(1, {MEMBERS}) n;
+        insert into class_change select id, '{FIRST_YEAR}-01-01', 1 from member;
+        insert into settlement (member_id, year, kind, settled_on, amount)
+          select id, y, 'payment', make_date(y, 1, 31) + (y = {LAST_YEAR} and id % 10 = 0)::int, 25
+          from member, generate_series({FIRST_YEAR}, {LAST_YEAR}) y;
+        insert into term (member_id, office_id, starts_on, ends_on)
+          select id, id, make_date(y, 1, 1), make_date(y, 12, 31)
+          from office, generate_series({FIRST_YEAR}, {LAST_YEAR}) y;
+        analyze member, class_change, settlement, term""")
+
+
+def check(secretary):
+    meeting = {"title": "Jubilee", "cutoff_on": f"{LAST_YEAR}-06-01", "held_on": f"{LAST_YEAR}-06-15"}
+    path = f"/meetings/{call(secretary, 'POST', '/meetings', meeting)['id']}"
+    roll = timed(secretary, "GET", path)["roll"]
+    punctual = [n for n in range(1, MEMBERS + 1) if n % 10 != 0]
+    assert [voter["member_id"] for voter in roll["voters"]] == punctual
+    assert {voter["continuous_years"] for voter in roll["voters"]} == {LAST_YEAR - FIRST_YEAR}
+    assert roll["required_attendance"] == len(punctual) // 2 + 1
+    assert len(roll["offices"]) == OFFICES
+    for slate in roll["offices"]:
+        holder = slate["office_id"]
+        assert [one["member_id"] for one in slate["barred"]] == [n for n in punctual if n == holder]
+        assert [one["member_id"] for one in slate["eligible"]] == [n for n in punctual if n != holder]
+
+    assert timed(secretary, "POST", path + "/certify")["roll"] == roll
+    page = timed(secretary, "GET", "/standings?on=2199-12-31")["items"]
+    assert len(page) == 500 and {one["status"] for one in page} == {"lapsed"}
+
+    sql("update class_change set class_id = null")
+    assert timed(secretary, "GET", path)["roll"] == roll
+
+
+server = subprocess.Popen([os.environ["PROGRAM"]], env={**os.environ, "ADMIN_TOKEN": ADMIN})
+try:
+    wait_until_up()
+    token = add_officer("secretary")
+    fill(token)
+    check(token)
+finally:
+    server.terminate()
+    server.wait()
