@@ -27,3 +27,31 @@
 6. Once a meeting is certified, its roll and required attendance never change.
 7. Only the treasurer records dues and waivers, or sees who had a waiver. Only the secretary records
    classes, terms, bylaws and meetings.
+
+## Other rules
+
+- Today is the date in Estonia. Dates are in the years 1800 to 2199.
+- A payment or a waiver counts from the date that the treasurer gives, which may be in the past but
+  not in the future. So one that was in time, but is recorded late, does preserve continuity.
+- A new or returning member has no grace period. Their standing begins once that year is settled.
+- A lapsed member gets no grace in later years, and needn't pay arrears to be reinstated. Dues that
+  are settled after their year is over are recorded, but change nobody's standing.
+- Every class owes dues, and years in any class count as continuous years.
+- A year that began with no bylaws in force has no grace: its dues are late on 2 January.
+- A grace period is at most 363 days, so that a lapse falls in the year that's owed.
+- Standing that began on 29 February completes a year on 1 March, in a common year.
+- Standing on a future day, or a roll with a future cutoff, supposes that nothing more is paid.
+- If the quorum's minimum is more than the roll, it's still what's required, so no vote can be valid.
+- Nobody is nominated: every knitter who qualifies for an office is a candidate. An office that the
+  bylaws in force don't list has no candidates.
+- A term includes both its first and its last day. One that was cut short counts as a whole term.
+  Terms that begin on or after a meeting's `terms_start_on` don't count at that meeting.
+- A term is recorded even if its holder was barred or didn't qualify.
+- Bylaws may be dated in the past, and then change standing and any roll that isn't certified. Only
+  one set takes effect on a day. A set that a certified meeting went by can't be deleted.
+- A meeting with no bylaws in force on its cutoff date has no roll, and asking for it gets 409.
+- A meeting can be certified from its cutoff date on. That also fixes the candidates, and the names
+  as they were then. Certifying again returns the first certificate.
+- A meeting isn't edited. Until it's certified, it can be deleted and entered again.
+- Knitters have no accounts, and are never deleted. The admin may read what the secretary can, but
+  records nothing for the guild.

@@ -1,4 +1,100 @@
 # Guild Members in Good Standing
 
 An HTTP service on Postgres that works out a guild's unbroken standing from dues, grace periods and
-waivers, and fixes who may vote or hold office at each meeting.
+waivers. For each meeting it gives the voting roll, the attendance needed and the candidates barred
+by term limits, and keeps them fixed once they're certified. NOTES.md has the open questions.
+
+## Running it
+
+It needs Postgres 14 or later. `stet build` writes tmp/main, which creates its own tables.
+
+    export DATABASE_URL=postgres://guild@localhost/guild
+    export ADMIN_TOKEN=$(openssl rand -hex 16)
+    tmp/main &    # HOST and PORT default to 127.0.0.1 and 8080
+
+The admin makes the officers' accounts, and they do the rest. On an empty database:
+
+    as() { curl -s -H "Authorization: Bearer $1" "127.0.0.1:${PORT:-8080}$2" ${3:+--json "$3"}; }
+    as $ADMIN_TOKEN /accounts '{"name": "Sirje", "role": "secretary"}'
+    as $ADMIN_TOKEN /accounts '{"name": "Tiina", "role": "treasurer"}'
+    secretary=$(as $ADMIN_TOKEN /accounts/2/token '{}' | cut -d'"' -f4)
+    treasurer=$(as $ADMIN_TOKEN /accounts/3/token '{}' | cut -d'"' -f4)
+
+    as $secretary /classes '{"name": "full"}'
+    as $secretary /offices '{"name": "chair"}'
+    as $secretary /bylaws '{"effective_on": "2020-01-01", "rules": {
+      "grace_days": 30,
+      "voting": {"class_ids": [1], "min_years": 1},
+      "quorum": {"comparison": "more_than", "numerator": 1, "denominator": 2, "minimum": 1},
+      "offices": [{"office_id": 1, "holders": {"class_ids": [1], "min_years": 1},
+                   "term_limit": {"max_terms": 1, "break_days": 365}}]}}'
+    as $secretary /members '{"name": "Anu", "class_id": 1, "joined_on": "2025-02-01"}'
+    as $secretary /terms '{"member_id": 1, "office_id": 1, "starts_on": "2025-04-01", "ends_on": "2026-03-31"}'
+    as $treasurer /members/1/payments '{"year": 2025, "paid_on": "2025-02-01", "amount": 25.00}'
+    as $treasurer /members/1/waivers '{"year": 2026, "granted_on": "2026-01-20", "reason": "illness"}'
+    as $treasurer '/members/1/standing?on=2026-03-01'
+
+    as $secretary /meetings '{"title": "Spring meeting", "cutoff_on": "2026-03-01", "held_on": "2026-04-01"}'
+    as $secretary /meetings/1/certify '{}'    # Anu may vote, but is barred from the chair
+
+## The rules
+
+- **Standing** begins on the first day that a member has paid or been waived for the year they're
+  in. Dues fall due on 1 January, and are in time for `grace_days` more days. The day after that,
+  an unsettled member lapses. Settling that year's dues then reinstates them from that day, and
+  their continuous years start again. Leaving ends standing, but changing class doesn't.
+- **A voter or a candidate** has to be in good standing or within grace on the cutoff date, in one
+  of the bylaws' `class_ids`, with `min_years` whole continuous years.
+- **Required attendance** is `at_least` or `more_than` a share of the roll, and never below
+  `minimum`, which defaults to 1.
+- **A candidate is barred** after `max_terms` consecutive terms in that office. It takes
+  `break_days` out of the office to break a run, counted up to the day that the new terms start.
+
+## Routes
+
+Send a bearer token, and JSON. Dates are YYYY-MM-DD. An error is `{"error", "code"}`, where the code
+may be missing. A list marked * takes `limit` and `after`, and gives `items` and `next`. A write may
+carry an `Idempotency-Key`, so that a retry isn't done twice.
+
+| Who | Route | Takes or gives |
+|-|-|-|
+| admin | `GET /accounts`*, `POST /accounts` | `name`, `role` (`secretary`, `treasurer` or `admin`) |
+| admin | `POST /accounts/:id/token` | A new token, which ends the last one |
+| treasurer | `POST /members/:id/payments` | `year`, `paid_on`, `amount` |
+| treasurer | `POST /members/:id/waivers` | `year`, `granted_on`, `reason` |
+| treasurer | `GET /members/:id/dues`, `POST /dues/:id/void` | The ledger, and voiding a mistake in it |
+| secretary | `POST /classes`, `POST /offices` | `name` |
+| secretary | `POST /members`, `PATCH /members/:id` | `name`, and for a new one `class_id` and `joined_on` |
+| secretary | `PUT` or `DELETE /members/:id/classes/:date` | `class_id` from that date, or null for leaving |
+| secretary | `POST /terms`, `PATCH` or `DELETE /terms/:id` | As above. A patch takes `ends_on` |
+| secretary | `POST /bylaws`, `DELETE /bylaws/:id` | As above. `offices` and `term_limit` are optional |
+| secretary | `POST /meetings`, `DELETE /meetings/:id` | As above. `terms_start_on` defaults to `held_on` |
+| secretary | `POST /meetings/:id/certify` | The same as `GET /meetings/:id`, now fixed |
+| any of them | `GET /classes`*, `/offices`*, `/members`*, `/members/:id`, `/meetings`* | |
+| any of them | `GET /terms`* | Takes `member_id` and `office_id` as filters |
+| any of them | `GET /bylaws`, `/bylaws/in-force/:date` | |
+| any of them | `GET /members/:id/standing`, `/standings`* | On the day `on`, or today: `status` (`good`, `in_grace`, `lapsed`, `unpaid` or `not_a_member`), `since`, `continuous_years`, `grace_ends_on` and the `history` of lapses and reinstatements |
+| any of them | `GET /meetings/:id` | `meeting`, `certified_at`, and a `roll` of `voters`, `required_attendance` and `offices`, each with its `eligible` and `barred` |
+
+`GET /healthz` needs no token.
+
+## How sure it is
+
+**Proved,** of the calculations, for any records that they're given:
+- Standing runs from the earliest day in the present membership on which the knitter was paid up,
+  and since which no grace period has been missed. It never reaches back across a lapse. Continuous
+  years are the anniversaries of that day.
+- A roll goes by the latest bylaws to take effect by the cutoff date, and has exactly the knitters
+  who qualify under them on that date.
+- Required attendance is the fewest people who meet those bylaws' quorum.
+- Everyone who qualifies for an office is either eligible or barred, and is barred exactly when
+  their run of consecutive terms has reached the limit.
+
+**Checked by the database on every write:** a certificate is never changed or deleted, and nor is
+its meeting. A year is settled only once. A member's terms in one office never overlap.
+
+**Only tested:** loading the records and writing the replies, including the names, classes and years
+that are shown beside each id on a roll; that a certified meeting is answered from its certificate;
+which officer may do what; and races, crashes and retries. A knitter's status and history are
+compared with a model that lives through each day. test/large_guild.py runs the built server on
+10,000 knitters with 50 years of dues and 20 offices, whose roll takes one or two seconds.
