@@ -31,10 +31,10 @@ pub fn load(edit tx: Tx, wanted: [Member]) -> List<Knitter> {
     )
   })
 
-  for moved in tx.all<MemberChange>("""
-    select * from {access.class_changes()} where member_id = any({ids}) order by effective_on
-    """) {
-    found[moved.member_id].changes.push(moved.change)
+  moves =
+    tx.all<MemberChange>("select * from {access.class_changes()} where member_id = any({ids})")
+  for member_id, own in moves.group_by(moved => moved.member_id) {
+    found[member_id].changes = membership.in_date_order(own.map(moved => moved.change))
   }
 
   for paid in tx.all<SettledYear>(

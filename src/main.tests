@@ -229,6 +229,25 @@ test "each knitter's standing is their own, and a voided payment counts for noth
   })
 }
 
+test "a history is in order of date, even if the changes of class were entered newest first" {
+  with_server(() => {
+    guild = Guild()
+    full = guild.add_class("full")
+    anu = guild.add_member("Anu", full, "2026-01-01")
+    for year in [2024, 2022] {
+      guild.set_class(anu, "{year + 1}-01-01", none)
+      guild.set_class(anu, "{year}-01-01", full)
+    }
+
+    shown = guild.secretary.get("/members/{anu}/standing")
+    expect shown.int_at("history.size") == 5
+    for at, event in ["joined", "left", "joined", "left", "joined"] {
+      expect shown.text_at("history.{at}.on") == "{2022 + at}-01-01"
+      expect shown.text_at("history.{at}.event") == event
+    }
+  })
+}
+
 // ## Meetings
 
 test "a meeting goes by the bylaws and the standing of its cutoff date, and not of its own day" {

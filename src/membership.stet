@@ -8,6 +8,17 @@ pub data ClassChange { effective_on: Date, class_id: Int? }
 pub ClassChange is Json { writes_null = true }
 pub ClassChange is Row
 
+// One knitter's changes, oldest first. No two are on the same day.
+pub type Timeline = List<ClassChange>
+  where every at in 1..it.size { it[at - 1].effective_on < it[at].effective_on }
+
+// The table's primary key keeps two changes off one day, so the timeline's guard doesn't fail.
+pub fn in_date_order(changes: [ClassChange]) -> Timeline {
+  claim is_permutation(result, changes)
+
+  changes.sorted_by(change => change.effective_on)
+}
+
 // Returns the class that they're in, or none if they aren't a member on that day.
 pub fn class_on(changes: [ClassChange], day: Date) -> Int? {
   claim if changes.all(change => day < change.effective_on) {

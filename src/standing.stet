@@ -2,15 +2,14 @@
 import json { Json }
 import time { Date }
 import ./continuity { Continuity, Settled }
-import ./membership { ClassChange }
+import ./membership { Timeline }
 import ./rules { Bylaws }
 import ./terms { Term }
 
-// `changes` is in order of date.
 pub data Knitter {
   id: Int,
   name: Text,
-  changes: List<ClassChange>,
+  changes: Timeline,
   settled: Settled,
   terms: List<Term> = [],
 }

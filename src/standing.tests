@@ -1,3 +1,4 @@
+import ./membership { ClassChange }
 import ./samples { date, with_grace }
 
 // ## A model that lives through one day at a time
@@ -129,12 +130,7 @@ test "every day's report agrees with the model" (
   for (year, offset, grace) in graces { grace_from[day_at(year, offset)] = grace }
 
   changes = classes.map((effective_on, class_id) => ClassChange { effective_on, class_id })
-  knitter = Knitter {
-    id: 1,
-    name: "Anu",
-    changes: changes.sorted_by(it => it.effective_on),
-    settled,
-  }
+  knitter = Knitter { id: 1, name: "Anu", changes: membership.in_date_order(changes), settled }
 
   all_bylaws = grace_from.map((effective_on, grace) => with_grace(effective_on, grace.days))
 
