@@ -1,6 +1,8 @@
 // Who may vote or hold office at a meeting, and how many voters have to attend.
 import json { Json }
 import time { Date }
+import ./continuity
+import ./membership
 import ./rules { Bylaws, OfficeRules, Qualification }
 import ./standing { Knitter, Standing }
 import ./terms { Term }
@@ -26,6 +28,7 @@ data Assessed { id: Int, name: Text, terms: List<Term>, standing: Standing? }
 fn assess(knitters: [Knitter], all_bylaws: [Bylaws], cutoff: Date) -> List<Assessed> {
   claim result.size == knitters.size and every at, knitter in knitters {
     result[at].id == knitter.id
+      and result[at].name == knitter.name
       and result[at].terms == knitter.terms
       and result[at].standing == knitter.standing_on(all_bylaws, cutoff)
   }
@@ -42,6 +45,27 @@ spec fn qualifies(one: Assessed, needed: Qualification) -> Bool {
   one.standing is some(found)
     and needed.class_ids.has(found.class_id)
     and found.continuous_years >= needed.min_years
+}
+
+// Everything that the roll says of this voter is true of this knitter.
+spec fn describes(voter: Voter, one: Assessed) -> Bool {
+  voter.member_id == one.id
+    and voter.name == one.name
+    and one.standing is some(found)
+    and voter.class_id == found.class_id
+    and voter.since == found.since
+    and voter.continuous_years == found.continuous_years
+}
+
+spec fn are_right_voters(voters: [Voter], everyone: [Assessed], needed: Qualification) -> Bool {
+  voting = everyone.filter(one => qualifies(one, needed))
+  voters.size == voting.size and every at, voter in voters { describes(voter, voting[at]) }
+}
+
+// These candidates are exactly these knitters, each under their own name.
+spec fn lists(candidates: [Candidate], wanted: [Assessed]) -> Bool {
+  candidates.map(candidate => candidate.member_id) == wanted.map(one => one.id)
+    and candidates.map(candidate => candidate.name) == wanted.map(one => one.name)
 }
 
 spec fn is_at_limit(one: Assessed, office: OfficeRules, new_start: Date) -> Bool {
@@ -62,8 +86,8 @@ spec fn is_right_slate(
     one => qualifies(one, office.holders) and not is_at_limit(one, office, new_start)
   )
   slate.office_id == office.office_id
-    and slate.barred.map(candidate => candidate.member_id) == at_limit.map(one => one.id)
-    and slate.eligible.map(candidate => candidate.member_id) == others.map(one => one.id)
+    and lists(slate.barred, at_limit)
+    and lists(slate.eligible, others)
 }
 
 // Returns none if no bylaws are in force on the cutoff date. `new_start` is the day on which those
@@ -71,9 +95,8 @@ spec fn is_right_slate(
 pub fn draw_up(knitters: [Knitter], all_bylaws: [Bylaws], cutoff: Date, new_start: Date) -> Roll? {
   claim (result is none) == (rules.in_force(all_bylaws, cutoff) is none)
   claim if result is some(drawn) and rules.in_force(all_bylaws, cutoff) is some(bylaws) {
-    voting = assess(knitters, all_bylaws, cutoff).filter(one => qualifies(one, bylaws.rules.voting))
     drawn.bylaws_id == bylaws.id
-      and drawn.voters.map(voter => voter.member_id) == voting.map(one => one.id)
+      and are_right_voters(drawn.voters, assess(knitters, all_bylaws, cutoff), bylaws.rules.voting)
       and drawn.required_attendance == bylaws.rules.quorum.required_attendance(drawn.voters.size)
   }
 
@@ -81,6 +104,20 @@ pub fn draw_up(knitters: [Knitter], all_bylaws: [Bylaws], cutoff: Date, new_star
     everyone = assess(knitters, all_bylaws, cutoff)
     drawn.offices.size == bylaws.rules.offices.size and every at, office in bylaws.rules.offices {
       is_right_slate(drawn.offices[at], office, everyone, new_start)
+    }
+  }
+
+  // Nobody is shown with years that reach back across a lapse, or from before they last joined.
+  claim if result is some(drawn) {
+    every voter in drawn.voters {
+      any knitter in knitters {
+        knitter.id == voter.member_id
+          and knitter.name == voter.name
+          and membership.joined_on(knitter.changes, cutoff) is some(joined)
+          and joined <= voter.since
+          and continuity.is_unbroken(knitter.settled, all_bylaws, voter.since, cutoff)
+          and voter.continuous_years == continuity.whole_years(voter.since, cutoff)
+      }
     }
   }
 
@@ -96,6 +133,8 @@ pub fn draw_up(knitters: [Knitter], all_bylaws: [Bylaws], cutoff: Date, new_star
 }
 
 fn voters_among(everyone: [Assessed], needed: Qualification) -> List<Voter> {
+  claim are_right_voters(result, everyone, needed)
+
   var voters = List<Voter>()
   for one in everyone {
     found = one.standing else continue

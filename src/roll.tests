@@ -1,6 +1,6 @@
 import ./membership { ClassChange }
 import ./rules { Rules, TermLimit }
-import ./samples { date, usual_rules }
+import ./samples { date, usual_rules, with_grace }
 
 // They joined on this day, and paid each year to 2026 in advance.
 fn paid_up(id: Int, class_id: Int, joined_on: Str) -> Knitter {
@@ -37,6 +37,17 @@ test "the roll goes by class, years and standing on the cutoff date" {
   expect voter_ids(drawn_on(knitters, all_bylaws, "2027-01-31")) == [1, 2, 4]
   expect voter_ids(drawn_on(knitters, all_bylaws, "2027-02-01")) == []
   expect drawn_on(knitters, all_bylaws, "2019-12-31") is none
+}
+
+test "a voter is shown with the class of the cutoff date, and the years since being reinstated" {
+  var knitter = paid_up(7, 2, "2023-01-01")
+  knitter.changes.push(ClassChange { effective_on: date("2025-06-01"), class_id: 1 })
+  knitter.changes.push(ClassChange { effective_on: date("2026-06-02"), class_id: 2 })
+  knitter.settled[2024] = date("2024-02-01")
+  drawn = drawn_on([knitter], [with_grace(date("2020-01-01"), 30)], "2026-06-01")
+  since = date("2024-02-01")
+  expect (drawn else panic("bylaws are in force")).voters
+    == [Voter { member_id: 7, name: "knitter 7", class_id: 1, since, continuous_years: 2 }]
 }
 
 test "a candidate is barred at the limit, and only from that office" {
