@@ -47,6 +47,34 @@ pub spec fn is_unbroken(settled: Settled, all_bylaws: [Bylaws], start: Date, day
     and every year in start.year + 1..day.year + 1 { not is_missed(settled, all_bylaws, year, day) }
 }
 
+// They were in good standing as this year began, since they had joined and settled the last one.
+spec fn is_carried_into(settled: Settled, joined: Date, year: time.Year) -> Bool {
+  joined.year < year and settled.get(year - 1) is some(settled_on) and settled_on.year < year
+}
+
+// Someone who has been a member since `joined` lapses on this day.
+pub spec fn lapses_on(settled: Settled, all_bylaws: [Bylaws], joined: Date, on: Date) -> Bool {
+  is_carried_into(settled, joined, on.year)
+    and on == lapse_day(all_bylaws, on.year)
+    and is_missed(settled, all_bylaws, on.year, on)
+}
+
+// Their standing begins on this day, for the first time or after a lapse.
+pub spec fn begins_on(settled: Settled, all_bylaws: [Bylaws], joined: Date, on: Date) -> Bool {
+  settled.get(on.year) is some(settled_on)
+    and on == max(settled_on, max(joined, due_day(on.year)))
+    and (not is_carried_into(settled, joined, on.year)
+      or is_missed(settled, all_bylaws, on.year, on))
+}
+
+// Each stretch lasts at least a day, and none begins before the last has ended.
+pub spec fn is_in_order(earlier: [Broken], since: Date?) -> Bool {
+  every at, broken in earlier {
+    next = if at + 1 < earlier.size { some(earlier[at + 1].since) } else { since }
+    broken.since < broken.lapsed_on and if next is some(start) { broken.lapsed_on <= start }
+  }
+}
+
 // Follows someone who has been a member on every day from `joined` to `day`.
 pub fn follow(settled: Settled, all_bylaws: [Bylaws], joined: Date, day: Date) -> Continuity {
   // Their standing runs from the earliest day since which it's unbroken.
@@ -67,6 +95,19 @@ pub fn follow(settled: Settled, all_bylaws: [Bylaws], joined: Date, day: Date) -
     }
   }
 
+  // It has every lapse and every beginning up to that day, in order, and no others.
+  claim every on: Date {
+    (any broken in result.earlier { broken.lapsed_on == on })
+      == (on <= day and lapses_on(settled, all_bylaws, joined, on))
+  }
+
+  claim every on: Date {
+    (result.since == on or any broken in result.earlier { broken.since == on })
+      == (on <= day and begins_on(settled, all_bylaws, joined, on))
+  }
+
+  claim is_in_order(result.earlier, result.since)
+
   var earlier = List<Broken>(), since: Date? = none
   for year in joined.year..day.year + 1 {
     invariant if since is some(first) {
@@ -79,6 +120,33 @@ pub fn follow(settled: Settled, all_bylaws: [Bylaws], joined: Date, day: Date) -
     invariant every start: Date {
       if joined <= start and start.year < year and is_unbroken(settled, all_bylaws, start, day) {
         since is some(first) and first <= start
+      }
+    }
+
+    invariant if year <= day.year {
+      (since is not none) == is_carried_into(settled, joined, year)
+    }
+
+    invariant is_in_order(earlier, since)
+    invariant every broken in earlier {
+      broken.lapsed_on.year < year
+        and broken.lapsed_on <= day
+        and lapses_on(settled, all_bylaws, joined, broken.lapsed_on)
+        and broken.since.year < year
+        and broken.since <= day
+        and begins_on(settled, all_bylaws, joined, broken.since)
+    }
+
+    invariant if since is some(first) { begins_on(settled, all_bylaws, joined, first) }
+    invariant every on: Date {
+      if on.year < year and on <= day and lapses_on(settled, all_bylaws, joined, on) {
+        any broken in earlier { broken.lapsed_on == on }
+      }
+    }
+
+    invariant every on: Date {
+      if on.year < year and on <= day and begins_on(settled, all_bylaws, joined, on) {
+        since == on or any broken in earlier { broken.since == on }
       }
     }
 
