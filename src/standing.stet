@@ -1,7 +1,8 @@
 // A knitter's standing on a day, and how it came about.
 import json { Json }
 import time { Date }
-import ./continuity { Continuity, Settled }
+import ./continuity { Settled }
+import ./history { Event }
 import ./membership { Timeline }
 import ./rules { Bylaws }
 import ./terms { Term }
@@ -43,8 +44,6 @@ pub fn Knitter.standing_on(self, all_bylaws: [Bylaws], day: Date) -> Standing? {
 
 // Someone who's `unpaid` has joined, but their standing has never begun.
 pub type Status = good | in_grace | lapsed | unpaid | not_a_member
-pub type EventKind = joined | standing_began | lapsed | reinstated | left
-pub data Event { on: Date, event: EventKind }
 
 pub data Report {
   member_id: Int,
@@ -62,9 +61,9 @@ pub Report is Json { writes_null = true }
 
 pub fn Knitter.report(self, all_bylaws: [Bylaws], day: Date) -> Report {
   standing = @standing_on(all_bylaws, day)
-  history = @history(all_bylaws, day)
+  events = history.up_to(@changes, @settled, all_bylaws, day)
   is_settled = @settled.get(day.year) is some(settled_on) and settled_on <= day
-  status: Status = match history.last()?.event {
+  status: Status = match events.last()?.event {
     some(:standing_began) | some(:reinstated) => if is_settled { :good } else { :in_grace }
     some(:lapsed) => :lapsed
     some(:joined) => :unpaid
@@ -84,37 +83,6 @@ pub fn Knitter.report(self, all_bylaws: [Bylaws], day: Date) -> Report {
     } else {
       none
     },
-    history,
+    history: events,
   }
-}
-
-fn Knitter.history(self, all_bylaws: [Bylaws], day: Date) -> List<Event> {
-  var events = List<Event>()
-  for change in @changes {
-    if change.class_id is not none or change.effective_on > day { continue }
-    last_day = change.effective_on.plus_days(-1) else continue
-    joined = membership.joined_on(@changes, last_day) else continue
-    events.append(events_of(joined, continuity.follow(@settled, all_bylaws, joined, last_day)))
-    events.push(Event { on: change.effective_on, event: :left })
-  }
-
-  if membership.joined_on(@changes, day) is some(joined) {
-    events.append(events_of(joined, continuity.follow(@settled, all_bylaws, joined, day)))
-  }
-
-  events
-}
-
-// The events of one membership.
-fn events_of(joined: Date, followed: Continuity) -> List<Event> {
-  var events: List<Event> = [Event { on: joined, event: :joined }]
-  var beginning = EventKind.standing_began
-  for broken in followed.earlier {
-    events.push(Event { on: broken.since, event: beginning })
-    events.push(Event { on: broken.lapsed_on, event: :lapsed })
-    beginning = :reinstated
-  }
-
-  if followed.since is some(since) { events.push(Event { on: since, event: beginning }) }
-  events
 }

@@ -1,3 +1,4 @@
+import ./history { EventKind }
 import ./membership { ClassChange }
 import ./samples { date, with_grace }
 
