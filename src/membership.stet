@@ -72,3 +72,10 @@ fn last_left(changes: [ClassChange], day: Date) -> Date? {
     .filter(change => change.class_id is none and change.effective_on <= day)
     .max_by(change => change.effective_on)?.effective_on
 }
+
+// They were a member the day before, and from this day they aren't.
+pub spec fn leaves_on(changes: [ClassChange], on: Date) -> Bool {
+  on.plus_days(-1) is some(eve)
+    and joined_on(changes, eve) is not none
+    and any change in changes { change.class_id is none and change.effective_on == on }
+}
