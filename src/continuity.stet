@@ -30,13 +30,19 @@ pub fn lapse_day(all_bylaws: [Bylaws], year: time.Year) -> Date {
   due_day(year).plus_days(grace_days + 1) else panic("a grace period ends within its year")
 }
 
+pub fn last_day_of_grace(all_bylaws: [Bylaws], year: time.Year) -> Date {
+  claim every on: Date { (on <= result) == (on < lapse_day(all_bylaws, year)) }
+
+  lapse_day(all_bylaws, year).plus_days(-1) else panic("nobody lapses on 1 January")
+}
+
 // By `day` this year's grace period is over, and it wasn't paid or waived within it.
 pub spec fn is_missed(settled: Settled, all_bylaws: [Bylaws], year: time.Year, day: Date) -> Bool {
   lapse = lapse_day(all_bylaws, year)
   lapse <= day and not (settled.get(year) is some(settled_on) and settled_on < lapse)
 }
 
-spec fn is_paid_up(settled: Settled, day: Date) -> Bool {
+pub spec fn is_paid_up(settled: Settled, day: Date) -> Bool {
   settled.get(day.year) is some(settled_on) and settled_on <= day
 }
 
@@ -67,8 +73,13 @@ pub spec fn begins_on(settled: Settled, all_bylaws: [Bylaws], joined: Date, on: 
       or is_missed(settled, all_bylaws, on.year, on))
 }
 
+// They've been paid up on some day from `joined` to `day`.
+pub spec fn has_stood(settled: Settled, joined: Date, day: Date) -> Bool {
+  any on: Date { joined <= on <= day and is_paid_up(settled, on) }
+}
+
 // Each stretch lasts at least a day, and none begins before the last has ended.
-pub spec fn is_in_order(earlier: [Broken], since: Date?) -> Bool {
+spec fn is_in_order(earlier: [Broken], since: Date?) -> Bool {
   every at, broken in earlier {
     next = if at + 1 < earlier.size { some(earlier[at + 1].since) } else { since }
     broken.since < broken.lapsed_on and if next is some(start) { broken.lapsed_on <= start }
@@ -107,6 +118,7 @@ pub fn follow(settled: Settled, all_bylaws: [Bylaws], joined: Date, day: Date) -
   }
 
   claim is_in_order(result.earlier, result.since)
+  claim (result.since is not none or result.earlier.size > 0) == has_stood(settled, joined, day)
 
   var earlier = List<Broken>(), since: Date? = none
   for year in joined.year..day.year + 1 {

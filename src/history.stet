@@ -2,7 +2,7 @@
 part proofs/history
 
 import time { Date }
-import ./continuity { Settled }
+import ./continuity { Continuity, Settled }
 import ./membership { Timeline }
 import ./rules { Bylaws }
 
@@ -60,7 +60,7 @@ spec fn happened(changes: Timeline, settled: Settled, all_bylaws: [Bylaws], even
 }
 
 // It has all that had happened by `day`, in order, and nothing else.
-spec fn is_history(
+pub spec fn is_history(
   events: [Event],
   changes: Timeline,
   settled: Settled,
@@ -76,10 +76,24 @@ spec fn is_history(
     }
 }
 
+// A membership's last event is the start of their standing, or else says why they have none.
+spec fn is_latest(event: Event, followed: Continuity) -> Bool {
+  match followed.since {
+    some(since) => is_beginning(event.event) and event.on == since
+    none => event.event == if followed.earlier.is_empty() { :joined } else { :lapsed }
+  }
+}
+
 // ## Working it out
 
 pub fn up_to(changes: Timeline, settled: Settled, all_bylaws: [Bylaws], day: Date) -> List<Event> {
   claim is_history(result, changes, settled, all_bylaws, day)
+  claim if membership.joined_on(changes, day) is some(joined) {
+    result.last() is some(last)
+      and is_latest(last, continuity.follow(settled, all_bylaws, joined, day))
+  } else {
+    result.last()?.event is none | some(:left)
+  }
 
   var events = List<Event>()
   spec var left_on: Date? = none
@@ -107,6 +121,8 @@ pub fn up_to(changes: Timeline, settled: Settled, all_bylaws: [Bylaws], day: Dat
 // The events of someone who has been a member on every day from `joined` to `day`.
 fn of_membership(settled: Settled, all_bylaws: [Bylaws], joined: Date, day: Date) -> List<Event> {
   claim if joined <= day { is_membership(result, settled, all_bylaws, joined, day) }
+  claim result.last() is some(last)
+    and is_latest(last, continuity.follow(settled, all_bylaws, joined, day))
 
   followed = continuity.follow(settled, all_bylaws, joined, day)
   var events: List<Event> = [Event { on: joined, event: :joined }]
@@ -138,7 +154,6 @@ fn of_membership(settled: Settled, all_bylaws: [Bylaws], joined: Date, day: Date
   }
 
   if followed.since is some(since) { events.push(Event { on: since, event: beginning }) }
-  prove lists(events, Event { on: joined, event: :joined })
   prove every on: Date {
     if on <= day and continuity.lapses_on(settled, all_bylaws, joined, on) {
       lists(events, Event { on, event: :lapsed })

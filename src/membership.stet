@@ -79,3 +79,12 @@ pub spec fn leaves_on(changes: [ClassChange], on: Date) -> Bool {
     and joined_on(changes, eve) is not none
     and any change in changes { change.class_id is none and change.effective_on == on }
 }
+
+// Someone has a class exactly while they hold a membership.
+pub proof fn has_class_while_joined(changes: Timeline, day: Date) {
+  claim (class_on(changes, day) is none) == (joined_on(changes, day) is none)
+
+  prove every i in 0..changes.size {
+    every j in 0..i { changes[j].effective_on < changes[i].effective_on }
+  }
+}

@@ -60,6 +60,34 @@ pub data Report {
 pub Report is Json { writes_null = true }
 
 pub fn Knitter.report(self, all_bylaws: [Bylaws], day: Date) -> Report {
+  claim result.member_id == @id and result.name == @name and result.on == day
+  claim result.class_id == membership.class_on(@changes, day)
+  claim history.is_history(result.history, @changes, @settled, all_bylaws, day)
+
+  // The status is read from the history, and a roll goes by the standing. They never disagree.
+  claim if @standing_on(all_bylaws, day) is some(found) {
+    result.status == (if continuity.is_paid_up(@settled, day) { :good } else { :in_grace })
+      and result.since == found.since
+      and result.continuous_years == found.continuous_years
+      and result.history.last()?.on == found.since
+  } else {
+    result.since is none
+      and result.continuous_years == 0
+      and result.status == match membership.joined_on(@changes, day) {
+        some(joined) => if continuity.has_stood(@settled, joined, day) { :lapsed } else { :unpaid }
+        none => :not_a_member
+      }
+  }
+
+  claim (result.status is :not_a_member) == (result.class_id is none)
+
+  // Nobody is given a deadline that has passed, or one on which paying would be too late.
+  claim (result.grace_ends_on is not none) == (result.status is :in_grace)
+  claim if result.grace_ends_on is some(last_day) {
+    day <= last_day and last_day == continuity.last_day_of_grace(all_bylaws, day.year)
+  }
+
+  proof membership.has_class_while_joined(@changes, day)
   standing = @standing_on(all_bylaws, day)
   events = history.up_to(@changes, @settled, all_bylaws, day)
   is_settled = @settled.get(day.year) is some(settled_on) and settled_on <= day
@@ -79,7 +107,7 @@ pub fn Knitter.report(self, all_bylaws: [Bylaws], day: Date) -> Report {
     since: standing?.since,
     continuous_years: standing?.continuous_years else 0,
     grace_ends_on: if status is :in_grace {
-      continuity.lapse_day(all_bylaws, day.year).plus_days(-1)
+      continuity.last_day_of_grace(all_bylaws, day.year)
     } else {
       none
     },
