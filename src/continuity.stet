@@ -192,3 +192,20 @@ pub fn whole_years(since: Date, day: Date) -> Int {
   is_short = day.month < since.month or (day.month == since.month and day.day < since.day)
   day.year - since.year - if is_short { 1 } else { 0 }
 }
+
+// A lapse is just when yesterday's standing doesn't carry on into today.
+pub proof fn overnight(settled: Settled, all_bylaws: [Bylaws], joined: Date, eve: Date, on: Date) {
+  require every other: Date { (other <= eve) == (other < on) }
+
+  spec before = follow(settled, all_bylaws, joined, eve).since
+  spec after = follow(settled, all_bylaws, joined, on).since
+  claim lapses_on(settled, all_bylaws, joined, on) == (before is not none and after != before)
+  claim begins_on(settled, all_bylaws, joined, on) == (after == on)
+
+  if lapses_on(settled, all_bylaws, joined, on) {
+    prove is_unbroken(settled, all_bylaws, Date { year: on.year - 1, month: 12, day: 31 }, eve)
+  } else if before is some(since) {
+    prove is_unbroken(settled, all_bylaws, since, on)
+    prove after is some(first) and is_unbroken(settled, all_bylaws, first, eve)
+  }
+}

@@ -53,7 +53,12 @@ spec fn happened_since(settled: Settled, all_bylaws: [Bylaws], joined: Date, eve
   }
 }
 
-spec fn happened(changes: Timeline, settled: Settled, all_bylaws: [Bylaws], event: Event) -> Bool {
+pub spec fn happened(
+  changes: Timeline,
+  settled: Settled,
+  all_bylaws: [Bylaws],
+  event: Event,
+) -> Bool {
   if event.event is :left { return membership.leaves_on(changes, event.on) }
   membership.joined_on(changes, event.on) is some(joined)
     and happened_since(settled, all_bylaws, joined, event)

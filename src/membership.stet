@@ -88,3 +88,16 @@ pub proof fn has_class_while_joined(changes: Timeline, day: Date) {
     every j in 0..i { changes[j].effective_on < changes[i].effective_on }
   }
 }
+
+// From one day to the next, a membership carries on, ends, or begins on the second day.
+pub proof fn overnight(changes: [ClassChange], eve: Date, on: Date) {
+  require every other: Date { (other <= eve) == (other < on) }
+  claim if joined_on(changes, on) is some(joined) { joined == (joined_on(changes, eve) else on) }
+
+  prove if joined_on(changes, on) is not none {
+    every change in changes {
+      is_current(changes, change, eve)
+        == (is_current(changes, change, on) and change.effective_on < on)
+    }
+  }
+}
