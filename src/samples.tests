@@ -16,3 +16,29 @@ pub fn usual_rules() -> Rules {
 pub fn with_grace(effective_on: Date, grace_days: rules.GraceDays) -> Bylaws {
   Bylaws { id: 1, effective_on, rules: Rules { ..usual_rules(), grace_days } }
 }
+
+// A few days of each year, so that payments, deadlines and departures often fall together.
+pub table Offset | days: Int {
+  year_before    | -1
+  new_year       | 0
+  second         | 1
+  end_of_january | 30
+  february       | 31
+  leap_day       | 59
+  march          | 60
+  year_end       | 364
+  year_after     | 370
+}
+
+pub table Grace | days: rules.GraceDays {
+  nothing       | 0
+  january       | 30
+  two_months    | 59
+  longest       | 363
+}
+
+pub type YearIndex = Int where 0 <= it <= 3
+
+pub fn day_at(year: YearIndex, offset: Offset) -> Date {
+  Date { year: 2024 + year, month: 1, day: 1 }.plus_days(offset.days) else panic("it's near 2024")
+}
