@@ -5,6 +5,7 @@ import server/db { Schema }
 import server/request_search
 import server/scenarios { anonymous, day, kill, start, wait }
 import server/test_db
+import ./drawn_guild { DrawnGuild }
 import ./rules { OfficeRules, Qualification, Quorum, Rules, TermLimit }
 import ./samples { usual_rules }
 import ./scene { Guild, add_officer, admin, bylaws_body, created, names }
@@ -485,6 +486,19 @@ test "the database itself refuses to change a certificate or its meeting" {
     }
 
     expect guild.secretary.get("/meetings/{id}").body == certified.body
+  })
+}
+
+// ## Drawn records
+
+test "the server agrees with records on paper, whatever order they're corrected in" (seed: u32) {
+  set_time_limit(2m)
+  with_server(() => {
+    var drawn = DrawnGuild(seed)
+    for _ in 0..4 {
+      for _ in 0..15 { drawn.take_a_step() }
+      drawn.compare_standings()
+    }
   })
 }
 
