@@ -3,28 +3,37 @@
 import json
 import random { Rng }
 import time { Date }
-import ./paper_records { Dues, Records }
-import ./rules { Bylaws, Rules }
-import ./samples { Grace, Offset, date, day_at, usual_rules }
+import server/scenarios { Reply }
+import ./paper_records { Dues, Meeting, Records, Tenure }
+import ./roll { Roll }
+import ./rules { Bylaws, OfficeRules, Qualification, Quorum, Rules, TermLimit }
+import ./samples { Grace, Offset, date, day_at }
 import ./scene { Guild, bylaws_body, created }
 
 // The weights leave most years settled, so that standing often lasts long enough to matter.
-table Step      | weight: F64 {
-  set_class     | 3.0
-  remove_class  | 1.0
-  rename        | 1.0
-  settle        | 10.0
-  void          | 1.0
-  add_bylaws    | 2.0
-  remove_bylaws | 0.5
+table Step       | weight: F64 {
+  set_class      | 3.0
+  remove_class   | 1.0
+  rename         | 1.0
+  settle         | 10.0
+  void           | 1.0
+  add_bylaws     | 2.0
+  remove_bylaws  | 0.5
+  add_term       | 8.0
+  move_end       | 1.5
+  remove_term    | 0.5
+  add_meeting    | 2.0
+  remove_meeting | 0.5
+  certify        | 1.0
 }
 
 pub type DrawnGuild { guild: Guild, rng: Rng, records: Records = Records {} }
 
-// It has three knitters and two classes.
+// It has three knitters, two classes and two offices.
 pub fn DrawnGuild.new(seed: u32) -> DrawnGuild {
   var drawn = DrawnGuild { guild: Guild(), rng: random.new(seed) }
   for name in ["full", "apprentice"] { _ = drawn.guild.add_class(name) }
+  for name in ["chair", "board"] { _ = drawn.guild.add_office(name) }
   for name in ["Liis", "Anu", "Eha"] {
     (class_id, joined_on) = (drawn.any_class(), day_at(0, drawn.any_of(Offset.all)))
     id = drawn.guild.add_member(name, class_id, "{joined_on}")
@@ -46,7 +55,32 @@ fn DrawnGuild.any_class(edit self) -> Int { @rng.between(1, 2) }
 fn DrawnGuild.any_day(edit self) -> Date { day_at(@rng.below(4), @any_of(Offset.all)) }
 
 fn DrawnGuild.any_rules(edit self) -> Rules {
-  Rules { ..usual_rules(), grace_days: @any_of(Grace.all).days }
+  quorum = Quorum {
+    comparison: @any_of([rules.Comparison.at_least, :more_than]),
+    numerator: @rng.between(1, 2),
+    denominator: @rng.between(3, 4),
+    minimum: @any_of([1, 1, 1, 2]),
+  }
+
+  var offices = List<OfficeRules>()
+  for office_id in @rng.sample([1, 2], @any_of([1, 2, 2])) {
+    limit = TermLimit { max_terms: @rng.between(1, 2), break_days: @any_of([1, 30, 365, 700]) }
+    term_limit = if @rng.chance(0.8) { some(limit) } else { none }
+    offices.push(OfficeRules { office_id, holders: @any_qualification(), term_limit })
+  }
+
+  Rules { grace_days: @any_of(Grace.all).days, voting: @any_qualification(), quorum, offices }
+}
+
+fn DrawnGuild.any_qualification(edit self) -> Qualification {
+  Qualification {
+    class_ids: @rng.sample([1, 2], @any_of([1, 2, 2])),
+    min_years: @any_of([0, 0, 1]),
+  }
+}
+
+fn DrawnGuild.on_or_after(edit self, day: Date) -> Date {
+  day.plus_days(@any_of([0, 29, 30, 364])) else panic("it's near 2024")
 }
 
 // ## Recording
@@ -63,6 +97,12 @@ pub fn DrawnGuild.take_a_step(edit self) {
     :void => @void()
     :add_bylaws => @add_bylaws()
     :remove_bylaws => @remove_bylaws()
+    :add_term => @add_term()
+    :move_end => @move_end()
+    :remove_term => @remove_term()
+    :add_meeting => @add_meeting()
+    :remove_meeting => @remove_meeting()
+    :certify => @certify()
   }
 }
 
@@ -127,8 +167,76 @@ fn DrawnGuild.add_bylaws(edit self) {
 
 fn DrawnGuild.remove_bylaws(edit self) {
   id = @rng.choice(@records.bylaws.keys()) else return
-  expect @guild.secretary.delete("/bylaws/{id}").status() == 204
-  _ = @records.bylaws.swap_remove(id)
+  reply = @guild.secretary.delete("/bylaws/{id}")
+  if @records.meetings.any((_, meeting) => meeting.certified?.bylaws_id == id) {
+    expect reply.text_at("code") == "certified"
+  } else {
+    expect reply.status() == 204
+    _ = @records.bylaws.swap_remove(id)
+  }
+}
+
+fn DrawnGuild.add_term(edit self) {
+  (member_id, office_id, starts_on) = (@any_member(), @rng.between(1, 2), @any_day())
+  term = Tenure { member_id, office_id, starts_on, ends_on: @on_or_after(starts_on) }
+  reply = @guild.add_term(member_id, office_id, "{starts_on}", "{term.ends_on}")
+  if @records.overlaps(term, none) {
+    expect reply.status() == 409
+  } else {
+    @records.terms[created(reply)] = term
+  }
+}
+
+fn DrawnGuild.move_end(edit self) {
+  id = @rng.choice(@records.terms.keys()) else return
+  var term = @records.terms[id]
+  term.ends_on = @on_or_after(term.starts_on)
+  reply = @guild.secretary.patch("/terms/{id}", json.object().put("ends_on", term.ends_on).finish())
+  if @records.overlaps(term, id) {
+    expect reply.status() == 409
+  } else {
+    expect reply.status() == 200
+    @records.terms[id] = term
+  }
+}
+
+fn DrawnGuild.remove_term(edit self) {
+  id = @rng.choice(@records.terms.keys()) else return
+  expect @guild.secretary.delete("/terms/{id}").status() == 204
+  _ = @records.terms.swap_remove(id)
+}
+
+fn DrawnGuild.add_meeting(edit self) {
+  cutoff_on = @any_day()
+  held_on = @on_or_after(cutoff_on)
+  var body = json.object().put("title", "Kevad").put("cutoff_on", cutoff_on).put("held_on", held_on)
+  terms_start_on = @on_or_after(held_on)
+  if terms_start_on != held_on { body = body.put("terms_start_on", terms_start_on) }
+  id = created(@guild.secretary.post("/meetings", body.finish()))
+  @records.meetings[id] = Meeting { cutoff_on, terms_start_on }
+}
+
+fn DrawnGuild.remove_meeting(edit self) {
+  id = @rng.choice(@records.meetings.keys()) else return
+  reply = @guild.secretary.delete("/meetings/{id}")
+  if @records.meetings[id].certified is not none {
+    expect reply.text_at("code") == "certified"
+  } else {
+    expect reply.status() == 204
+    _ = @records.meetings.swap_remove(id)
+  }
+}
+
+fn DrawnGuild.certify(edit self) {
+  id = @rng.choice(@records.meetings.keys()) else return
+  reply = @guild.secretary.post("/meetings/{id}/certify", "")
+  if @records.meetings[id].cutoff_on > today() {
+    expect reply.text_at("code") == "before_cutoff"
+  } else {
+    expected = @records.roll(@records.meetings[id])
+    expect_roll(reply, expected)
+    @records.meetings[id].certified = expected
+  }
 }
 
 // ## Comparing
@@ -144,4 +252,21 @@ pub fn DrawnGuild.compare_standings(edit self) {
   expect first.json_at("items") == json.encode(expected[..2])
   second = @guild.treasurer.get("/standings?on={day}&after={first.text_at("next")}")
   expect second.json_at("items") == json.encode(expected[2..])
+}
+
+pub fn DrawnGuild.compare_meetings(self) {
+  for id, meeting in @records.meetings {
+    reply = @guild.treasurer.get("/meetings/{id}")
+    expect_roll(reply, @records.roll(meeting))
+    if reply.status() == 200 {
+      expect (reply.json_at("certified_at") == "null") == (meeting.certified is none)
+    }
+  }
+}
+
+fn expect_roll(reply: Reply, expected: Roll?) {
+  match expected {
+    some(drawn) => { expect reply.json_at("roll") == json.encode(drawn) }
+    none => { expect reply.text_at("code") == "no_bylaws" }
+  }
 }

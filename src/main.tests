@@ -496,8 +496,9 @@ test "the server agrees with records on paper, whatever order they're corrected 
   with_server(() => {
     var drawn = DrawnGuild(seed)
     for _ in 0..4 {
-      for _ in 0..15 { drawn.take_a_step() }
+      for _ in 0..25 { drawn.take_a_step() }
       drawn.compare_standings()
+      drawn.compare_meetings()
     }
   })
 }

@@ -3,12 +3,16 @@
 import time { Date }
 import ./day_by_day { Model }
 import ./membership { ClassChange }
-import ./rules { Bylaws }
+import ./roll { Candidate, Roll, Slate, Voter }
+import ./rules { Bylaws, OfficeRules, Qualification, Quorum }
 import ./samples
 import ./standing { Knitter, Report }
 
 // A payment or a waiver, which count alike.
 pub data Dues { member_id: Int, year: Int, settled_on: Date, is_void: Bool = false }
+
+pub data Tenure { member_id: Int, office_id: Int, starts_on: Date, ends_on: Date }
+pub data Meeting { cutoff_on: Date, terms_start_on: Date, certified: Roll? = none }
 
 // Each Map but `classes` goes by the id that the server gave.
 pub data Records {
@@ -16,6 +20,8 @@ pub data Records {
   classes: Map<(Int, Date), Int?> = Map(),
   dues: Map<Int, Dues> = Map(),
   bylaws: Map<Int, Bylaws> = Map(),
+  terms: Map<Int, Tenure> = Map(),
+  meetings: Map<Int, Meeting> = Map(),
 }
 
 pub fn Records.report(self, id: Int, day: Date) -> Report {
@@ -34,4 +40,91 @@ pub fn Records.report(self, id: Int, day: Date) -> Report {
   var model = Model {}
   for today in samples.date("2023-12-30").through(day) { model.live(knitter, all_bylaws, today) }
   model.report(knitter, day)
+}
+
+// Says whether this term would share a day with another. `id` is its own, if it has one.
+pub fn Records.overlaps(self, term: Tenure, id: Int?) -> Bool {
+  term.starts_on.through(term.ends_on).any(day => @terms.any((other_id, other) => {
+    id != other_id and other.covers(term.member_id, term.office_id, day)
+  }))
+}
+
+fn Tenure.covers(self, member_id: Int, office_id: Int, day: Date) -> Bool {
+  @member_id == member_id and @office_id == office_id and @starts_on <= day <= @ends_on
+}
+
+// Returns none if the meeting has no roll.
+pub fn Records.roll(self, meeting: Meeting) -> Roll? {
+  if meeting.certified is some(fixed) { return fixed }
+
+  adopted = @bylaws.values().filter(bylaws => bylaws.effective_on <= meeting.cutoff_on)
+  bylaws = try adopted.max_by(bylaws => bylaws.effective_on)
+  reports = @names.keys().map(id => @report(id, meeting.cutoff_on))
+  voters = qualified(reports, bylaws.rules.voting)
+  Roll {
+    bylaws_id: bylaws.id,
+    required_attendance: count_in(bylaws.rules.quorum, voters.size),
+    voters,
+    offices: bylaws.rules.offices.map(office => @slate(reports, office, meeting.terms_start_on)),
+  }
+}
+
+fn qualified(reports: [Report], needed: Qualification) -> List<Voter> {
+  reports.filter_map(report => {
+    (class_id, since) = (try report.class_id, try report.since)
+    if not needed.class_ids.has(class_id) or report.continuous_years < needed.min_years {
+      return none
+    }
+
+    Voter {
+      member_id: report.member_id,
+      name: report.name,
+      class_id,
+      since,
+      continuous_years: report.continuous_years,
+    }
+  })
+}
+
+// Lets people in one at a time, until there are enough.
+fn count_in(quorum: Quorum, roll_size: Int) -> Int {
+  var present = Int(quorum.minimum)
+  loop {
+    surplus = present * quorum.denominator - roll_size * quorum.numerator
+    if surplus > 0 or (surplus == 0 and quorum.comparison is :at_least) { return present }
+    present += 1
+  }
+}
+
+fn Records.slate(self, reports: [Report], office: OfficeRules, new_start: Date) -> Slate {
+  var slate = Slate { office_id: office.office_id, eligible: [], barred: [] }
+  for one in qualified(reports, office.holders) {
+    candidate = Candidate { member_id: one.member_id, name: one.name }
+    if office.term_limit is some(limit)
+        and @run(one.member_id, office.office_id, new_start, limit.break_days) >= limit.max_terms {
+      slate.barred.push(candidate)
+    } else {
+      slate.eligible.push(candidate)
+    }
+  }
+
+  slate
+}
+
+// Goes through the days before `new_start`, and counts the terms since the last break.
+fn Records.run(self, member_id: Int, office_id: Int, new_start: Date, break_days: Int) -> Int {
+  var count = 0, days_out = 0
+  terms = @terms.values()
+  for day in samples.date("2023-12-30").through(new_start) {
+    if day == new_start { break }
+    if terms.first_where(term => term.covers(member_id, office_id, day)) is some(term) {
+      days_out = 0
+      if day == term.starts_on { count += 1 }
+    } else {
+      days_out += 1
+      if days_out == break_days { count = 0 }
+    }
+  }
+
+  count
 }
