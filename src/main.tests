@@ -1,10 +1,12 @@
+import arrays
 import error
 import tasks
 import server/access_test { Customer }
 import server/db { Schema }
 import server/request_search
-import server/scenarios { anonymous, day, kill, start, wait }
+import server/scenarios { Reply, TestClient, anonymous, day, kill, start, wait }
 import server/test_db
+import server/two_worlds
 import ./drawn_guild { DrawnGuild }
 import ./rules { OfficeRules, Qualification, Quorum, Rules, TermLimit }
 import ./samples { usual_rules }
@@ -486,6 +488,57 @@ test "the database itself refuses to change a certificate or its meeting" {
     }
 
     expect guild.secretary.get("/meetings/{id}").body == certified.body
+  })
+}
+
+// ## Hardship is private
+
+// Settles 2027 three times over: in time, late, and by a mistake that's then voided.
+fn settle_three(guild: Guild, three: [Int; 3], settle: fn(Guild, Int, Str) -> Reply) -> Reply {
+  mistake = created(settle(guild, three[2], "2027-01-20"))
+  expect guild.treasurer.post("/dues/{mistake}/void", "").status() == 204
+  _ = created(settle(guild, three[1], "2027-02-10"))
+  settle(with_key(guild, guild.treasurer), three[0], "2027-01-20")
+}
+
+fn with_key(guild: Guild, sender: TestClient) -> Guild {
+  Guild { ..guild, treasurer: sender.with_header("idempotency-key", "k") }
+}
+
+// This finds each route by itself, and compares every reply and refusal byte for byte.
+test "only the treasurer can tell a waiver from a payment on the same day" {
+  set_time_limit(5m)
+  two_worlds.run(with_server, worlds => {
+    guild = Guild()
+    certified = set_up_meeting(guild)
+    three = arrays.map(["Liis", "Mall", "Õie"], name => guild.add_member(name, 1, "2026-01-01"))
+    for id in three { _ = created(guild.pay(id, 2026, "2026-01-01")) }
+
+    outsiders = [guild.secretary, admin(), anonymous()]
+    entry = created(
+      worlds.secretly_either(
+        owner: guild.treasurer,
+        outsiders: outsiders,
+        () => settle_three(guild, three, (by, id, on) => by.waive(id, 2027, on)),
+        () => settle_three(guild, three, (by, id, on) => by.pay(id, 2027, on)),
+      )
+    )
+
+    // The others repeat the treasurer's requests, with the same key, in case a refusal tells.
+    for other in outsiders {
+      _ = with_key(guild, other).waive(three[0], 2027, "2027-01-20")
+      _ = with_key(guild, other).pay(three[0], 2027, "2027-01-20")
+      _ = other.post("/dues/{entry}/void", "")
+    }
+
+    expect guild.secretary.post("/meetings/{certified}/certify", "").status() == 200
+    for other in outsiders { _ = other.delete("/bylaws/1") }
+
+    draft = guild.add_meeting("2027-01-25", "2027-03-15")
+    worlds.also_get(["/meetings/{draft}", "/standings?limit=3"])
+    for asked in ["2027-01-19", "2027-01-20", "2027-02-01", "2027-02-10", "2028-02-01"] {
+      worlds.also_get(["/standings?on={asked}"])
+    }
   })
 }
 
