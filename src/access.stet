@@ -25,6 +25,8 @@ pub check Secretary { pub caller: SignedIn<Text> }
 pub Secretary is verbs.Caller<Text> {
   checks = ["secretary"]
   fn admit(take by: SignedIn<Text>, _given: (), edit _tx: verbs.NoDatabase) -> Secretary {
+    claim succeeds == (by.role == Int(Role.secretary))
+
     if by.role != Int(Role.secretary) { fail error.forbidden("only the secretary may do that") }
     Secretary { caller: by }
   }
@@ -39,6 +41,8 @@ pub check Treasurer { pub caller: SignedIn<Text> }
 pub Treasurer is verbs.Caller<Text> {
   checks = ["treasurer"]
   fn admit(take by: SignedIn<Text>, _given: (), edit _tx: verbs.NoDatabase) -> Treasurer {
+    claim succeeds == (by.role == Int(Role.treasurer))
+
     if by.role != Int(Role.treasurer) { fail error.forbidden("only the treasurer may do that") }
     Treasurer { caller: by }
   }

@@ -18,6 +18,10 @@ import ./knitters
 import ./meetings
 import ./members
 import ./offices
+import ./roll
+
+// A new route can't work out a certified meeting's roll afresh, since only these two draw one up.
+claim never uses roll.draw_up except [meetings.show_meeting, meetings.certify]
 
 fn add_routes(edit router: http.Router<Text>) {
   accounts.add_routes(edit router)

@@ -80,7 +80,19 @@ fn Papers.certified(take meeting: Meeting, take certificate: Certificate) -> Pap
   Papers { meeting, certified_at: certificate.certified_at, roll: certificate.roll.value }
 }
 
+spec fn Papers.is_copy_of(self, certificate: Certificate) -> Bool {
+  @roll == certificate.roll.value and @certified_at == certificate.certified_at
+}
+
 fn show_meeting(_: SignedIn<Text>, edit tx: Tx, id: Int) -> Papers {
+  // A meeting that has a certificate is answered from it, and never from the records.
+  claim before draft_roll(_, _) { find_certificate(_, id) returned none }
+  claim if succeeds {
+    every find_certificate(_, _) returned found {
+      if found is some(certificate) { result.is_copy_of(certificate) }
+    }
+  }
+
   meeting = error.found(tx.find<Meeting>(access.meetings(), id))
   if find_certificate(edit tx, id) is some(certificate) {
     return Papers.certified(meeting, certificate)
@@ -90,6 +102,14 @@ fn show_meeting(_: SignedIn<Text>, edit tx: Tx, id: Int) -> Papers {
 }
 
 fn certify(secretary: Secretary, edit tx: Tx, id: Int) -> Papers {
+  // Certifying again draws up nothing, and returns the first certificate.
+  claim before draft_roll(_, _) { find_certificate(_, id) returned none }
+  claim if succeeds {
+    every find_certificate(_, _) returned found {
+      if found is some(certificate) { result.is_copy_of(certificate) }
+    }
+  }
+
   meeting = error.found(tx.find<Meeting>(access.meetings(), id))
   if find_certificate(edit tx, id) is some(certificate) {
     return Papers.certified(meeting, certificate)
@@ -109,6 +129,13 @@ fn certify(secretary: Secretary, edit tx: Tx, id: Int) -> Papers {
 
 // Works the roll out from the records as they are now.
 fn draft_roll(edit tx: Tx, meeting: Meeting) -> Roll {
+  // It goes by the cutoff date, and not by today or the day of the meeting.
+  claim before roll.draw_up(_, _, cutoff, new_start) {
+    cutoff == meeting.cutoff_on and new_start == meeting.terms_start_on
+  }
+
+  claim if succeeds { last roll.draw_up returned drawn and drawn == result }
+
   everyone = tx.all<Member>("select * from {access.members()} order by id")
   all_bylaws = bylaws.load(edit tx)
   roll.draw_up(
