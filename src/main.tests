@@ -462,6 +462,30 @@ test "certifying twice at once, while a payment is voided, gives one whole roll"
   })
 }
 
+test "when a meeting is certified while it or its bylaws are deleted, just one of those is done" {
+  (path, too_late) = each(("/meetings/1", 404), ("/bylaws/1", 409))
+  with_server(() => {
+    guild = Guild()
+    id = set_up_meeting(guild)
+    replies = simulate(only: [], () => tasks.map_index(2, i => {
+      if i == 0 {
+        guild.secretary.post("/meetings/{id}/certify", "")
+      } else {
+        guild.secretary.delete(path)
+      }
+    }))
+
+    (certifying, deleting) = (replies[0], replies[1])
+    if certifying.status() == 200 {
+      expect deleting.text_at("code") == "certified"
+      expect guild.secretary.get("/meetings/{id}").body == certifying.body
+    } else {
+      expect certifying.status() == too_late and deleting.status() == 204
+      expect test_db.rows("select 1 from certificate").is_empty()
+    }
+  })
+}
+
 test "a certificate that was sent out is never replaced, whatever fails" {
   with_server(() => {
     guild = Guild()
