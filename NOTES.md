@@ -14,6 +14,9 @@
    its amount isn't checked.
 5. **What makes terms consecutive?** Taken as a matter for the bylaws, which say for each office how
    many days out of it make a break.
+6. **Must waivers be kept from the admin too?** The admin's own token never shows one. But the admin
+   hands out every token, and so could make a treasurer's account and use it. Taken as acceptable:
+   rule 7 is about roles, and whoever holds ADMIN_TOKEN is trusted not to do that.
 
 ## Rules that must always hold
 
@@ -36,6 +39,9 @@
 - A new or returning member has no grace period. Their standing begins once that year is settled.
 - A lapsed member gets no grace in later years, and needn't pay arrears to be reinstated. Dues that
   are settled after their year is over are recorded, but change nobody's standing.
+- Someone who leaves and returns has a new `standing_began` in their history, and isn't
+  `reinstated`. Someone who leaves on the day that they would have lapsed has only `left`.
+- Any officer can work out from a knitter's standing when a year was settled, but not how.
 - Every class owes dues, and years in any class count as continuous years.
 - A year that began with no bylaws in force has no grace: its dues are late on 2 January.
 - A grace period is at most 363 days, so that a lapse falls in the year that's owed.

@@ -84,17 +84,40 @@ carry an `Idempotency-Key`, so that a retry isn't done twice.
 - Standing runs from the earliest day in the present membership on which the knitter was paid up,
   and since which no grace period has been missed. It never reaches back across a lapse. Continuous
   years are the anniversaries of that day.
+- A history has every joining, beginning of standing, lapse, reinstatement and leaving up to its
+  day, once each and in order, and nothing else. It shows an event exactly where membership or
+  standing changed overnight, and never a lapse in a year that was settled in time.
+- A knitter is `good` or `in_grace` exactly when they have the standing that a roll goes by, and
+  `good` only once the year is settled. A member without it is `lapsed` if they've had standing
+  since they last joined, and otherwise `unpaid`. `grace_ends_on` is the last day that's in time.
 - A roll goes by the latest bylaws to take effect by the cutoff date, and has exactly the knitters
-  who qualify under them on that date.
+  who qualify under them on that date. Each voter has their own name, and the class, start of
+  standing and continuous years that they had on that date.
 - Required attendance is the fewest people who meet those bylaws' quorum.
-- Everyone who qualifies for an office is either eligible or barred, and is barred exactly when
-  their run of consecutive terms has reached the limit.
+- Everyone who qualifies for an office is either eligible or barred, under their own name, and is
+  barred exactly when their run of consecutive terms has reached the limit.
+
+**Proved,** of the server:
+- A roll is only drawn up to show or certify a meeting for which no certificate was found, and by
+  that meeting's cutoff date and start of terms. If one was found, the answer has its roll.
+- The check for the secretary, and that for the treasurer, lets in that role and no other.
+
+No proof sees what a SQL statement does, or the JSON that's sent.
 
 **Checked by the database on every write:** a certificate is never changed or deleted, and nor is
 its meeting. A year is settled only once. A member's terms in one office never overlap.
 
-**Only tested:** loading the records and writing the replies, including the names, classes and years
-that are shown beside each id on a roll; that a certified meeting is answered from its certificate;
-which officer may do what; and races, crashes and retries. A knitter's status and history are
-compared with a model that lives through each day. test/large_guild.py runs the built server on
-10,000 knitters with 50 years of dues and 20 offices, whose roll takes one or two seconds.
+**Checked on every load:** a knitter's changes of class are in order of date, with one to a day. The
+proofs of history and status rely on that.
+
+**Only tested:**
+- Saving and loading the records, finding a certificate, and writing the replies. Drawn classes,
+  dues, bylaws, terms and meetings are entered, corrected and certified in no order of date. The
+  standings, rolls and refusals are compared with a model that lives through each day. That's for
+  three knitters over four years.
+- That only the treasurer can tell a waiver from a payment on the same day. One scene is played with
+  each, and every reply to the secretary, the admin and a stranger has to be the same, byte for
+  byte. That doesn't compare timing or the log. The admin can get a treasurer's token (NOTES.md).
+- Which role a token has and which check each route uses; and races, crashes and retries.
+- Size. test/large_guild.py runs the built server on 10,000 knitters with 50 years of dues and 20
+  offices, whose roll takes up to two seconds.
