@@ -1,4 +1,3 @@
-import arrays
 import error
 import tasks
 import server/access_test { Customer }
@@ -518,7 +517,7 @@ test "the database itself refuses to change a certificate or its meeting" {
 // ## Hardship is private
 
 // Settles 2027 three times over: in time, late, and by a mistake that's then voided.
-fn settle_three(guild: Guild, three: [Int; 3], settle: fn(Guild, Int, Str) -> Reply) -> Reply {
+fn settle_three(guild: Guild, three: [Int], settle: fn(Guild, Int, Str) -> Reply) -> Reply {
   mistake = created(settle(guild, three[2], "2027-01-20"))
   expect guild.treasurer.post("/dues/{mistake}/void", "").status() == 204
   _ = created(settle(guild, three[1], "2027-02-10"))
@@ -535,7 +534,7 @@ test "only the treasurer can tell a waiver from a payment on the same day" {
   two_worlds.run(with_server, worlds => {
     guild = Guild()
     certified = set_up_meeting(guild)
-    three = arrays.map(["Liis", "Mall", "Õie"], name => guild.add_member(name, 1, "2026-01-01"))
+    three = ["Liis", "Mall", "Õie"].map(name => guild.add_member(name, 1, "2026-01-01"))
     for id in three { _ = created(guild.pay(id, 2026, "2026-01-01")) }
 
     outsiders = [guild.secretary, admin(), anonymous()]
