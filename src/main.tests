@@ -31,6 +31,14 @@ test "only the admin hands out tokens, and a new token ends the last one" {
   })
 }
 
+test "the first admin has no token but ADMIN_TOKEN, so changing that ends their access" {
+  with_server(() => {
+    refused = admin().post("/accounts/1/token", "")
+    expect refused.status() == 409 and refused.text_at("code") == "token_is_setting"
+    expect admin().get("/accounts").status() == 200
+  })
+}
+
 // ## Classes and members
 
 test "only the secretary adds a class, and each has its own name" {
