@@ -9,7 +9,7 @@ import server/two_worlds
 import ./drawn_guild { DrawnGuild }
 import ./rules { OfficeRules, Qualification, Quorum, Rules, TermLimit }
 import ./samples { usual_rules }
-import ./scene { Guild, add_officer, admin, bylaws_body, created, names }
+import ./scene { Guild, add_officer, admin, bylaws_body, created, names, with_token }
 
 with scenarios
 with Keys, KeyChecks = scene.fake_keys()
@@ -36,6 +36,36 @@ test "the first admin has no token but ADMIN_TOKEN, so changing that ends their 
     refused = admin().post("/accounts/1/token", "")
     expect refused.status() == 409 and refused.text_at("code") == "token_is_setting"
     expect admin().get("/accounts").status() == 200
+  })
+}
+
+type AccountId = Int where 1 <= it <= 3
+type TokenStep = ask_for_token(AccountId) | change_admin_token
+
+test "an account's newest token is the only one that works" (steps: [TokenStep; 6]) {
+  with_server(() => {
+    var newest = [admin(), add_officer("sirje", "secretary"), add_officer("aino", "admin")]
+    var ended = List<TestClient>()
+    for number, step in steps {
+      match step {
+        :ask_for_token(id) => {
+          reply = newest[2].post("/accounts/{id}/token", "")
+          if id != 1 { expect reply.status() == 201 }
+          if reply.status() == 201 {
+            ended.push(replace(edit newest[id - 1], with_token("holder", reply.text_at("token"))))
+          }
+        }
+        :change_admin_token => {
+          setting = "the admin's token after step {number}"
+          Keys.put("ADMIN_TOKEN", setting.bytes)
+          start([])
+          ended.push(replace(edit newest[0], with_token("admin", setting)))
+        }
+      }
+
+      for holder in newest { expect holder.get("/classes").status() == 200 }
+      for holder in ended { expect holder.get("/classes").status() == 401 }
+    }
   })
 }
 
