@@ -59,7 +59,7 @@ carry an `Idempotency-Key`, so that a retry isn't done twice.
 | Who | Route | Takes or gives |
 |-|-|-|
 | admin | `GET /accounts`*, `POST /accounts` | `name`, `role` (`secretary`, `treasurer` or `admin`) |
-| admin | `POST /accounts/:id/token` | A new token, which ends the last one |
+| admin | `POST /accounts/:id/token` | A new token, which ends the last one. Account 1's is ADMIN_TOKEN, so that gets 409 |
 | treasurer | `POST /members/:id/payments` | `year`, `paid_on`, `amount` |
 | treasurer | `POST /members/:id/waivers` | `year`, `granted_on`, `reason` |
 | treasurer | `GET /members/:id/dues`, `POST /dues/:id/void` | The ledger, and voiding a mistake in it |

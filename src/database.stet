@@ -126,5 +126,12 @@ pub Migrations is db.Schema {
       "meeting",
       "not exists (select 1 from certificate where meeting_id = old.id)",
     ),
+    db.step(
+      "first_admin_has_no_stored_token",
+      """
+        update account set token_hash = null where id = 1;
+        alter table account add check (id <> 1 or token_hash is null)
+        """,
+    ),
   ]
 }

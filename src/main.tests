@@ -1,4 +1,5 @@
 import error
+import sql
 import tasks
 import server/access_test { Customer }
 import server/db { Schema }
@@ -35,6 +36,16 @@ test "the first admin has no token but ADMIN_TOKEN, so changing that ends their 
   with_server(() => {
     refused = admin().post("/accounts/1/token", "")
     expect refused.status() == 409 and refused.text_at("code") == "token_is_setting"
+    expect admin().get("/accounts").status() == 200
+  })
+}
+
+test "a token that an earlier version stored for the first admin is ended" {
+  first_release = database.Migrations.steps[..15]
+  stored: Sql = "update account set token_hash = sha256('stored') where id = 1"
+  test_db.run(main, first_release, inserts: [stored], () => {
+    expect with_token("admin", "stored").get("/accounts").status() == 401
+    expect test_db.rows("select id from account where token_hash is not null").is_empty()
     expect admin().get("/accounts").status() == 200
   })
 }
