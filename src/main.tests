@@ -50,6 +50,31 @@ test "a token that an earlier version stored for the first admin is ended" {
   })
 }
 
+// Replaces an account's token while its holder is still sending a request. Returns the reply to
+// that request, and the account's new holder.
+fn while_replaced(
+  account: Int,
+  holder: TestClient,
+  send: concurrent fn(TestClient) -> Reply,
+) -> (Reply, TestClient) {
+  replies = tasks.map_index(2, i => {
+    if i == 0 { return send(holder.with_slow_body(800ms)) }
+    wait(400ms)
+    admin().post("/accounts/{account}/token", "")
+  })
+
+  (replies[0], with_token("successor", replies[1].text_at("token")))
+}
+
+test "an admin whose token has been replaced can't take the account back" {
+  with_server(() => {
+    thief = add_officer("aino", "admin")
+    (reply, successor) = while_replaced(2, thief, slow => slow.post("/accounts/2/token", "\{}"))
+    expect reply.status() == 401
+    expect successor.get("/accounts").status() == 200
+  })
+}
+
 type AccountId = Int where 1 <= it <= 3
 type TokenStep = ask_for_token(AccountId) | change_admin_token
 
