@@ -722,6 +722,58 @@ test "dues, waivers and bylaws aren't taken from the wrong officer" {
   })
 }
 
+// Each is then sent again with the new token, to show that only the token was wrong with it.
+test "no write is saved once its sender's token has been replaced" {
+  with_server(() => {
+    guild = Guild()
+    _ = set_up_meeting(guild)
+    _ = (
+      guild.add_meeting("2027-03-01", "2027-03-15"),
+      guild.add_bylaws("2030-01-01", usual_rules()),
+    )
+    var holders =
+      Map.of_pairs([(2, guild.secretary), (3, guild.treasurer), (4, add_officer("aino", "admin"))])
+    writes: List<(Int, Text, Text, Text)> = [
+      (2, "POST", "/classes", `{"name":"friend"}`),
+      (2, "POST", "/offices", `{"name":"board"}`),
+      (2, "POST", "/members", `{"name":"Liis","class_id":1,"joined_on":"2026-01-01"}`),
+      (2, "PATCH", "/members/1", `{"name":"Anu Õun"}`),
+      (2, "PUT", "/members/1/classes/2027-06-01", `{"class_id":null}`),
+      (2, "DELETE", "/members/1/classes/2027-06-01", `{}`),
+      (
+        2,
+        "POST",
+        "/terms",
+        `{"member_id":2,"office_id":1,"starts_on":"2027-01-01","ends_on":"2027-12-31"}`,
+      ),
+      (2, "PATCH", "/terms/1", `{"ends_on":"2025-06-30"}`),
+      (2, "DELETE", "/terms/1", `{}`),
+      (2, "POST", "/bylaws", bylaws_body("2031-01-01", usual_rules())),
+      (2, "DELETE", "/bylaws/2", `{}`),
+      (
+        2,
+        "POST",
+        "/meetings",
+        `{"title":"Autumn","cutoff_on":"2027-09-01","held_on":"2027-09-15"}`,
+      ),
+      (2, "DELETE", "/meetings/2", `{}`),
+      (2, "POST", "/meetings/1/certify", `{}`),
+      (3, "POST", "/members/1/payments", `{"year":2028,"paid_on":"2027-03-01","amount":25}`),
+      (3, "POST", "/members/2/waivers", `{"year":2028,"granted_on":"2027-03-01","reason":"flood"}`),
+      (3, "POST", "/dues/1/void", `{}`),
+      (4, "POST", "/accounts", `{"name":"Mall","role":"admin"}`),
+      (4, "POST", "/accounts/3/token", `{}`),
+    ]
+    for (account, method, path, body) in writes {
+      (late, successor) =
+        while_replaced(account, holders[account], slow => slow.call(method, path, body))
+      expect late.status() == 401
+      expect successor.call(method, path, body).status() is 200 | 201 | 204
+      holders[account] = successor
+    }
+  })
+}
+
 test "no request gets a 500" (seed: request_search.Seed) {
   set_time_limit(5m)
   request_search.run(with_server, seed, set_up_officers)
