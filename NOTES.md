@@ -30,7 +30,8 @@
 6. Once a meeting is certified, its roll and required attendance never change.
 7. Only the treasurer records dues and waivers, or sees who had a waiver. Only the secretary records
    classes, terms, bylaws and meetings.
-8. An account has one token, and once that's replaced, the old one can do nothing.
+8. An account has one token, and once that's replaced, the old one can do nothing. A write that
+   was still being sent gets 401.
 
 ## Other rules
 

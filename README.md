@@ -100,7 +100,8 @@ carry an `Idempotency-Key`, so that a retry isn't done twice.
 **Proved,** of the server:
 - A roll is only drawn up to show or certify a meeting for which no certificate was found, and by
   that meeting's cutoff date and start of terms. If one was found, the answer has its roll.
-- The check for the secretary, and that for the treasurer, lets in that role and no other.
+- The check for the secretary, and that for the treasurer, lets in that role and no other. Those and
+  the admin's check look the caller's token up again, and let nobody in if that fails.
 
 No proof sees what a SQL statement does, or the JSON that's sent.
 
@@ -119,5 +120,6 @@ proofs of history and status rely on that.
   each, and every reply to the secretary, the admin and a stranger has to be the same, byte for
   byte. That doesn't compare timing or the log. The admin can get a treasurer's token (NOTES.md).
 - Which role a token has and which check each route uses; and races, crashes and retries.
+- That a replaced token stops working, even for a write that was still being sent.
 - Size. test/large_guild.py runs the built server on 10,000 knitters with 50 years of dues and 20
   offices, whose roll takes up to two seconds.

@@ -7,6 +7,7 @@ import keys
 import sql { Row }
 import time { Date }
 import server/auth
+import server/db { Tx }
 import server/http { SignedIn, Staff }
 import server/row_ids
 import server/tables
@@ -20,53 +21,83 @@ pub type Role = treasurer | secretary | admin
 pub Role is Json
 pub Role is Row
 
-pub check Secretary { pub caller: SignedIn<Text> }
-
-pub Secretary is verbs.Caller<Text> {
-  checks = ["secretary"]
-  fn admit(take by: SignedIn<Text>, _given: (), edit _tx: verbs.NoDatabase) -> Secretary {
-    claim succeeds == (by.role == Int(Role.secretary))
-
-    if by.role != Int(Role.secretary) { fail error.forbidden("only the secretary may do that") }
-    Secretary { caller: by }
-  }
-}
-
-pub fn Secretary.account_id(self) -> Int {
-  @caller.id.to_int() else panic("sign_in gives an account's id")
-}
-
-pub check Treasurer { pub caller: SignedIn<Text> }
-
-pub Treasurer is verbs.Caller<Text> {
-  checks = ["treasurer"]
-  fn admit(take by: SignedIn<Text>, _given: (), edit _tx: verbs.NoDatabase) -> Treasurer {
-    claim succeeds == (by.role == Int(Role.treasurer))
-
-    if by.role != Int(Role.treasurer) { fail error.forbidden("only the treasurer may do that") }
-    Treasurer { caller: by }
-  }
-}
-
 // The first migration adds this account. ADMIN_TOKEN is its only token.
 pub const first_admin = 1
 
+// Whoever sent a request: their account, and the hash of their token unless that's ADMIN_TOKEN.
+pub type Holder { pub readonly account_id: Int, token_hash: [u8; 32]? }
+
 data TokenOwner is Row { id: Int, role: Role }
 
-// The admin's token is a setting. Every other is stored, as its hash.
-pub fn sign_in(request: http.SignInRequest, admin_token: keys.Key) -> auth.SignIn<Text> {
+pub fn sign_in(request: http.SignInRequest, admin_token: keys.Key) -> auth.SignIn<Holder> {
   proof = auth.verify_key("ADMIN_TOKEN", request.bearer(), admin_token) catch e {
     return auth.key_unavailable(e)
   }
 
   if proof is not none {
-    return auth.by_proof_lookup(proof, _ => :found("{first_admin}", Int(Role.admin)))
+    return auth.by_proof_lookup_with_id(
+      proof,
+      _ => :found(Holder { account_id: first_admin, token_hash: none }, Int(Role.admin)),
+      holder => "{holder.account_id}",
+    )
   }
 
-  auth.by_hash(request.bearer(), hash => {
-    owner = Accounts.whole().find_by_token<TokenOwner>("token_hash", hash) else return :unknown
-    :found("{owner.id}", Int(owner.role))
-  })
+  auth.by_hash_with_id(request.bearer(), find_holder, holder => "{holder.account_id}")
+}
+
+fn find_holder(take hash: [u8; 32]) -> auth.LookupResult<Holder> {
+  owner = Accounts.whole().find_by_token<TokenOwner>("token_hash", hash) else return :unknown
+  :found(Holder { account_id: owner.id, token_hash: hash }, Int(owner.role))
+}
+
+// A token can be replaced between signing in and saving, so each officer's `admit` asks again, in
+// the request's own transaction. ADMIN_TOKEN only changes with a restart.
+fn check_token(edit tx: Tx, by: SignedIn<Holder>) {
+  hash = by.id.token_hash else return
+  own = Accounts.readable(by.owner())
+  if tx.one<Int>("select id from {own} where token_hash = {hash}") is none {
+    fail error.new(401, "that token has been replaced")
+  }
+}
+
+pub check Secretary { pub account_id: Int }
+
+pub Secretary is verbs.Caller<Holder> {
+  checks = ["secretary"]
+  fn admit(take by: SignedIn<Holder>, _given: (), edit tx: Tx) -> Secretary {
+    claim succeeds == (by.role == Int(Role.secretary) and check_token(_, by) returned _)
+    claim if by.role == Int(Role.secretary) { check_token(_, by) called }
+
+    if by.role != Int(Role.secretary) { fail error.forbidden("only the secretary may do that") }
+    check_token(edit tx, by)
+    Secretary { account_id: by.id.account_id }
+  }
+}
+
+pub check Treasurer {}
+
+pub Treasurer is verbs.Caller<Holder> {
+  checks = ["treasurer"]
+  fn admit(take by: SignedIn<Holder>, _given: (), edit tx: Tx) -> Treasurer {
+    claim succeeds == (by.role == Int(Role.treasurer) and check_token(_, by) returned _)
+    claim if by.role == Int(Role.treasurer) { check_token(_, by) called }
+
+    if by.role != Int(Role.treasurer) { fail error.forbidden("only the treasurer may do that") }
+    check_token(edit tx, by)
+    Treasurer {}
+  }
+}
+
+pub check Admin { staff: Staff<Holder> }
+
+pub Admin is verbs.Caller<Holder> {
+  checks = ["admin"]
+  fn admit(take by: Staff<Holder>, _given: (), edit tx: Tx) -> Admin {
+    claim if succeeds { check_token returned _ }
+
+    check_token(edit tx, http.caller_of_staff(by))
+    Admin { staff: by }
+  }
 }
 
 // ## Accounts
@@ -78,8 +109,8 @@ Accounts is tables.OfMember {
   member_column = "id"
 }
 
-pub fn accounts(admin: Staff<Text>) -> sql.Writable<Accounts, sql.Everyone> {
-  Accounts.whole().for_staff(admin)
+pub fn accounts(admin: Admin) -> sql.Writable<Accounts, sql.Everyone> {
+  Accounts.whole().for_staff(admin.staff)
 }
 
 // ## The secretary's records

@@ -7,13 +7,13 @@ import time { Date }
 import server/db { Tx }
 import server/http { Created, SignedIn }
 import server/verbs { Verbs }
-import ./access { Secretary }
+import ./access { Holder, Secretary }
 import ./classes
 import ./fields { Added, Day }
 import ./offices
 import ./rules { Bylaws, Rules }
 
-pub fn add_routes(edit router: http.Router<Text>) {
+pub fn add_routes(edit router: http.Router<Holder>) {
   router.query("GET /bylaws", list_bylaws)
   router.query("GET /bylaws/in-force/:day", show_in_force)
   router.change("POST /bylaws", add_bylaws)
@@ -30,9 +30,9 @@ pub fn load(edit tx: Tx) -> List<Bylaws> {
 
 data Listed is Json { items: List<Bylaws> }
 
-fn list_bylaws(_: SignedIn<Text>, edit tx: Tx) -> Listed { Listed { items: load(edit tx) } }
+fn list_bylaws(_: SignedIn<Holder>, edit tx: Tx) -> Listed { Listed { items: load(edit tx) } }
 
-fn show_in_force(_: SignedIn<Text>, edit tx: Tx, day: Day) -> Bylaws {
+fn show_in_force(_: SignedIn<Holder>, edit tx: Tx, day: Day) -> Bylaws {
   all_bylaws = load(edit tx)
   rules.in_force(all_bylaws, day) else fail error.not_found("no bylaws are in force on that day")
 }

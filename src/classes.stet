@@ -6,10 +6,10 @@ import server/db { Page, Tx }
 import server/http { Created, SignedIn }
 import server/row_ids { Id }
 import server/verbs { Verbs }
-import ./access { Classes, Secretary }
+import ./access { Holder, Classes, Secretary }
 import ./fields { Name, Paging }
 
-pub fn add_routes(edit router: http.Router<Text>) {
+pub fn add_routes(edit router: http.Router<Holder>) {
   router.read("GET /classes", list_classes)
   router.change("POST /classes", add_class)
 }
@@ -17,7 +17,7 @@ pub fn add_routes(edit router: http.Router<Text>) {
 data Class is Json, Row { id: Id<Classes>, name: Text }
 data NewClass is Json { name: Name }
 
-fn list_classes(_: SignedIn<Text>, paging: Paging) -> Page<Class> {
+fn list_classes(_: SignedIn<Holder>, paging: Paging) -> Page<Class> {
   db.page<Class>(access.classes(), "id", paging.page())
 }
 

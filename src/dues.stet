@@ -6,12 +6,12 @@ import time { Date }
 import server/db { Tx }
 import server/http { Created }
 import server/verbs { Verbs }
-import ./access { Treasurer }
+import ./access { Holder, Treasurer }
 import ./calendar
 import ./fields { Added, Day, Year }
 import ./members
 
-pub fn add_routes(edit router: http.Router<Text>) {
+pub fn add_routes(edit router: http.Router<Holder>) {
   router.query("GET /members/:id/dues", show_ledger)
   router.change("POST /members/:id/payments", add_payment)
   router.change("POST /members/:id/waivers", add_waiver)

@@ -4,7 +4,7 @@ import time { Date }
 import server/db { Page, Tx }
 import server/http { SignedIn }
 import server/verbs { Verbs }
-import ./access { SettledYear }
+import ./access { Holder, SettledYear }
 import ./bylaws
 import ./calendar
 import ./fields { Day, Paging }
@@ -13,7 +13,7 @@ import ./membership { ClassChange }
 import ./standing { Knitter, Report }
 import ./terms { Term }
 
-pub fn add_routes(edit router: http.Router<Text>) {
+pub fn add_routes(edit router: http.Router<Holder>) {
   router.query("GET /standings", list_standings)
   router.query("GET /members/:id/standing", show_standing)
 }
@@ -54,13 +54,13 @@ data When is http.Query { on: Day? = none }
 
 fn When.day(self, edit tx: Tx) -> Date { @on else calendar.today(edit tx) }
 
-fn show_standing(_: SignedIn<Text>, edit tx: Tx, id: Int, when: When) -> Report {
+fn show_standing(_: SignedIn<Holder>, edit tx: Tx, id: Int, when: When) -> Report {
   member = members.find(edit tx, id)
   (all_bylaws, day) = (bylaws.load(edit tx), when.day(edit tx))
   load(edit tx, [member])[0].report(all_bylaws, day)
 }
 
-fn list_standings(_: SignedIn<Text>, edit tx: Tx, when: When, paging: Paging) -> Page<Report> {
+fn list_standings(_: SignedIn<Holder>, edit tx: Tx, when: When, paging: Paging) -> Page<Report> {
   page = tx.page<Member>(access.members(), "id", paging.page())
   (all_bylaws, day) = (bylaws.load(edit tx), when.day(edit tx))
   Page {

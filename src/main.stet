@@ -8,7 +8,7 @@ import system
 import server/config
 import server/db { Db, Tx }
 import server/http
-import ./access { Role }
+import ./access { Holder, Role }
 import ./accounts
 import ./bylaws
 import ./classes
@@ -23,7 +23,7 @@ import ./roll
 // A new route can't work out a certified meeting's roll afresh, since only these two draw one up.
 claim never uses roll.draw_up except [meetings.show_meeting, meetings.certify]
 
-fn add_routes(edit router: http.Router<Text>) {
+fn add_routes(edit router: http.Router<Holder>) {
   accounts.add_routes(edit router)
   classes.add_routes(edit router)
   members.add_routes(edit router)

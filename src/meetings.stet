@@ -10,7 +10,7 @@ import server/http { Created, SignedIn }
 import server/row
 import server/row_ids { Id }
 import server/verbs { Verbs }
-import ./access { Meetings, Secretary }
+import ./access { Holder, Meetings, Secretary }
 import ./bylaws
 import ./calendar
 import ./fields { Day, Name, Paging }
@@ -18,7 +18,7 @@ import ./knitters
 import ./members { Member }
 import ./roll { Roll }
 
-pub fn add_routes(edit router: http.Router<Text>) {
+pub fn add_routes(edit router: http.Router<Holder>) {
   router.read("GET /meetings", list_meetings)
   router.change("POST /meetings", add_meeting)
   router.change("DELETE /meetings/:id", remove_meeting)
@@ -40,7 +40,7 @@ data Meeting is Json, Row {
   terms_start_on: Date,
 }
 
-fn list_meetings(_: SignedIn<Text>, paging: Paging) -> Page<Meeting> {
+fn list_meetings(_: SignedIn<Holder>, paging: Paging) -> Page<Meeting> {
   db.page<Meeting>(access.meetings(), "id", paging.page())
 }
 
@@ -84,7 +84,7 @@ spec fn Papers.is_copy_of(self, certificate: Certificate) -> Bool {
   @roll == certificate.roll.value and @certified_at == certificate.certified_at
 }
 
-fn show_meeting(_: SignedIn<Text>, edit tx: Tx, id: Int) -> Papers {
+fn show_meeting(_: SignedIn<Holder>, edit tx: Tx, id: Int) -> Papers {
   // A meeting that has a certificate is answered from it, and never from the records.
   claim before draft_roll(_, _) { find_certificate(_, id) returned none }
   claim if succeeds {
@@ -122,7 +122,7 @@ fn certify(secretary: Secretary, edit tx: Tx, id: Int) -> Papers {
   drawn = draft_roll(edit tx, meeting)
   certificate = tx.execute_one<Certificate>("""
     insert into {access.edit_certificates(secretary)} (meeting_id, bylaws_id, certified_by, roll)
-    values ({id}, {drawn.bylaws_id}, {secretary.account_id()}, {json.AsText(drawn)}) returning *
+    values ({id}, {drawn.bylaws_id}, {secretary.account_id}, {json.AsText(drawn)}) returning *
     """)
   Papers.certified(meeting, row.required(certificate))
 }

@@ -7,12 +7,12 @@ import server/http { Created, SignedIn }
 import server/row
 import server/row_ids { Id }
 import server/verbs { Verbs }
-import ./access { Members, Secretary }
+import ./access { Holder, Members, Secretary }
 import ./classes
 import ./fields { Day, Name, Paging }
 import ./membership { ClassChange }
 
-pub fn add_routes(edit router: http.Router<Text>) {
+pub fn add_routes(edit router: http.Router<Holder>) {
   router.read("GET /members", list_members)
   router.change("POST /members", add_member)
   router.query("GET /members/:id", show_member)
@@ -28,7 +28,7 @@ pub Member is Row
 // Fails with 404 if there's no such member.
 pub fn find(edit tx: Tx, id: Int) -> Member { error.found(tx.find<Member>(access.members(), id)) }
 
-fn list_members(_: SignedIn<Text>, paging: Paging) -> Page<Member> {
+fn list_members(_: SignedIn<Holder>, paging: Paging) -> Page<Member> {
   db.page<Member>(access.members(), "id", paging.page())
 }
 
@@ -50,7 +50,7 @@ fn add_member(secretary: Secretary, edit tx: Tx, new: NewMember) -> Created<Memb
 
 data MemberRecord is Json { id: Int, name: Text, classes: List<ClassChange> }
 
-fn show_member(_: SignedIn<Text>, edit tx: Tx, id: Int) -> MemberRecord {
+fn show_member(_: SignedIn<Holder>, edit tx: Tx, id: Int) -> MemberRecord {
   member = find(edit tx, id)
   changes = tx.all<ClassChange>(
     "select * from {access.class_changes()} where member_id = {id} order by effective_on"

@@ -9,11 +9,11 @@ import server/http { Created, SignedIn }
 import server/row
 import server/row_ids { Id }
 import server/verbs { Verbs }
-import ./access { Offices, Secretary, Terms }
+import ./access { Holder, Offices, Secretary, Terms }
 import ./fields { Day, Name, Paging }
 import ./members { Member }
 
-pub fn add_routes(edit router: http.Router<Text>) {
+pub fn add_routes(edit router: http.Router<Holder>) {
   router.read("GET /offices", list_offices)
   router.change("POST /offices", add_office)
   router.read("GET /terms", list_terms)
@@ -25,7 +25,7 @@ pub fn add_routes(edit router: http.Router<Text>) {
 data Office is Json, Row { id: Id<Offices>, name: Text }
 data NewOffice is Json { name: Name }
 
-fn list_offices(_: SignedIn<Text>, paging: Paging) -> Page<Office> {
+fn list_offices(_: SignedIn<Holder>, paging: Paging) -> Page<Office> {
   db.page<Office>(access.offices(), "id", paging.page())
 }
 
@@ -57,7 +57,7 @@ data TermRecord is Json, Row {
 
 data Filter is http.Query { member_id: Int? = none, office_id: Int? = none }
 
-fn list_terms(_: SignedIn<Text>, filter: Filter, paging: Paging) -> Page<TermRecord> {
+fn list_terms(_: SignedIn<Holder>, filter: Filter, paging: Paging) -> Page<TermRecord> {
   var rows = access.terms()
   if filter.member_id is some(id) { rows = rows.where("member_id = {id}") }
   if filter.office_id is some(id) { rows = rows.where("office_id = {id}") }
