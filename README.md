@@ -100,6 +100,8 @@ carry an `Idempotency-Key`, so that a retry isn't done twice.
 **Proved,** of the server:
 - A roll is only drawn up to show or certify a meeting for which no certificate was found, and by
   that meeting's cutoff date and start of terms. If one was found, the answer has its roll.
+- The roll that's shown as a draft, or passed on to be saved as a certificate, is the one that was
+  drawn up. None is certified before its cutoff date, by the day that the database gives.
 - The check for the secretary, and that for the treasurer, lets in that role and no other. Those and
   the admin's check look the caller's token up again, and let nobody in if that fails.
 

@@ -14,7 +14,11 @@ pub data Broken { since: Date, lapsed_on: Date }
 // `since` is the first day of the present standing, or none if they aren't in good standing.
 pub data Continuity { earlier: List<Broken>, since: Date? }
 
-pub fn due_day(year: time.Year) -> Date { Date { year, month: 1, day: 1 } }
+pub fn due_day(year: time.Year) -> Date {
+  claim every on: Date { (result <= on) == (year <= on.year) }
+
+  Date { year, month: 1, day: 1 }
+}
 
 // Returns the first day on which a year's dues are late. The grace period is that of the bylaws
 // which were in force when they fell due, so later bylaws can't rewrite anyone's past.

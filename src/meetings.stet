@@ -66,6 +66,11 @@ fn remove_meeting(secretary: Secretary, edit tx: Tx, id: Int) {
   tx.must_change("delete from {access.edit_meetings(secretary)} where id = {id}")
 }
 
+// Fails with 404 if there's no such meeting.
+fn find_meeting(edit tx: Tx, id: Int) -> Meeting {
+  error.found(tx.find<Meeting>(access.meetings(), id))
+}
+
 data Certificate is Row { certified_at: Moment, roll: json.AsText<Roll> }
 
 fn find_certificate(edit tx: Tx, meeting_id: Int) -> Certificate? {
@@ -84,16 +89,29 @@ spec fn Papers.is_copy_of(self, certificate: Certificate) -> Bool {
   @roll == certificate.roll.value and @certified_at == certificate.certified_at
 }
 
+// This meeting has no certificate, and these are its dates as they're stored.
+spec fn is_draft_of(id: Int, cutoff: Date, new_start: Date) -> Bool {
+  find_certificate(_, id) returned none and any find_meeting(_, found_id) returned meeting {
+    found_id == id and cutoff == meeting.cutoff_on and new_start == meeting.terms_start_on
+  }
+}
+
 fn show_meeting(_: SignedIn<Holder>, edit tx: Tx, id: Int) -> Papers {
   // A meeting that has a certificate is answered from it, and never from the records.
-  claim before draft_roll(_, _) { find_certificate(_, id) returned none }
+  claim before roll.draw_up(_, _, cutoff, new_start) { is_draft_of(id, cutoff, new_start) }
   claim if succeeds {
-    every find_certificate(_, _) returned found {
+    find_certificate(_, id) called and every find_certificate(_, _) returned found {
       if found is some(certificate) { result.is_copy_of(certificate) }
     }
   }
 
-  meeting = error.found(tx.find<Meeting>(access.meetings(), id))
+  // Any other is shown just as it was drawn up, and never passes for certified.
+  claim if succeeds {
+    find_certificate(_, id) returned some(_)
+      or (result.certified_at is none and last roll.draw_up returned drawn and drawn == result.roll)
+  }
+
+  meeting = find_meeting(edit tx, id)
   if find_certificate(edit tx, id) is some(certificate) {
     return Papers.certified(meeting, certificate)
   }
@@ -103,14 +121,29 @@ fn show_meeting(_: SignedIn<Holder>, edit tx: Tx, id: Int) -> Papers {
 
 fn certify(secretary: Secretary, edit tx: Tx, id: Int) -> Papers {
   // Certifying again draws up nothing, and returns the first certificate.
-  claim before draft_roll(_, _) { find_certificate(_, id) returned none }
+  claim before roll.draw_up(_, _, cutoff, new_start) { is_draft_of(id, cutoff, new_start) }
   claim if succeeds {
-    every find_certificate(_, _) returned found {
+    find_certificate(_, id) called and every find_certificate(_, _) returned found {
       if found is some(certificate) { result.is_copy_of(certificate) }
     }
   }
 
-  meeting = error.found(tx.find<Meeting>(access.meetings(), id))
+  // What's fixed for good is the roll that was drawn up, and never one whose cutoff is still to
+  // come.
+  claim before save_certificate(_, _, meeting_id, saved) {
+    meeting_id == id and last roll.draw_up returned drawn and drawn == saved
+  }
+
+  claim before roll.draw_up(_, _, cutoff, _) {
+    last calendar.today returned today and cutoff <= today
+  }
+
+  claim if succeeds {
+    find_certificate(_, id) returned some(_)
+      or (last save_certificate returned certificate and result.is_copy_of(certificate))
+  }
+
+  meeting = find_meeting(edit tx, id)
   if find_certificate(edit tx, id) is some(certificate) {
     return Papers.certified(meeting, certificate)
   }
@@ -120,11 +153,20 @@ fn certify(secretary: Secretary, edit tx: Tx, id: Int) -> Papers {
   }
 
   drawn = draft_roll(edit tx, meeting)
-  certificate = tx.execute_one<Certificate>("""
+  Papers.certified(meeting, save_certificate(secretary, edit tx, id, drawn))
+}
+
+fn save_certificate(
+  secretary: Secretary,
+  edit tx: Tx,
+  meeting_id: Int,
+  drawn: Roll,
+) -> Certificate {
+  row.required(tx.execute_one<Certificate>("""
     insert into {access.edit_certificates(secretary)} (meeting_id, bylaws_id, certified_by, roll)
-    values ({id}, {drawn.bylaws_id}, {secretary.account_id}, {json.AsText(drawn)}) returning *
-    """)
-  Papers.certified(meeting, row.required(certificate))
+    values ({meeting_id}, {drawn.bylaws_id}, {secretary.account_id}, {json.AsText(drawn)})
+    returning *
+    """))
 }
 
 // Works the roll out from the records as they are now.
