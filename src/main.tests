@@ -4,7 +4,9 @@ import tasks
 import server/access_test { Customer }
 import server/db { Schema }
 import server/request_search
-import server/scenarios { Reply, TestClient, anonymous, day, kill, start, wait }
+import server/scenarios {
+  Reply, TestClient, anonymous, checkpoint, day, kill, set_peer, start, wait,
+}
 import server/test_db
 import server/two_worlds
 import ./drawn_guild { DrawnGuild }
@@ -639,6 +641,32 @@ test "only the treasurer can tell a waiver from a payment on the same day" {
   })
 }
 
+test "the log never says why a waiver was asked for, or for whom" {
+  with_server(() => {
+    guild = Guild()
+    anu = guild.add_member("Anu Õun", guild.add_class("full"), "2026-01-01")
+    since = checkpoint()
+    path = "/members/{anu}/waivers"
+    body = `{"year":2026,"granted_on":"2026-01-05","reason":"house fire"}`
+    for (good, sent, status) in [
+      ("fire", "fire", 201),
+      ("fire", "fire again", 409),
+      ("fire", `fire\u0000`, 400),  // The database itself refuses this.
+      ("2026-01-05", "2028-01-05", 422),
+      ("2026-01-05", "after the house fire", 400),
+    ] {
+      expect guild.treasurer.post(path, body.replace(good, sent)).status() == status
+    }
+
+    expect guild.treasurer.get("/members/{anu}/dues").text_at("items.0.reason") == "house fire"
+    expect guild.secretary.post(path, body).status() == 403
+    expect since.places_reached("house fire") == [:peer("sql")]
+    expect since.was_logged("/members/:id/waivers")
+    expect not since.was_logged(path) and not since.was_logged("Õun")
+    expect not since.was_logged(" on {anu}")
+  })
+}
+
 // ## Drawn records
 
 test "the server agrees with records on paper, whatever order they're corrected in" (seed: u32) {
@@ -719,6 +747,42 @@ test "dues, waivers and bylaws aren't taken from the wrong officer" {
     }
 
     expect test_db.rows("select id from settlement union all select id from bylaws").is_empty()
+  })
+}
+
+test "each list can be read a page at a time, and skips and repeats nothing" {
+  with_server(() => {
+    guild = Guild()
+    for (name, year) in [("c", 2025), ("a", 2024), ("b", 2025)] {
+      member = guild.add_member(name, guild.add_class(name), "2020-01-01")
+      _ = created(guild.add_term(member, guild.add_office(name), "{year}-01-01", "{year}-12-31"))
+      _ = guild.add_meeting("{year}-03-01", "{year}-03-15")
+    }
+
+    for list in ["accounts", "classes", "offices", "members", "standings", "terms", "meetings"] {
+      whole = admin().get("/{list}")
+      expect whole.int_at("items.size") == 3
+      var after: Text = ""
+      for at in 0..3 {
+        page = admin().get("/{list}?limit=1&after={after}")
+        expect page.int_at("items.size") == 1
+          and page.json_at("items.0") == whole.json_at("items.{at}")
+        expect page.contains(`"next"`) == (at < 2)
+        if at < 2 { after = page.text_at("next") }
+      }
+    }
+  })
+}
+
+test "while the database is down nobody is told that their token is wrong" {
+  with_server(() => {
+    guild = Guild()
+    id = set_up_meeting(guild)
+    set_peer("sql", :down)
+    expect guild.secretary.post("/meetings/{id}/certify", "").status() == 503
+    set_peer("sql", :ok)
+    wait(1m)
+    expect guild.secretary.get("/meetings/{id}").json_at("certified_at") == "null"
   })
 }
 
