@@ -3,9 +3,10 @@
 ## Open questions about the spec
 
 1. **Does a change of grace period reach back?** Taken as no. Each year's dues get the grace of the
-   bylaws in force on the day that they fell due, so new bylaws neither erase an old lapse nor break
-   the standing of someone who paid in time. Everything else at a meeting goes by the bylaws in
-   force on its cutoff date.
+   bylaws in force on the day that they fell due. Everything else at a meeting goes by the bylaws in
+   force on its cutoff date. So if bylaws of 15 January lengthen grace from 30 days to 90, someone
+   who pays on 20 February has still lapsed, even for a meeting under those bylaws. The alternative
+   is that a change applies to a grace period that's still running.
 2. **Can a late waiver fill a gap?** Taken as no. A waiver counts as a payment made on the day that
    it was granted.
 3. **May a knitter vote while unpaid, but still within the grace period?** Taken as yes.
@@ -16,7 +17,21 @@
    many days out of it make a break.
 6. **Must waivers be kept from the admin too?** The admin's own token never shows one. But the admin
    hands out every token, and so could make a treasurer's account and use it. Taken as acceptable:
-   rule 7 is about roles, and whoever holds ADMIN_TOKEN is trusted not to do that.
+   rule 7 is about roles, and whoever holds ADMIN_TOKEN is trusted not to do that. The log
+   also shows when a waiver was sent, though not for whom or why.
+7. **May backdating fill a gap?** Taken as yes, so that old records can be entered and corrected.
+   The secretary can erase a lapse by entering bylaws with a longer grace and an earlier date, or
+   cause one by deleting a set. The treasurer can do the same with a payment's date. Only certified
+   rolls are safe from that. The alternative is to close each year's records at some point.
+8. **May a meeting be certified on its cutoff date itself?** Taken as yes, so that the cutoff can be
+   the day of the meeting. But someone who pays later that day is then in good standing on the
+   cutoff date, and off the roll for good. The alternative is to wait until the next day.
+9. **Does a term that's recorded in advance count toward a limit?** Taken as no, if it begins on or
+   after the meeting's `terms_start_on`. So a knitter may be offered a term that joins an earlier
+   one to a later one, and takes the run past the limit. To bar that, a meeting would have to say
+   when its new terms end.
+10. **Should `/healthz` fail while the database is down?** Taken as no. It says that the server is
+    up, and other routes get 503. The alternative suits a monitor that has no other check.
 
 ## Rules that must always hold
 

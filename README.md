@@ -12,6 +12,8 @@ It needs Postgres 14 or later. `stet build` writes tmp/main, which creates its o
     export ADMIN_TOKEN=$(openssl rand -hex 16)
     tmp/main &    # HOST and PORT default to 127.0.0.1 and 8080
 
+To serve it under a name, list that in HOSTS, as in `HOSTS=guild.example.org`.
+
 The admin makes the officers' accounts, and they do the rest. On an empty database:
 
     as() { curl -s -H "Authorization: Bearer $1" "127.0.0.1:${PORT:-8080}$2" ${3:+--json "$3"}; }
@@ -54,7 +56,8 @@ The admin makes the officers' accounts, and they do the rest. On an empty databa
 
 Send a bearer token, and JSON. Dates are YYYY-MM-DD. An error is `{"error", "code"}`, where the code
 may be missing. A list marked * takes `limit` and `after`, and gives `items` and `next`. A write may
-carry an `Idempotency-Key`, so that a retry isn't done twice.
+carry an `Idempotency-Key`, so that a retry isn't done twice. But asking for a token again always
+makes a new one.
 
 | Who | Route | Takes or gives |
 |-|-|-|
@@ -108,7 +111,8 @@ carry an `Idempotency-Key`, so that a retry isn't done twice.
 No proof sees what a SQL statement does, or the JSON that's sent.
 
 **Checked by the database on every write:** a certificate is never changed or deleted, and nor is
-its meeting. A year is settled only once. A member's terms in one office never overlap.
+its meeting. A year is settled only once. A member's terms in one office never overlap. The
+first admin has no stored token.
 
 **Checked on every load:** a knitter's changes of class are in order of date, with one to a day. The
 proofs of history and status rely on that.
@@ -120,8 +124,10 @@ proofs of history and status rely on that.
   three knitters over four years.
 - That only the treasurer can tell a waiver from a payment on the same day. One scene is played with
   each, and every reply to the secretary, the admin and a stranger has to be the same, byte for
-  byte. That doesn't compare timing or the log. The admin can get a treasurer's token (NOTES.md).
+  byte. That doesn't compare timing. Another test finds neither the knitter nor the reason in the
+  server's log. The admin can get a treasurer's token (NOTES.md).
 - Which role a token has and which check each route uses; and races, crashes and retries.
 - That a replaced token stops working, even for a write that was still being sent.
 - Size. test/large_guild.py runs the built server on 10,000 knitters with 50 years of dues and 20
-  offices, whose roll takes up to two seconds.
+  offices, whose roll takes up to two seconds. By hand, 20,000 such knitters worked, and the roll of
+  40,000 was refused for needing more than a request's 256 MiB.
