@@ -166,6 +166,13 @@ pub fn follow(settled: Settled, all_bylaws: [Bylaws], joined: Date, day: Date) -
       }
     }
 
+    // The proof of `has_stood` needs a long search without this.
+    invariant every on: Date {
+      if on.year < year and joined <= on <= day and is_paid_up(settled, on) {
+        since is not none or earlier.size > 0
+      }
+    }
+
     settled_on = settled.get(year)
     if since is some(start) {
       lapse = lapse_day(all_bylaws, year)
