@@ -2,40 +2,18 @@
 
 ## Open questions about the spec
 
-1. **Does a change of grace period reach back?** Taken as no. Each year's dues get the grace of the
-   bylaws in force on the day that they fell due. Everything else at a meeting goes by the bylaws in
-   force on its cutoff date. So if bylaws of 15 January lengthen grace from 30 days to 90, someone
-   who pays on 20 February has still lapsed, even for a meeting under those bylaws. The alternative
-   is that a change applies to a grace period that's still running.
-2. **Can a late waiver fill a gap?** Taken as no. A waiver counts as a payment made on the day that
-   it was granted.
-3. **May a knitter vote while unpaid, but still within the grace period?** Taken as yes.
-4. **When do dues fall due, and how much are they?** Taken as once a calendar year, on 1 January.
-   The spec gives no rates, so the treasurer records a payment once the year is paid in full, and
-   its amount isn't checked.
-5. **What makes terms consecutive?** Taken as a matter for the bylaws, which say for each office how
-   many days out of it make a break.
-6. **Must waivers be kept from the admin too?** The admin's own token never shows one. But the admin
-   hands out every token, and so could make a treasurer's account and use it. Taken as acceptable:
-   rule 7 is about roles, and whoever holds ADMIN_TOKEN is trusted not to do that. The log
-   also shows when a waiver was sent, though not for whom or why.
-7. **May backdating fill a gap?** Taken as yes, so that old records can be entered and corrected.
-   The secretary can erase a lapse by entering bylaws with a longer grace and an earlier date, or
-   cause one by deleting a set. The treasurer can do the same with a payment's date. Only certified
-   rolls are safe from that. The alternative is to close each year's records at some point.
-8. **May a meeting be certified on its cutoff date itself?** Taken as yes, so that the cutoff can be
-   the day of the meeting. But someone who pays later that day is then in good standing on the
-   cutoff date, and off the roll for good. The alternative is to wait until the next day.
-9. **Does a term that's recorded in advance count toward a limit?** Taken as no, if it begins on or
-   after the meeting's `terms_start_on`. So a knitter may be offered a term that joins an earlier
-   one to a later one, and takes the run past the limit. To bar that, a meeting would have to say
-   when its new terms end.
-10. **Should `/healthz` fail while the database is down?** Taken as no. It says that the server is
-    up, and other routes get 503. The alternative suits a monitor that has no other check.
+1. **Should a payment that's found late be taken, if the year has since been settled?** Taken as no.
+   Nothing is left to pay, so it gets 409, even if its date would have settled the year sooner and
+   saved a lapse. The treasurer has to void the later entry first. If that was the year's only one,
+   the charge then follows the rates again.
+2. **What's the charge if someone pays before it can be known?** Taken as what the records give
+   then. So paying for next year before its bylaws are entered fixes the present rate. And paying for
+   a year in which the secretary hasn't yet recorded any membership fixes no charge, so one cent
+   settles it. The alternative is to refuse such a payment.
 
 ## Rules that must always hold
 
-1. If I pay within the grace period, or my dues are waived by then, my standing is unbroken.
+1. If I pay in full within the grace period, or my dues are waived by then, my standing is unbroken.
 2. If I pay later, the gap stays, and my continuous years start again.
 3. A meeting goes by the bylaws in force on its cutoff date, and its roll has everyone whom they let
    vote on that date, and nobody else.
@@ -43,23 +21,46 @@
 5. Nobody is offered for an office past its limit of consecutive terms, and nobody is barred short
    of it.
 6. Once a meeting is certified, its roll and required attendance never change.
-7. Only the treasurer records dues and waivers, or sees who had a waiver. Only the secretary records
+7. Only the treasurer records dues and waivers, or sees who owes what. Only the secretary records
    classes, terms, bylaws and meetings.
 8. An account has one token, and once that's replaced, the old one can do nothing. A write that
    was still being sent gets 401.
+9. A year with a charge is settled on the day that my payments reach it or it's waived, to the cent,
+   and never sooner or later.
+10. Once I've paid in full or been waived, no change of rates or class reopens that year.
+11. Nobody but the treasurer can tell a waiver from a payment, even by changing rates or classes.
+12. Nothing is recorded for a year with nothing left to pay, even if two entries are sent at once.
 
 ## Other rules
 
 - Today is the date in Estonia. Dates are in the years 1800 to 2199.
+- Dues fall due once a calendar year, on 1 January.
+- A year's charge is the rate, in the bylaws in force on 1 January, of the knitter's class on that
+  day, or else of the class in which they first join that year. With no such rate there's no charge,
+  and one payment of any amount settles the year. A set of bylaws inherits no rates from the last.
+- A year's first entry fixes its charge, or its absence, until all of its entries are voided. Entries
+  from before there were rates have no charge.
+- A charge of 0 is settled from 1 January. It has no entry to fix it, so a backdated change of rates
+  or class can reopen that year.
+- A part payment preserves nothing, and an excess never counts toward another year.
+- A waiver covers whatever is left, even if an instalment is voided afterward. It counts as a payment
+  on the day that it was granted, so a late one fills no gap.
+- In the ledger, an entry's `settled_on` is the day that it was paid or granted, even for an
+  instalment that left something owing.
 - A payment or a waiver counts from the date that the treasurer gives, which may be in the past but
   not in the future. So one that was in time, but is recorded late, does preserve continuity.
+- Each year's dues get the grace of the bylaws in force on 1 January, even if later bylaws change it
+  while it's running. Everything else at a meeting goes by the bylaws of its cutoff date.
+- A knitter may vote while unpaid, if they're still within the grace period.
 - A new or returning member has no grace period. Their standing begins once that year is settled.
 - A lapsed member gets no grace in later years, and needn't pay arrears to be reinstated. Dues that
   are settled after their year is over are recorded, but change nobody's standing.
 - Someone who leaves and returns has a new `standing_began` in their history, and isn't
   `reinstated`. Someone who leaves on the day that they would have lapsed has only `left`.
 - Any officer can work out from a knitter's standing when a year was settled, but not how.
-- Every class owes dues, and years in any class count as continuous years.
+- Waivers are kept from the admin's role, but the admin hands out every token, and is trusted not to
+  take a treasurer's. The log shows when a waiver was sent, though not for whom or why.
+- Years in any class count as continuous years.
 - A year that began with no bylaws in force has no grace: its dues are late on 2 January.
 - A grace period is at most 363 days, so that a lapse falls in the year that's owed.
 - Standing that began on 29 February completes a year on 1 March, in a common year.
@@ -67,14 +68,20 @@
 - If the quorum's minimum is more than the roll, it's still what's required, so no vote can be valid.
 - Nobody is nominated: every knitter who qualifies for an office is a candidate. An office that the
   bylaws in force don't list has no candidates.
+- The bylaws say for each office how many days out of it break a run of consecutive terms.
 - A term includes both its first and its last day. One that was cut short counts as a whole term.
-  Terms that begin on or after a meeting's `terms_start_on` don't count at that meeting.
+  Terms that begin on or after a meeting's `terms_start_on` don't count at that meeting, even if
+  they're already recorded and the new term would join a run to them.
 - A term is recorded even if its holder was barred or didn't qualify.
-- Bylaws may be dated in the past, and then change standing and any roll that isn't certified. Only
-  one set takes effect on a day. A set that a certified meeting went by can't be deleted.
+- Bylaws, classes and payments may be dated in the past, and then change standing and any roll that
+  isn't certified. That can erase a lapse, or cause one.
+- Only one set of bylaws takes effect on a day. A set that a certified meeting went by can't be
+  deleted.
 - A meeting with no bylaws in force on its cutoff date has no roll, and asking for it gets 409.
 - A meeting can be certified from its cutoff date on. That also fixes the candidates, and the names
-  as they were then. Certifying again returns the first certificate.
+  as they were then. Certifying again returns the first certificate. So if it's certified on the
+  cutoff date itself, someone who pays later that day is off the roll for good.
 - A meeting isn't edited. Until it's certified, it can be deleted and entered again.
 - Knitters have no accounts, and are never deleted. The admin may read what the secretary can, but
   records nothing for the guild.
+- `/healthz` says that the server is up, even while the database is down. Other routes then get 503.
