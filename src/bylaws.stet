@@ -42,9 +42,11 @@ data NewBylaws is Json { effective_on: Day, rules: Rules }
 fn add_bylaws(secretary: Secretary, edit tx: Tx, new: NewBylaws) -> Created<Added> {
   office_ids = new.rules.offices.map(office => office.office_id)
   error.check(Set.of(office_ids).size == office_ids.size, "an office is listed twice")
+  rated_classes = new.rules.dues.map(rate => rate.class_id)
+  error.check(Set.of(rated_classes).size == rated_classes.size, "a class has two rates")
   offices.check_known(edit tx, office_ids)
   holder_classes = new.rules.offices.flat_map(office => office.holders.class_ids)
-  classes.check_known(edit tx, new.rules.voting.class_ids + holder_classes)
+  classes.check_known(edit tx, new.rules.voting.class_ids + holder_classes + rated_classes)
 
   added = tx.execute_one<Added>("""
     insert into {access.edit_bylaws(secretary)} (effective_on, rules)

@@ -8,7 +8,7 @@ import server/http { Created }
 import server/verbs { Verbs }
 import ./access { Holder, Treasurer }
 import ./calendar
-import ./fields { Added, Day, Year }
+import ./fields { Added, Day, Euros, Year }
 import ./members
 
 pub fn add_routes(edit router: http.Router<Holder>) {
@@ -18,7 +18,6 @@ pub fn add_routes(edit router: http.Router<Holder>) {
   router.change("POST /dues/:id/void", void_entry)
 }
 
-type Euros = Decimal(2)
 type Amount = Euros where 0 < it <= 1_000_000
 type Reason = Text where 1 <= it.char_count() <= 2_000
 

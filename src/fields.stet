@@ -13,6 +13,8 @@ pub type Name = Text
 pub type Year = Int where 1800 <= it <= 2199
 pub type Day = Date where 1800 <= it.year <= 2199, "must be in the years 1800 to 2199"
 
+pub type Euros = Decimal(2)
+
 // A list's `after` and `limit`, from the query string.
 pub type Paging = owned.Wanted<500>
 

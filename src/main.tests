@@ -200,6 +200,30 @@ test "bylaws that make no sense are refused" {
   })
 }
 
+test "bylaws give a class at most one rate, which is shown to the cent" {
+  with_server(() => {
+    guild = Guild()
+    _ = (guild.add_class("full"), guild.add_class("student"), guild.add_class("honorary"))
+    dues = `[{"class_id":1,"amount":1000000.00},{"class_id":2,"amount":12.50},{"class_id":3,"amount":0.00}]`
+    body = bylaws_body("2020-01-01", usual_rules()).replace(`"dues":[]`, "\"dues\":{dues}")
+    for (good, bad, status) in [
+      (`"class_id":2`, `"class_id":1`, 400),
+      (`"class_id":2`, `"class_id":9`, 422),
+      ("12.50", "-1", 400),
+      ("12.50", "1.005", 400),
+      ("12.50", "1000000.01", 400),
+      ("12.50", "null", 400),
+    ] {
+      expect guild.secretary.post("/bylaws", body.replace(good, bad)).status() == status
+    }
+
+    expect guild.treasurer.get("/bylaws").int_at("items.size") == 0
+    expect guild.secretary.post("/bylaws", body).status() == 201
+    expect guild.treasurer.get("/bylaws").json_at("items.0.rules.dues") == dues
+    expect admin().get("/bylaws/in-force/2020-01-01").json_at("rules.dues") == dues
+  })
+}
+
 // ## Dues
 
 test "a year is settled once, unless its entry is voided, and the ledger keeps both" {

@@ -1,6 +1,7 @@
 // What a set of bylaws says, and which set is in force on a day.
 import json { Json }
 import time { Date }
+import ./fields { Euros }
 
 pub data Bylaws { id: Int, effective_on: Date, rules: Rules }
 pub Bylaws is Json
@@ -10,6 +11,7 @@ pub data Rules {
   voting: Qualification,
   quorum: Quorum,
   offices: List<OfficeRules> = [],
+  dues: List<Rate> = [],
 }
 
 pub Rules is Json { is_saved = true }
@@ -17,6 +19,10 @@ pub Rules is Json { is_saved = true }
 // The days after 1 January on which dues are still in time. With any more, a lapse could fall in
 // the year after the one that's owed.
 pub type GraceDays = Int where 0 <= it <= 363
+
+// What a year costs in this class.
+pub data Rate { class_id: Int, amount: Charge }
+pub type Charge = Euros where 0 <= it <= 1_000_000
 
 pub type Count = Int where 0 <= it <= 1_000_000
 pub type Positive = Int where 1 <= it <= 1_000_000
