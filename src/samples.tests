@@ -1,6 +1,6 @@
 // Values that several files of tests use.
 import time { Date }
-import ./rules { Bylaws, Qualification, Quorum, Rules }
+import ./rules { Bylaws, Charge, Qualification, Quorum, Rate, Rules }
 
 pub fn date(text: Str) -> Date { Date.parse(text) else panic("a test has a bad date") }
 
@@ -15,6 +15,16 @@ pub fn usual_rules() -> Rules {
 
 pub fn with_grace(effective_on: Date, grace_days: rules.GraceDays) -> Bylaws {
   Bylaws { id: 1, effective_on, rules: Rules { ..usual_rules(), grace_days } }
+}
+
+// The amounts are the rates of class 1, class 2 and so on.
+pub fn rules_with_rates(amounts: [Charge]) -> Rules {
+  dues = List.filled_by(amounts.size, at => Rate { class_id: at + 1, amount: amounts[at] })
+  Rules { ..usual_rules(), dues }
+}
+
+pub fn with_rates(effective_on: Str, amounts: [Charge]) -> Bylaws {
+  Bylaws { id: 1, effective_on: date(effective_on), rules: rules_with_rates(amounts) }
 }
 
 // A few days of each year, so that payments, deadlines and departures often fall together.
