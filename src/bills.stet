@@ -1,0 +1,136 @@
+// How payments and waivers settle a year's charge.
+import time { Date }
+import ./continuity
+import ./fields { Euros }
+import ./rules { Charge }
+
+pub type Amount = Euros where 0 < it <= 1_000_000
+
+// A payment of this amount, or with none, a waiver.
+pub data Credit { on: Date, amount: Amount? }
+
+// One knitter's dues for one year. The credits are in any order, and none has been voided.
+pub data Bill { year: time.Year, charge: Charge?, credits: List<Credit> = [] }
+
+// ## What settles a year
+
+spec fn Credit.cents(self) -> Int {
+  if @amount is some(paid) { paid.units } else { 0 }
+}
+
+spec fn cents_in(credits: [Credit]) -> Int { credits.sum(credit => credit.cents()) }
+
+spec fn cents_by(credits: [Credit], day: Date) -> Int {
+  credits.sum(credit => if credit.on <= day { credit.cents() } else { 0 })
+}
+
+pub spec fn Bill.is_settled_by(self, day: Date) -> Bool {
+  charge = @charge else return any credit in @credits { credit.on <= day }
+  if charge == 0 { return @year <= day.year }
+  cents_by(@credits, day) >= charge.units
+    or any credit in @credits { credit.amount is none and credit.on <= day }
+}
+
+// ## Working it out
+
+// Returns none if something is left to pay.
+pub fn Bill.settled_on(self) -> Date? {
+  claim every day: Date { (result is some(on) and on <= day) == @is_settled_by(day) }
+
+  charge = @charge else return @credits.min_by(credit => credit.on)?.on
+  if charge == 0 { return continuity.due_day(@year) }
+
+  in_order = @credits.sorted_by(credit => credit.on)
+  var left: Euros = charge
+  for at, credit in in_order {
+    invariant left > 0 and left.units == charge.units - cents_in(in_order[..at])
+    invariant every earlier in in_order[..at] { earlier.amount is not none }
+
+    left -= credit.amount else left
+    if left <= 0 {
+      prove every day: Date { (credit.on <= day) == @is_settled_by(day) } by {
+        split_at(@credits, in_order, at, day)
+        split_at(@credits, in_order, at + 1, day)
+      }
+
+      return credit.on
+    }
+  }
+
+  prove every day: Date { not @is_settled_by(day) } by {
+    split_at(@credits, in_order, in_order.size, day)
+  }
+
+  none
+}
+
+// Compares the first `count` credits with those that were made by `day`.
+proof fn split_at(credits: [Credit], in_order: [Credit], count: Int, day: Date) {
+  require is_permutation(credits, in_order), 0 <= count <= in_order.size
+  claim if every credit in in_order[..count] { credit.on <= day } {
+    cents_by(credits, day) >= cents_in(in_order[..count])
+  }
+
+  claim if every credit in in_order[count..] { day < credit.on } {
+    cents_by(credits, day) <= cents_in(in_order[..count])
+  }
+
+  prove cents_by(credits, day) == cents_by(in_order, day)
+  prove in_order == in_order[..count] + in_order[count..]
+  prove cents_by(in_order, day)
+    == cents_by(in_order[..count], day) + cents_by(in_order[count..], day)
+}
+
+// Adds a credit, and returns what's then left to pay. If nothing was left, it returns none instead.
+pub fn Bill.add(edit self, credit: Credit) -> Euros? {
+  claim (result is none) == ((old self).settled_on() is not none)
+  claim @year == old @year and @charge == old @charge
+  claim @credits == if result is none { old @credits } else { old @credits + [credit] }
+  claim if result is some(left) {
+    if @settled_on() is none {
+      left > 0 and @charge is some(charge) and left.units == charge.units - cents_in(@credits)
+    } else {
+      left == 0
+    }
+  }
+
+  if @settled_on() is not none { return none }
+  @credits.push(credit)
+  if @settled_on() is none and @charge is some(charge) { charge - paid_in(@credits) } else { 0 }
+}
+
+fn paid_in(credits: [Credit]) -> Euros {
+  claim result.units == cents_in(credits)
+
+  var paid: Euros = 0
+  for credit in credits {
+    if credit.amount is some(amount) { paid += amount }
+  }
+
+  paid
+}
+
+// ## What mustn't happen
+
+// The order in which the treasurer records things never moves the day.
+pub proof fn order_is_ignored(bill: Bill, other: Bill) {
+  require other.year == bill.year, other.charge == bill.charge
+  require is_permutation(other.credits, bill.credits)
+  claim other.settled_on() == bill.settled_on()
+
+  prove every day: Date { other.is_settled_by(day) == bill.is_settled_by(day) }
+}
+
+// The day doesn't show whether a knitter was waived, or paid what was left on the same day.
+pub proof fn waiver_looks_like_payment(waived: Bill, paid: Bill, rest: [Credit], payment: Credit) {
+  require waived.year == paid.year, waived.charge == paid.charge
+  require waived.credits == rest + [Credit { on: payment.on, amount: none }]
+  require paid.credits == rest + [payment]
+  require if paid.charge is some(charge) {
+    cents_by(rest, payment.on) + payment.cents() >= charge.units
+  }
+
+  claim waived.settled_on() == paid.settled_on()
+
+  prove every day: Date { waived.is_settled_by(day) == paid.is_settled_by(day) }
+}
