@@ -8,3 +8,6 @@ limits src/main.stet
   // One file says which rows a statement can reach. Plain SQL can reach any.
   only src/access may use server/tables
   nobody may use db.unchecked
+
+  // These rows tell a waiver from a payment. That module only shows them to the treasurer.
+  only src/ledger may use src/access.live_entries

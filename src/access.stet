@@ -12,6 +12,8 @@ import server/http { SignedIn, Staff }
 import server/row_ids
 import server/tables
 import server/verbs
+import ./bills { Amount }
+import ./rules { Charge }
 
 // ## Callers
 
@@ -202,14 +204,26 @@ pub type Settlements {}
 
 Settlements is tables.Shared {
   name = "settlement"
-  fixed = ["member_id", "year", "kind", "settled_on", "amount", "reason", "recorded_at"]
+  fixed = ["member_id", "year", "charge", "kind", "settled_on", "amount", "reason", "recorded_at"]
 }
 
 pub fn ledger(_: Treasurer) -> sql.Writable<Settlements, sql.Everyone> { Settlements.rows() }
 
-pub data SettledYear { member_id: Int, year: Int, settled_on: Date }
-pub SettledYear is Row
+// A waiver has no amount.
+pub data LiveEntry {
+  member_id: Int,
+  year: time.Year,
+  charge: Charge?,
+  settled_on: Date,
+  amount: Amount?,
+}
 
-pub fn settled_years() -> sql.Rows<SettledYear> {
-  "select member_id, year, settled_on from {Settlements.rows()} where voided_at is null"
+pub LiveEntry is Row
+
+// package.stet keeps this to src/ledger.stet.
+pub fn live_entries() -> sql.Rows<LiveEntry> {
+  """
+    select member_id, year, charge, settled_on, amount from {Settlements.rows()}
+    where voided_at is null
+    """
 }

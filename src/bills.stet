@@ -1,8 +1,10 @@
 // How payments and waivers settle a year's charge.
 import time { Date }
-import ./continuity
+import ./continuity { Settled }
 import ./fields { Euros }
-import ./rules { Charge }
+import ./membership { Timeline }
+import ./rates
+import ./rules { Bylaws, Charge }
 
 pub type Amount = Euros where 0 < it <= 1_000_000
 
@@ -108,6 +110,36 @@ fn paid_in(credits: [Credit]) -> Euros {
   }
 
   paid
+}
+
+// ## A knitter's years
+
+// The bill of each year that has a credit, with the charge that its first one fixed.
+pub type Recorded = Map<Int, Bill>
+
+pub fn for_year(
+  recorded: Recorded,
+  changes: Timeline,
+  all_bylaws: [Bylaws],
+  year: time.Year,
+) -> Bill {
+  recorded.get(year) else Bill { year, charge: rates.charge_for(changes, all_bylaws, year) }
+}
+
+// Returns what their standing goes by, from the year of their first change of class to `last_year`.
+pub fn settled_years(
+  recorded: Recorded,
+  changes: Timeline,
+  all_bylaws: [Bylaws],
+  last_year: time.Year,
+) -> Settled {
+  var settled = Map<Int, Date>()
+  first = changes.first() else return settled
+  for year in first.effective_on.year..last_year + 1 {
+    if for_year(recorded, changes, all_bylaws, year).settled_on() is some(on) { settled[year] = on }
+  }
+
+  settled
 }
 
 // ## What mustn't happen

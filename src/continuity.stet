@@ -5,7 +5,7 @@
 import time { Date }
 import ./rules { Bylaws }
 
-// For each year that's paid or waived, the day on which that was done.
+// For each year that has nothing left to pay, the day on which it was settled.
 pub type Settled = Map<Int, Date>
 
 // A stretch of standing that ended in a lapse.

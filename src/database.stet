@@ -133,5 +133,29 @@ pub Migrations is db.Schema {
         alter table account add check (id <> 1 or token_hash is null)
         """,
     ),
+    // Each entry carries the charge that its year's first one fixed, which for older ones is none.
+    // An older build would take an instalment for the whole year's dues, so it must not start.
+    db.step(
+      "add_charge",
+      """
+        alter table settlement add charge numeric(9, 2) check (charge > 0);
+        drop index settled_once;
+        create index settlement_by_year on settlement (year, member_id)
+        """,
+    ).block_rollback(),
+    // An entry is its year's first, or follows payments toward the same charge that fall short.
+    db_rules.on_insert(
+      "entry_fits_its_year",
+      "settlement",
+      """
+        (select coalesce(
+            bool_and(other.kind = 'payment' and other.charge is not distinct from new.charge)
+              and sum(other.amount) < new.charge,
+            count(*) = 0)
+          from settlement other
+          where other.member_id = new.member_id and other.year = new.year
+            and other.id <> new.id and other.voided_at is null)
+        """,
+    ),
   ]
 }

@@ -1,14 +1,18 @@
-// The treasurer's ledger. A year's dues are settled once, by a payment or by a hardship waiver.
+// The treasurer's routes for payments and hardship waivers. A year takes them until it's settled.
 import error
 import json { Json }
 import sql { Row }
 import time { Date }
 import server/db { Tx }
 import server/http { Created }
+import server/row
 import server/verbs { Verbs }
 import ./access { Holder, Treasurer }
+import ./bills { Amount, Bill, Credit }
+import ./bylaws
 import ./calendar
 import ./fields { Added, Day, Euros, Year }
+import ./ledger
 import ./members
 
 pub fn add_routes(edit router: http.Router<Holder>) {
@@ -18,58 +22,54 @@ pub fn add_routes(edit router: http.Router<Holder>) {
   router.change("POST /dues/:id/void", void_entry)
 }
 
-type Amount = Euros where 0 < it <= 1_000_000
 type Reason = Text where 1 <= it.char_count() <= 2_000
 
 type Kind = payment | waiver
 Kind is Row
 
-data Settlement {
-  year: Int,
-  kind: Kind,
-  settled_on: Date,
-  amount: Euros? = none,
-  reason: Text? = none,
-}
-
 data NewPayment is Json { year: Year, paid_on: Day, amount: Amount }
+data Receipt is Json { id: Int, owing: Euros }
 
-fn add_payment(treasurer: Treasurer, edit tx: Tx, id: Int, new: NewPayment) -> Created<Added> {
-  payment = Settlement {
-    year: new.year,
-    kind: :payment,
-    settled_on: new.paid_on,
-    amount: new.amount,
-  }
-
-  Created(record(treasurer, edit tx, id, payment))
+fn add_payment(treasurer: Treasurer, edit tx: Tx, id: Int, new: NewPayment) -> Created<Receipt> {
+  payment = Credit { on: new.paid_on, amount: new.amount }
+  Created(record(treasurer, edit tx, id, new.year, payment, none))
 }
 
 data NewWaiver is Json { year: Year, granted_on: Day, reason: Reason }
 
 fn add_waiver(treasurer: Treasurer, edit tx: Tx, id: Int, new: NewWaiver) -> Created<Added> {
-  waiver = Settlement {
-    year: new.year,
-    kind: :waiver,
-    settled_on: new.granted_on,
-    reason: new.reason,
-  }
-
-  Created(record(treasurer, edit tx, id, waiver))
+  waiver = Credit { on: new.granted_on, amount: none }
+  Created(Added { id: record(treasurer, edit tx, id, new.year, waiver, new.reason).id })
 }
 
-fn record(treasurer: Treasurer, edit tx: Tx, member_id: Int, new: Settlement) -> Added {
+fn record(
+  treasurer: Treasurer,
+  edit tx: Tx,
+  member_id: Int,
+  year: Year,
+  credit: Credit,
+  reason: Str?,
+) -> Receipt {
   _ = members.find(edit tx, member_id)
-  if new.settled_on > calendar.today(edit tx) {
+  if credit.on > calendar.today(edit tx) {
     fail error.new(422, "that day hasn't come yet", code: "future_date")
   }
 
-  added = tx.execute_one<Added>("""
-    insert into {access.ledger(treasurer)} (member_id, year, kind, settled_on, amount, reason)
-    values ({member_id}, {new.year}, {new.kind}, {new.settled_on}, {new.amount}, {new.reason})
-    on conflict (member_id, year) where voided_at is null do nothing returning *
-    """)
-  added else fail error.conflict("{new.year} is already paid or waived", code: "already_settled")
+  var bill = find_bill(treasurer, edit tx, member_id, year)
+  owing = bill.add(credit)
+    else fail error.conflict("{year} has nothing left to pay", code: "already_settled")
+  kind: Kind = if credit.amount is none { :waiver } else { :payment }
+  added = row.required(tx.execute_one<Added>("""
+    insert into {access.ledger(treasurer)} (member_id, year, charge, kind, settled_on, amount, reason)
+    values ({member_id}, {year}, {bill.charge}, {kind}, {credit.on}, {credit.amount}, {reason})
+    returning *
+    """))
+  Receipt { id: added.id, owing }
+}
+
+fn find_bill(treasurer: Treasurer, edit tx: Tx, member_id: Int, year: Year) -> Bill {
+  (timelines, all_bylaws) = (members.timelines(edit tx, [member_id]), bylaws.load(edit tx))
+  ledger.bills_for(treasurer, edit tx, timelines, all_bylaws, year)[member_id]
 }
 
 // A mistake stays in the ledger, but counts for nothing. Voiding it again changes nothing.

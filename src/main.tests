@@ -10,8 +10,9 @@ import server/scenarios {
 import server/test_db
 import server/two_worlds
 import ./drawn_guild { DrawnGuild }
+import ./fields { Euros }
 import ./rules { OfficeRules, Qualification, Quorum, Rules, TermLimit }
-import ./samples { usual_rules }
+import ./samples { rules_with_rates, usual_rules }
 import ./scene { Guild, add_officer, admin, bylaws_body, created, names, with_token }
 
 with scenarios
@@ -281,6 +282,76 @@ test "a payment that's sent again after a lost reply is recorded once" {
     _ = simulate(only: [:lost_reply], () => retrying.pay(anu, 2026, "2026-01-05"))
     expect retrying.pay(anu, 2026, "2026-01-05").status() == 201
     expect guild.treasurer.get("/members/{anu}/dues").int_at("items.size") == 1
+  })
+}
+
+// ## Charges
+
+// A year costs 30.00 in her class, and she has paid for 2025. Returns her id.
+fn add_charged_member(guild: Guild) -> Int {
+  anu = guild.add_member("Anu", guild.add_class("full"), "2025-03-01")
+  _ = guild.add_bylaws("2024-01-01", rules_with_rates([30.00]))
+  _ = created(guild.pay(anu, 2025, "2025-03-01", 30.00))
+  anu
+}
+
+test "a year's charge is fixed until its last entry is voided" {
+  with_server(() => {
+    guild = Guild()
+    anu = add_charged_member(guild)
+    first = created(guild.pay(anu, 2026, "2026-01-10", 10.00))
+    _ = guild.add_bylaws("2026-01-01", rules_with_rates([0]))
+    second = guild.pay(anu, 2026, "2026-01-11", 5.00)
+    expect second.json_at("owing") == "15.00"
+
+    guild.void(first)
+    third = guild.pay(anu, 2026, "2026-01-12", 5.00)
+    expect third.json_at("owing") == "20.00" and guild.status(anu, "2026-02-01") == "lapsed"
+
+    for reply in [second, third] { guild.void(created(reply)) }
+    expect guild.status(anu, "2026-01-01") == "good since 2025-03-01"
+    expect guild.waive(anu, 2026, "2026-01-12").text_at("code") == "already_settled"
+  })
+}
+
+test "a waiver still covers the year if an instalment is voided" {
+  with_server(() => {
+    guild = Guild()
+    anu = add_charged_member(guild)
+    instalment = created(guild.pay(anu, 2026, "2026-01-10", 10.00))
+    expect guild.waive(anu, 2026, "2026-01-20").body == `{"id":3}`
+    guild.void(instalment)
+    expect guild.status(anu, "2026-01-19") == "in_grace since 2025-03-01"
+    expect guild.status(anu, "2026-01-20") == "good since 2025-03-01"
+    expect guild.pay(anu, 2026, "2026-01-05").text_at("code") == "already_settled"
+  })
+}
+
+test "entries and bylaws from before there were rates give the same standing" {
+  before_rates = database.Migrations.steps[..16]
+  stored: List<Sql> = [
+    "insert into class (name) values ('full')",
+    "insert into member (name) values ('Anu')",
+    "insert into class_change values (1, '2025-03-01', 1)",
+    `insert into bylaws (effective_on, rules) values ('2020-01-01', '{"grace_days": 30, "voting": {"class_ids": [1], "min_years": 0}, "quorum": {"comparison": "at_least", "numerator": 1, "denominator": 2}}')`,
+    """
+      insert into settlement (member_id, year, kind, settled_on, amount, reason, voided_at) values
+        (1, 2025, 'payment', '2025-03-02', 0.01, null, null),
+        (1, 2026, 'waiver', '2026-01-20', null, 'honorary', null),
+        (1, 2027, 'payment', '2027-01-05', 0.01, null, now())
+      """,
+  ]
+  test_db.run(main, before_rates, inserts: stored, () => {
+    guild = Guild()
+    expect guild.status(1, "2026-01-20") == "good since 2025-03-02"
+    for (effective_on, rate) in [("2025-01-01", Euros(30)), ("2026-01-01", 0), ("2027-01-01", 30)] {
+      _ = guild.add_bylaws(effective_on, rules_with_rates([rate]))
+    }
+
+    expect guild.status(1, "2026-01-19") == "in_grace since 2025-03-02"
+    expect guild.status(1, "2026-01-20") == "good since 2025-03-02"
+    expect guild.pay(1, 2025, "2025-04-01").text_at("code") == "already_settled"
+    expect guild.pay(1, 2027, "2027-01-05").json_at("owing") == "5.00"
   })
 }
 
@@ -673,9 +744,9 @@ test "the log never says why a waiver was asked for, or for whom" {
     path = "/members/{anu}/waivers"
     body = `{"year":2026,"granted_on":"2026-01-05","reason":"house fire"}`
     for (good, sent, status) in [
+      ("fire", `fire\u0000`, 400),  // The database itself refuses this.
       ("fire", "fire", 201),
       ("fire", "fire again", 409),
-      ("fire", `fire\u0000`, 400),  // The database itself refuses this.
       ("2026-01-05", "2028-01-05", 422),
       ("2026-01-05", "after the house fire", 400),
     ] {

@@ -181,7 +181,7 @@ fn draft_roll(edit tx: Tx, meeting: Meeting) -> Roll {
   everyone = tx.all<Member>("select * from {access.members()} order by id")
   all_bylaws = bylaws.load(edit tx)
   roll.draw_up(
-    knitters.load(edit tx, everyone),
+    knitters.load(edit tx, everyone, all_bylaws, meeting.cutoff_on),
     all_bylaws,
     meeting.cutoff_on,
     meeting.terms_start_on,

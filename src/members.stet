@@ -10,7 +10,7 @@ import server/verbs { Verbs }
 import ./access { Holder, Members, Secretary }
 import ./classes
 import ./fields { Day, Name, Paging }
-import ./membership { ClassChange }
+import ./membership { ClassChange, Timeline }
 
 pub fn add_routes(edit router: http.Router<Holder>) {
   router.read("GET /members", list_members)
@@ -27,6 +27,20 @@ pub Member is Row
 
 // Fails with 404 if there's no such member.
 pub fn find(edit tx: Tx, id: Int) -> Member { error.found(tx.find<Member>(access.members(), id)) }
+
+data MemberChange is Row { member_id: Int, change: ClassChange }
+
+// Returns each of these members' changes of class, in the order of `ids`.
+pub fn timelines(edit tx: Tx, ids: [Int]) -> Map<Int, Timeline> {
+  var found: Map<Int, Timeline> = Map.of(ids, id => (id, membership.in_date_order([])))
+  moves =
+    tx.all<MemberChange>("select * from {access.class_changes()} where member_id = any({ids})")
+  for member_id, own in moves.group_by(moved => moved.member_id) {
+    found[member_id] = membership.in_date_order(own.map(moved => moved.change))
+  }
+
+  found
+}
 
 fn list_members(_: SignedIn<Holder>, paging: Paging) -> Page<Member> {
   db.page<Member>(access.members(), "id", paging.page())

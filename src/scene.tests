@@ -3,6 +3,7 @@
 import json
 import keys { FakeKeys }
 import server/scenarios { Reply, TestClient, as_user }
+import ./fields { Euros }
 import ./rules { Rules }
 
 const admin_token: Str = "the admin's token for tests"
@@ -62,14 +63,25 @@ pub fn Guild.add_bylaws(self, effective_on: Str, said: Rules) -> Int {
   created(@secretary.post("/bylaws", bylaws_body(effective_on, said)))
 }
 
-pub fn Guild.pay(self, member: Int, year: Int, paid_on: Str) -> Reply {
-  body = json.object().put("year", year).put("paid_on", paid_on).put("amount", 25)
+pub fn Guild.pay(self, member: Int, year: Int, paid_on: Str, amount: Euros = 25) -> Reply {
+  body = json.object().put("year", year).put("paid_on", paid_on).put("amount", amount)
   @treasurer.post("/members/{member}/payments", body.finish())
 }
 
 pub fn Guild.waive(self, member: Int, year: Int, granted_on: Str) -> Reply {
   body = json.object().put("year", year).put("granted_on", granted_on).put("reason", "house fire")
   @treasurer.post("/members/{member}/waivers", body.finish())
+}
+
+pub fn Guild.void(self, entry: Int) {
+  expect @treasurer.post("/dues/{entry}/void", "").status() == 204
+}
+
+// Their status on that day, and the start of their standing if they have one.
+pub fn Guild.status(self, member: Int, on: Str) -> Text {
+  shown = @secretary.get("/members/{member}/standing?on={on}")
+  status = shown.text_at("status")
+  if shown.json_at("since") == "null" { status } else { "{status} since {shown.text_at("since")}" }
 }
 
 pub fn Guild.add_meeting(self, cutoff_on: Str, held_on: Str) -> Int {

@@ -71,8 +71,9 @@ def fill(secretary):
         call(secretary, "POST", "/bylaws", {"effective_on": f"{year}-01-01", "rules": rules})
 
     # Everyone pays on the last day of grace, but in the last year every tenth is a day late.
-    # Member n has held office n in every year.
+    # Member n has held office n in every year. Checking each entry as it's added would take a minute.
     sql(f"""
+        alter table settlement disable trigger user;
         insert into member (name) select 'Kuduja ' || n from generate_series(1, {MEMBERS}) n;
         insert into class_change select id, '{FIRST_YEAR}-01-01', 1 from member;
         insert into settlement (member_id, year, kind, settled_on, amount)
@@ -82,6 +83,7 @@ def fill(secretary):
           select id, id, make_date(y, 1, 1), make_date(y, 12, 31)
           from office, generate_series({FIRST_YEAR}, {LAST_YEAR}) y;
         analyze member, class_change, settlement, term""")
+    sql("alter table settlement enable trigger user")
 
 
 def check(secretary):
