@@ -4,9 +4,10 @@ import json
 import random { Rng }
 import time { Date }
 import server/scenarios { Reply }
+import ./fields { Euros }
 import ./paper_records { Dues, Meeting, Records, Tenure }
 import ./roll { Roll }
-import ./rules { Bylaws, OfficeRules, Qualification, Quorum, Rules, TermLimit }
+import ./rules { Bylaws, Charge, OfficeRules, Qualification, Quorum, Rate, Rules, TermLimit }
 import ./samples { Grace, Offset, date, day_at }
 import ./scene { Guild, bylaws_body, created }
 
@@ -15,8 +16,8 @@ table Step       | weight: F64 {
   set_class      | 3.0
   remove_class   | 1.0
   rename         | 1.0
-  settle         | 10.0
-  void           | 1.0
+  settle         | 14.0
+  void           | 2.0
   add_bylaws     | 2.0
   remove_bylaws  | 0.5
   add_term       | 8.0
@@ -41,6 +42,8 @@ pub fn DrawnGuild.new(seed: u32) -> DrawnGuild {
     drawn.records.classes[(id, joined_on)] = class_id
   }
 
+  // Otherwise most years' first entries would come before any rates, and fix no charge.
+  if drawn.rng.chance(0.7) { drawn.add_bylaws(date("2024-01-01")) }
   drawn
 }
 
@@ -69,7 +72,10 @@ fn DrawnGuild.any_rules(edit self) -> Rules {
     offices.push(OfficeRules { office_id, holders: @any_qualification(), term_limit })
   }
 
-  Rules { grace_days: @any_of(Grace.all).days, voting: @any_qualification(), quorum, offices }
+  amounts: List<Charge> = [0, 12.50, 30.00, 30.00]
+  rated = @rng.sample([1, 2], @any_of([0, 1, 2, 2, 2]))
+  dues = rated.map(class_id => Rate { class_id, amount: @any_of(amounts) })
+  Rules { grace_days: @any_of(Grace.all).days, voting: @any_qualification(), quorum, offices, dues }
 }
 
 fn DrawnGuild.any_qualification(edit self) -> Qualification {
@@ -95,7 +101,7 @@ pub fn DrawnGuild.take_a_step(edit self) {
     :rename => @rename()
     :settle => @settle()
     :void => @void()
-    :add_bylaws => @add_bylaws()
+    :add_bylaws => @add_bylaws(@any_day())
     :remove_bylaws => @remove_bylaws()
     :add_term => @add_term()
     :move_end => @move_end()
@@ -128,34 +134,34 @@ fn DrawnGuild.rename(edit self) {
 
 fn DrawnGuild.settle(edit self) {
   (member_id, index) = (@any_member(), @rng.below(4))
-  (year, settled_on) = (2024 + index, day_at(index, @any_of(Offset.all)))
-  reply = if @rng.chance(0.5) {
-    @guild.pay(member_id, year, "{settled_on}")
-  } else {
-    @guild.waive(member_id, year, "{settled_on}")
+  (year, on) = (2024 + index, day_at(index, @any_of(Offset.all)))
+  amounts: List<Euros> = [0.01, 12.49, 12.50, 17.50, 29.99, 30.00]
+  amount = if @rng.chance(0.7) { some(@any_of(amounts)) } else { none }
+  reply = match amount {
+    some(paid) => @guild.pay(member_id, year, "{on}", paid)
+    none => @guild.waive(member_id, year, "{on}")
   }
 
-  is_settled = @records.dues.any((_, entry) => {
-    entry.member_id == member_id and entry.year == year and not entry.is_void
-  })
-
-  if settled_on > today() {
+  if on > today() {
     expect reply.text_at("code") == "future_date"
-  } else if is_settled {
+  } else if @records.settled_on(member_id, year) is not none {
     expect reply.text_at("code") == "already_settled"
   } else {
-    @records.dues[created(reply)] = Dues { member_id, year, settled_on }
+    @records.enter(created(reply), Dues { member_id, year, on, amount })
+    if amount is not none {
+      expect reply.json_at("owing") == @records.left_to_pay(member_id, year).text()
+    }
   }
 }
 
 fn DrawnGuild.void(edit self) {
   id = @rng.choice(@records.dues.keys()) else return
-  expect @guild.treasurer.post("/dues/{id}/void", "").status() == 204
-  @records.dues[id].is_void = true
+  @guild.void(id)
+  @records.void(id)
 }
 
-fn DrawnGuild.add_bylaws(edit self) {
-  (effective_on, said) = (@any_day(), @any_rules())
+fn DrawnGuild.add_bylaws(edit self, effective_on: Date) {
+  said = @any_rules()
   reply = @guild.secretary.post("/bylaws", bylaws_body("{effective_on}", said))
   if @records.bylaws.any((_, other) => other.effective_on == effective_on) {
     expect reply.text_at("code") == "date_taken"

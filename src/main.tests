@@ -327,6 +327,76 @@ test "a waiver still covers the year if an instalment is voided" {
   })
 }
 
+test "of two entries at once that would each settle the year, just one is saved" {
+  is_waived = each(false, true)
+  with_server(() => {
+    guild = Guild()
+    anu = add_charged_member(guild)
+    _ = created(guild.pay(anu, 2026, "2026-01-10", 20.00))
+    replies = simulate(only: [], () => tasks.map_index(2, i => {
+      if i == 0 and is_waived {
+        guild.waive(anu, 2026, "2026-01-20")
+      } else {
+        guild.pay(anu, 2026, "2026-01-20", 10.00)
+      }
+    }))
+
+    by_status = replies.sorted_by(reply => reply.status())
+    expect by_status[0].status() == 201 and by_status[1].text_at("code") == "already_settled"
+    expect guild.treasurer.get("/members/{anu}/dues").int_at("items.size") == 3
+  })
+}
+
+test "first instalments that race a change of rates are both saved, toward one charge" {
+  with_server(() => {
+    guild = Guild()
+    anu = add_charged_member(guild)
+    replies = simulate(only: [], () => tasks.map_index(3, i => {
+      if i == 1 {
+        guild.secretary.post("/bylaws", bylaws_body("2026-01-01", rules_with_rates([40.00])))
+      } else {
+        guild.pay(anu, 2026, "2026-01-10", 10.00)
+      }
+    }))
+
+    expect replies.all(reply => reply.status() == 201)
+    owing = [replies[0].json_at("owing"), replies[2].json_at("owing")].sorted().join(" ")
+    expect owing is "10.00 20.00" | "20.00 30.00"
+  })
+}
+
+fn insert_payment(year: Int, charge: Euros?) {
+  _ = db.execute("""
+    insert into settlement (member_id, year, charge, kind, settled_on, amount)
+    values (1, {year}, {charge}, 'payment', '2027-01-01', 1)
+    """)
+}
+
+test "the database itself refuses an entry for a settled year, or toward another charge" {
+  with_server(() => {
+    guild = Guild()
+    anu = add_charged_member(guild)
+    _ = created(guild.pay(anu, 2024, "2024-01-01", 0.01))
+    _ = created(guild.waive(anu, 2026, "2026-01-01"))
+    _ = created(guild.pay(anu, 2027, "2027-01-01", 29.99))
+    refused: List<(Int, Euros?)> = [
+      (2024, none),
+      (2024, 30),
+      (2025, 30),
+      (2026, 30),
+      (2027, 40),
+      (2027, none),
+      (2028, 0),
+    ]
+    with db.Pool = db.new_pool(), db.Db = test_db.of_scene() {
+      for (year, charge) in refused { expect insert_payment(year, charge) fails error.Error { .. } }
+      insert_payment(2027, 30)
+    }
+
+    expect guild.status(anu, "2027-02-01") == "good since 2025-03-01"
+  })
+}
+
 test "entries and bylaws from before there were rates give the same standing" {
   before_rates = database.Migrations.steps[..16]
   stored: List<Sql> = [

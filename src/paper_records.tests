@@ -2,26 +2,91 @@
 // the rules in README.md and NOTES.md, and shares no logic with the code.
 import time { Date }
 import ./day_by_day { Model }
+import ./fields { Euros }
 import ./membership { ClassChange }
 import ./roll { Candidate, Roll, Slate, Voter }
 import ./rules { Bylaws, OfficeRules, Qualification, Quorum }
 import ./samples
 import ./standing { Knitter, Report }
 
-// A payment or a waiver, which count alike.
-pub data Dues { member_id: Int, year: Int, settled_on: Date, is_void: Bool = false }
+// A payment, or with no amount, a waiver.
+pub data Dues { member_id: Int, year: Int, on: Date, amount: Euros?, is_void: Bool = false }
 
 pub data Tenure { member_id: Int, office_id: Int, starts_on: Date, ends_on: Date }
 pub data Meeting { cutoff_on: Date, terms_start_on: Date, certified: Roll? = none }
 
-// Each Map but `classes` goes by the id that the server gave.
+// Each Map but `classes` and `charges` goes by the id that the server gave.
 pub data Records {
   names: Map<Int, Text> = Map(),
   classes: Map<(Int, Date), Int?> = Map(),
   dues: Map<Int, Dues> = Map(),
+  charges: Map<(Int, Int), Euros?> = Map(),  // Those that are fixed, by member and year.
   bylaws: Map<Int, Bylaws> = Map(),
   terms: Map<Int, Tenure> = Map(),
   meetings: Map<Int, Meeting> = Map(),
+}
+
+pub fn Records.enter(edit self, id: Int, entry: Dues) {
+  @charges[(entry.member_id, entry.year)] = @charge(entry.member_id, entry.year)
+  @dues[id] = entry
+}
+
+pub fn Records.void(edit self, id: Int) {
+  @dues[id].is_void = true
+  (member_id, year) = (@dues[id].member_id, @dues[id].year)
+  if @entries(member_id, year).is_empty() { _ = @charges.swap_remove((member_id, year)) }
+}
+
+fn Records.entries(self, id: Int, year: Int) -> List<Dues> {
+  @dues.values().filter(entry => entry.member_id == id and entry.year == year and not entry.is_void)
+}
+
+// Goes through the days until the first in that year on which they're a member.
+fn Records.charge(self, id: Int, year: Int) -> Euros? {
+  if @charges.get((id, year)) is some(fixed) { return fixed }
+
+  var class_id: Int? = none, rates = Map<Int, Euros>()
+  all_bylaws = @bylaws.values()
+  for today in samples.date("2023-01-01").through(samples.date("{year}-12-31")) {
+    for bylaws in all_bylaws {
+      if bylaws.effective_on == today and (today.year, today.day_of_year()) <= (year, 1) {
+        rates = Map.of(bylaws.rules.dues, rate => (rate.class_id, Euros(rate.amount)))
+      }
+    }
+
+    if @classes.get((id, today)) is some(moved) { class_id = moved }
+    if today.year == year and class_id is some(held) { return rates.get(held) }
+  }
+
+  none
+}
+
+// Goes through the days, and counts the money as it comes in.
+pub fn Records.settled_on(self, id: Int, year: Int) -> Date? {
+  (charge, entries) = (@charge(id, year), @entries(id, year))
+  if charge == 0 { return samples.date("{year}-01-01") }
+
+  var total: Euros = 0
+  for today in samples.date("2023-12-30").through(samples.date("2028-12-31")) {
+    for entry in entries {
+      if entry.on != today { continue }
+      total += entry.amount else return today
+      if total >= (charge else 0.01) { return today }
+    }
+  }
+
+  none
+}
+
+fn Records.paid(self, id: Int, year: Int, day: Date) -> Euros {
+  @entries(id, year).filter(entry => entry.on <= day).sum(entry => entry.amount else 0)
+}
+
+// What a payment's reply should say.
+pub fn Records.left_to_pay(self, id: Int, year: Int) -> Euros {
+  if @settled_on(id, year) is not none { return 0 }
+  charge = @charge(id, year) else panic("a payment settles a year with no charge")
+  charge - @paid(id, year, samples.date("2028-12-31"))
 }
 
 pub fn Records.report(self, id: Int, day: Date) -> Report {
@@ -30,8 +95,8 @@ pub fn Records.report(self, id: Int, day: Date) -> Report {
     if member_id == id { changes.push(ClassChange { effective_on, class_id }) }
   }
 
-  for _, entry in @dues {
-    if entry.member_id == id and not entry.is_void { settled[entry.year] = entry.settled_on }
+  for year in 2023..=2028 {
+    if @settled_on(id, year) is some(on) { settled[year] = on }
   }
 
   changes.sort_by(change => change.effective_on)
