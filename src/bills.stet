@@ -101,6 +101,16 @@ pub fn Bill.add(edit self, credit: Credit) -> Euros? {
   if @settled_on() is none and @charge is some(charge) { charge - paid_in(@credits) } else { 0 }
 }
 
+// With no charge, any amount will do, so there's no figure for what's owing.
+pub data Debt { charge: Charge?, paid: Euros, owing: Euros? }
+
+// Returns none if it's settled by the end of that day.
+pub fn Bill.debt_on(self, day: Date) -> Debt? {
+  if @settled_on() is some(on) and on <= day { return none }
+  paid = paid_in(@credits.filter(credit => credit.on <= day))
+  Debt { charge: @charge, paid, owing: @charge.map(charge => charge - paid) }
+}
+
 fn paid_in(credits: [Credit]) -> Euros {
   claim result.units == cents_in(credits)
 

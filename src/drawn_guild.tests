@@ -260,6 +260,21 @@ pub fn DrawnGuild.compare_standings(edit self) {
   expect second.json_at("items") == json.encode(expected[2..])
 }
 
+// Compares who owes on a drawn day, over pages of two.
+pub fn DrawnGuild.compare_owing(edit self) {
+  day = @any_day()
+  expected = @records.reminders(day)
+  total = expected.sum(reminder => reminder.owing else 0).text()
+  first = @guild.treasurer.get("/owing?on={day}&limit=2")
+  expect first.json_at("items") == json.encode(expected.first_items(2))
+  expect first.json_at("total_owing") == total and first.contains(`"next"`) == (expected.size > 2)
+  if expected.size <= 2 { return }
+
+  second = @guild.treasurer.get("/owing?on={day}&after={first.text_at("next")}")
+  expect second.json_at("items") == json.encode(expected[2..])
+  expect second.json_at("total_owing") == total and not second.contains(`"next"`)
+}
+
 pub fn DrawnGuild.compare_meetings(self) {
   for id, meeting in @records.meetings {
     reply = @guild.treasurer.get("/meetings/{id}")

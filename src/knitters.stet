@@ -42,9 +42,10 @@ pub fn load(edit tx: Tx, wanted: [Member], all_bylaws: [Bylaws], day: Date) -> L
   found.values()
 }
 
-data When is http.Query { on: Day? = none }
+pub data When { on: Day? = none }
+pub When is http.Query
 
-fn When.day(self, edit tx: Tx) -> Date { @on else calendar.today(edit tx) }
+pub fn When.day(self, edit tx: Tx) -> Date { @on else calendar.today(edit tx) }
 
 fn show_standing(_: SignedIn<Holder>, edit tx: Tx, id: Int, when: When) -> Report {
   member = members.find(edit tx, id)

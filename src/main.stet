@@ -18,6 +18,7 @@ import ./knitters
 import ./meetings
 import ./members
 import ./offices
+import ./owing
 import ./roll
 
 // A new route can't work out a certified meeting's roll afresh, since only these two draw one up.
@@ -30,6 +31,7 @@ fn add_routes(edit router: http.Router<Holder>) {
   bylaws.add_routes(edit router)
   dues.add_routes(edit router)
   knitters.add_routes(edit router)
+  owing.add_routes(edit router)
   meetings.add_routes(edit router)
   offices.add_routes(edit router)
   router.health("/healthz", () => true)

@@ -425,6 +425,38 @@ test "entries and bylaws from before there were rates give the same standing" {
   })
 }
 
+// ## Who owes
+
+test "the pages of who owes are full, however many between them don't, and each has the total" {
+  with_server(() => {
+    guild = Guild()
+    expect guild.treasurer.get("/owing").body == `{"items":[],"total_owing":0.00}`
+    (full, honorary) = (guild.add_class("full"), guild.add_class("honorary"))
+    _ = guild.add_bylaws("2024-01-01", rules_with_rates([30.00, 0]))
+    for name in ["Õie", "Mall", "Anu", "Eha"] {
+      _ = guild.add_member(name, full, "2027-01-01")
+      _ = guild.add_member("honored", honorary, "2027-01-01")
+      _ = guild.add_member("joins tomorrow", full, "2027-03-02")
+      guild.set_class(guild.add_member("left today", full, "2027-01-01"), "2027-03-01", none)
+      _ = created(guild.waive(guild.add_member("waived", full, "2027-01-01"), 2027, "2027-03-01"))
+    }
+
+    first = guild.treasurer.get("/owing?limit=2")
+    expect names(first, "items") == ["Õie", "Mall"] and first.json_at("total_owing") == "120.00"
+
+    // Someone who pays in between leaves the list, and nobody is skipped for it.
+    _ = created(guild.pay(first.int_at("items.1.member_id"), 2027, "2027-03-01", 30.00))
+    second = guild.treasurer.get("/owing?limit=2&after={first.text_at("next")}")
+    expect names(second, "items") == ["Anu", "Eha"] and second.json_at("total_owing") == "90.00"
+    expect not second.contains(`"next"`)
+
+    for query in ["limit=0", "limit=501", "after=nonsense", "on=2200-01-01"] {
+      expect guild.treasurer.get("/owing?{query}").status() == 400
+      expect guild.treasurer.get("/standings?{query}").status() == 400
+    }
+  })
+}
+
 // ## Standing
 
 test "standing follows payments, a waiver, a lapse and a reinstatement" {
@@ -841,6 +873,7 @@ test "the server agrees with records on paper, whatever order they're corrected 
     for _ in 0..4 {
       for _ in 0..25 { drawn.take_a_step() }
       drawn.compare_standings()
+      for _ in 0..3 { drawn.compare_owing() }
       drawn.compare_meetings()
     }
   })
@@ -885,6 +918,8 @@ fn set_up_officers(name: Str) -> Customer {
         "POST PUT PATCH DELETE /* except /members/:id/payments /members/:id/waivers /dues/*",
       ),
       (admin(), "POST PUT PATCH DELETE /* except /accounts/*"),
+      (secretary, "GET /owing"),
+      (admin(), "GET /owing"),
     ],
   }
 }

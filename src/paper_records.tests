@@ -1,5 +1,6 @@
 // The guild's records as they might be kept on paper, and what follows from them. It's written from
 // the rules in README.md and NOTES.md, and shares no logic with the code.
+import json { Json }
 import time { Date }
 import ./day_by_day { Model }
 import ./fields { Euros }
@@ -7,7 +8,7 @@ import ./membership { ClassChange }
 import ./roll { Candidate, Roll, Slate, Voter }
 import ./rules { Bylaws, OfficeRules, Qualification, Quorum }
 import ./samples
-import ./standing { Knitter, Report }
+import ./standing { Knitter, Report, Status }
 
 // A payment, or with no amount, a waiver.
 pub data Dues { member_id: Int, year: Int, on: Date, amount: Euros?, is_void: Bool = false }
@@ -87,6 +88,38 @@ pub fn Records.left_to_pay(self, id: Int, year: Int) -> Euros {
   if @settled_on(id, year) is not none { return 0 }
   charge = @charge(id, year) else panic("a payment settles a year with no charge")
   charge - @paid(id, year, samples.date("2028-12-31"))
+}
+
+pub data Reminder {
+  member_id: Int,
+  name: Text,
+  class_id: Int,
+  status: Status,
+  grace_ends_on: Date?,
+  charge: Euros?,
+  paid: Euros,
+  owing: Euros?,
+}
+
+pub Reminder is Json { writes_null = true }
+
+// Every member whose status isn't `good` is to be reminded.
+pub fn Records.reminders(self, day: Date) -> List<Reminder> {
+  @names.keys().filter_map(id => {
+    report = @report(id, day)
+    if report.status is :good { return none }
+    (charge, paid) = (@charge(id, day.year), @paid(id, day.year, day))
+    Reminder {
+      member_id: id,
+      name: report.name,
+      class_id: try report.class_id,
+      status: report.status,
+      grace_ends_on: report.grace_ends_on,
+      charge,
+      paid,
+      owing: charge.map(whole => whole - paid),
+    }
+  })
 }
 
 pub fn Records.report(self, id: Int, day: Date) -> Report {
