@@ -457,6 +457,99 @@ test "the pages of who owes are full, however many between them don't, and each 
   })
 }
 
+// Each knitter who owes on that day, as "name status charge paid owing".
+fn owing_on(guild: Guild, on: Str) -> List<Text> {
+  reply = guild.treasurer.get("/owing?on={on}")
+  List.filled_by(reply.int_at("items.size"), i => {
+    amounts = ["charge", "paid", "owing"].map(field => reply.json_at("items.{i}.{field}"))
+    "{reply.text_at("items.{i}.name")} {reply.text_at("items.{i}.status")} {amounts.join(" ")}"
+  })
+}
+
+test "five knitters pay by class and in instalments, through corrections and a change of rates" {
+  with_server(() => {
+    guild = Guild()
+    [full, student, honorary, friend] = ["full", "student", "honorary", "friend"].map(
+      name => guild.add_class(name)
+    ) else panic("there are four")
+    voting = Qualification { class_ids: [full, honorary], min_years: 1 }
+    _ = guild.add_bylaws("2024-01-01", Rules { ..rules_with_rates([30.00, 12.50, 0]), voting })
+
+    // Instalments count by their dates, and not by the order in which they're recorded.
+    anu = guild.add_member("Anu", full, "2025-03-01")
+    _ = created(guild.pay(anu, 2025, "2025-03-01", 30.00))
+    expect guild.pay(anu, 2026, "2026-01-31", 20.00).body == `{"id":2,"owing":10.00}`
+    anus_ten = guild.pay(anu, 2026, "2026-01-10", 10.00)
+    expect anus_ten.json_at("owing") == "0.00"
+    expect guild.status(anu, "2026-01-30") == "in_grace since 2025-03-01"
+    expect guild.status(anu, "2026-01-31") == "good since 2025-03-01"
+    for refused in [guild.pay(anu, 2026, "2026-02-01"), guild.waive(anu, 2026, "2026-02-01")] {
+      expect refused.status() == 409 and refused.text_at("code") == "already_settled"
+    }
+
+    // A cent short is a lapse, and an excess isn't carried forward.
+    helve = guild.add_member("Helve", full, "2025-03-01")
+    _ = created(guild.pay(helve, 2025, "2025-03-01", 30.00))
+    expect guild.pay(helve, 2026, "2026-01-31", 29.99).json_at("owing") == "0.01"
+    expect guild.pay(helve, 2026, "2026-02-10", 5.00).json_at("owing") == "0.00"
+    shown = guild.secretary.get("/members/{helve}/standing?on=2026-03-01")
+    expect shown.json_at("history.2") == `{"on":"2026-02-01","event":"lapsed"}`
+    expect shown.json_at("history.3") == `{"on":"2026-02-10","event":"reinstated"}`
+    expect guild.treasurer.get("/owing?on=2027-01-01").json_at("items.1")
+      == `{"member_id":2,"name":"Helve","class_id":1,"status":"in_grace","grace_ends_on":"2027-01-31","charge":30.00,"paid":0.00,"owing":30.00}`
+
+    // An honorary member needs no entries, until a year begins with her in another class.
+    leida = guild.add_member("Leida", honorary, "2024-05-01")
+    expect guild.status(leida, "2026-06-01") == "good since 2024-05-01"
+    expect admin().get("/members/{leida}/standing?on=2026-06-01").int_at("continuous_years") == 2
+    expect guild.pay(leida, 2026, "2026-06-01").status() == 409
+    guild.set_class(leida, "2026-07-01", full)
+    expect guild.status(leida, "2026-12-31") == "good since 2024-05-01"
+    expect owing_on(guild, "2027-01-05").has("Leida in_grace 30.00 0.00 30.00")
+
+    mari = guild.add_member("Mari", student, "2026-02-01")
+    maris_five = created(guild.pay(mari, 2026, "2026-02-01", 5.00))
+    piret = guild.add_member("Piret", friend, "2026-01-05")
+    expect owing_on(guild, "2026-02-05") == [
+      "Helve lapsed 30.00 29.99 0.01",
+      "Mari unpaid 12.50 5.00 7.50",
+      "Piret unpaid null 0.00 null",
+    ]
+    expect guild.treasurer.get("/owing?on=2026-02-05").json_at("total_owing") == "7.51"
+    page = guild.treasurer.get("/owing?on=2026-02-05&limit=1")
+    expect names(page, "items") == ["Helve"] and page.contains(`"next"`)
+    expect page.json_at("total_owing") == "7.51"
+    for other in [guild.secretary, admin()] { expect other.get("/owing").status() == 403 }
+
+    // With no rate, a cent will do.
+    expect guild.pay(piret, 2026, "2026-03-01", 0.01).json_at("owing") == "0.00"
+    expect guild.status(piret, "2026-03-01") == "good since 2026-03-01"
+    meeting = guild.add_meeting("2026-03-01", "2026-03-15")
+    certified = guild.secretary.post("/meetings/{meeting}/certify", "")
+    expect names(certified, "roll.voters") == ["Anu", "Leida"]
+
+    // Voiding an instalment reopens the year, but not the certificate.
+    guild.void(created(anus_ten))
+    expect owing_on(guild, "2026-03-01").has("Anu lapsed 30.00 20.00 10.00")
+    expect guild.secretary.get("/meetings/{meeting}").body == certified.body
+    _ = created(guild.waive(anu, 2026, "2026-01-20"))
+    expect guild.status(anu, "2026-01-19") == "in_grace since 2025-03-01"
+    expect guild.status(anu, "2026-01-20") == "good since 2025-03-01"
+
+    // Backdated classes and rates only move a charge that has no entries.
+    guild.set_class(mari, "2026-02-01", full)
+    _ = guild.add_bylaws("2026-01-01", Rules {
+      ..rules_with_rates([40.00, 12.50, 0, 10.00]),
+      voting,
+    })
+
+    for id in [anu, helve, piret] { expect guild.status(id, "2026-03-01").starts_with("good") }
+    expect owing_on(guild, "2026-03-01") == ["Mari unpaid 12.50 5.00 7.50"]
+    guild.void(maris_five)
+    expect owing_on(guild, "2026-03-01") == ["Mari unpaid 40.00 0.00 40.00"]
+  })
+}
+
 // ## Standing
 
 test "standing follows payments, a waiver, a lapse and a reinstatement" {
