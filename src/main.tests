@@ -11,7 +11,7 @@ import server/test_db
 import server/two_worlds
 import ./drawn_guild { DrawnGuild }
 import ./fields { Euros }
-import ./rules { OfficeRules, Qualification, Quorum, Rules, TermLimit }
+import ./rules { Charge, OfficeRules, Qualification, Quorum, Rate, Rules, TermLimit }
 import ./samples { rules_with_rates, usual_rules }
 import ./scene { Guild, add_officer, admin, bylaws_body, created, names, with_token }
 
@@ -882,8 +882,15 @@ test "the database itself refuses to change a certificate or its meeting" {
 
 // ## Hardship is private
 
-// Settles 2027 three times over: in time, late, and by a mistake that's then voided.
-fn settle_three(guild: Guild, three: [Int], settle: fn(Guild, Int, Str) -> Reply) -> Reply {
+// Settles 2027 four times over: after an instalment, by a mistake that's then voided, late, and in
+// time.
+fn settle_four(
+  guild: Guild,
+  three: [Int],
+  part_paid: Int,
+  settle: fn(Guild, Int, Str) -> Reply,
+) -> Reply {
+  _ = created(settle(guild, part_paid, "2027-01-20"))
   mistake = created(settle(guild, three[2], "2027-01-20"))
   expect guild.treasurer.post("/dues/{mistake}/void", "").status() == 204
   _ = created(settle(guild, three[1], "2027-02-10"))
@@ -903,13 +910,20 @@ test "only the treasurer can tell a waiver from a payment on the same day" {
     three = ["Liis", "Mall", "Õie"].map(name => guild.add_member(name, 1, "2026-01-01"))
     for id in three { _ = created(guild.pay(id, 2026, "2026-01-01")) }
 
+    // Their class has no rate. Hers has, and she has paid part of it.
+    student = guild.add_class("student")
+    dues: List<Rate> = [Rate { class_id: student, amount: 30.00 }]
+    _ = guild.add_bylaws("2026-06-01", Rules { ..usual_rules(), offices: [two_terms()], dues })
+    mari = guild.add_member("Mari", student, "2027-01-01")
+    _ = created(guild.pay(mari, 2027, "2027-01-10", 5.00))
+
     outsiders = [guild.secretary, admin(), anonymous()]
     entry = created(
       worlds.secretly_either(
         owner: guild.treasurer,
         outsiders: outsiders,
-        () => settle_three(guild, three, (by, id, on) => by.waive(id, 2027, on)),
-        () => settle_three(guild, three, (by, id, on) => by.pay(id, 2027, on)),
+        () => settle_four(guild, three, mari, (by, id, on) => by.waive(id, 2027, on)),
+        () => settle_four(guild, three, mari, (by, id, on) => by.pay(id, 2027, on)),
       )
     )
 
@@ -920,13 +934,51 @@ test "only the treasurer can tell a waiver from a payment on the same day" {
       _ = other.post("/dues/{entry}/void", "")
     }
 
+    _ = guild.add_bylaws("2027-01-01", rules_with_rates([40.00, 40.00]))
     expect guild.secretary.post("/meetings/{certified}/certify", "").status() == 200
-    for other in outsiders { _ = other.delete("/bylaws/1") }
+    for other in outsiders { _ = other.delete("/bylaws/3") }
 
     draft = guild.add_meeting("2027-01-25", "2027-03-15")
     worlds.also_get(["/meetings/{draft}", "/standings?limit=3"])
     for asked in ["2027-01-19", "2027-01-20", "2027-02-01", "2027-02-10", "2028-02-01"] {
       worlds.also_get(["/standings?on={asked}"])
+    }
+  })
+}
+
+test "no change of rates or class reopens a year, or tells who was waived from who paid" {
+  with_server(() => {
+    guild = Guild()
+    (full, friend) = (guild.add_class("full"), guild.add_class("friend"))
+    original = guild.add_bylaws("2024-01-01", rules_with_rates([30.00]))
+
+    // Each pair has no charge, has paid nothing of it, or has paid a part.
+    var settled = List<Int>()
+    for (class_id, has_paid_part) in [(friend, false), (full, false), (full, true)] {
+      [waived, paid] = ["Anu", "Eha"].map(name => guild.add_member(name, class_id, "2026-01-01"))
+        else panic("there are two")
+      if has_paid_part {
+        for id in [waived, paid] { _ = created(guild.pay(id, 2026, "2026-01-10", 5.00)) }
+      }
+
+      _ = created(guild.waive(waived, 2026, "2026-01-20"))
+      _ = created(guild.pay(paid, 2026, "2026-01-20", if has_paid_part { 25.00 } else { 30.00 }))
+      settled.extend([waived, paid])
+    }
+
+    expect guild.secretary.delete("/bylaws/{original}").status() == 204
+    tried: List<List<Charge>> = [[], [0, 0], [0.01, 5.00], [30.01, 1_000_000]]
+    for rates in tried {
+      id = guild.add_bylaws("2026-01-01", rules_with_rates(rates))
+      for member in settled {
+        for class_id in [full, friend] {
+          guild.set_class(member, "2026-01-01", class_id)
+          expect guild.status(member, "2026-01-19") == "unpaid"
+          expect guild.status(member, "2026-12-31") == "good since 2026-01-20"
+        }
+      }
+
+      expect guild.secretary.delete("/bylaws/{id}").status() == 204
     }
   })
 }
