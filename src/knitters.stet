@@ -39,7 +39,10 @@ pub fn load(edit tx: Tx, wanted: [Member], all_bylaws: [Bylaws], day: Date) -> L
     found[served.member_id].terms.push(served.term)
   }
 
-  found.values()
+  // `values()` would copy every knitter's years, and so take twice the memory.
+  var knitters = List<Knitter>()
+  for _, knitter in take found { knitters.push(knitter) }
+  knitters
 }
 
 pub data When { on: Day? = none }

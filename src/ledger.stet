@@ -8,7 +8,7 @@ import ./continuity { Settled }
 import ./membership { Timeline }
 import ./rules { Bylaws }
 
-// With instalments, a whole guild's entries wouldn't fit in a request's memory at once.
+// With instalments, every year's entries for a whole guild wouldn't fit in a request's memory.
 const members_at_once = 500
 
 // Returns the years that each of these members has settled, up to `last_year`.
@@ -38,14 +38,13 @@ pub fn bills_for(
   all_bylaws: [Bylaws],
   year: time.Year,
 ) -> Map<Int, Bill> {
+  ids = timelines.keys()
+  entries = tx.all<LiveEntry>(
+    "select * from {access.live_entries()} where member_id = any({ids}) and year = {year}"
+  )
   var found = Map<Int, Bill>()
-  for ids in timelines.keys().chunks(members_at_once) {
-    entries = tx.all<LiveEntry>(
-      "select * from {access.live_entries()} where member_id = any({ids}) and year = {year}"
-    )
-    for id, recorded in by_member(ids, entries) {
-      found[id] = bills.for_year(recorded, timelines[id], all_bylaws, year)
-    }
+  for id, recorded in by_member(ids, entries) {
+    found[id] = bills.for_year(recorded, timelines[id], all_bylaws, year)
   }
 
   found

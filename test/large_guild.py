@@ -1,5 +1,5 @@
 #!/usr/bin/env python3
-"""Runs the built server on a guild of 10,000 knitters with 50 years of dues and 20 offices."""
+"""Runs the built server on a guild of 10,000 knitters with 50 years of instalments and 20 offices."""
 import json
 import os
 import subprocess
@@ -66,24 +66,41 @@ def fill(secretary):
         "voting": {"class_ids": [1], "min_years": 1},
         "quorum": {"comparison": "more_than", "numerator": 1, "denominator": 2},
         "offices": offices,
+        "dues": [{"class_id": 1, "amount": 25}],
     }
     for year in range(FIRST_YEAR, LAST_YEAR + 1):
         call(secretary, "POST", "/bylaws", {"effective_on": f"{year}-01-01", "rules": rules})
 
-    # Everyone pays on the last day of grace, but in the last year every tenth is a day late.
-    # Member n has held office n in every year. Checking each entry as it's added would take a minute.
+    # Everyone pays 10 on 1 January and 15 on the last day of grace, but in the last year every
+    # tenth is a day late. Member n has held office n in every year.
+    # The database's own check of each entry is off meanwhile, since it would take minutes.
     sql(f"""
         alter table settlement disable trigger user;
         insert into member (name) select 'Kuduja ' || n from generate_series(1, {MEMBERS}) n;
         insert into class_change select id, '{FIRST_YEAR}-01-01', 1 from member;
-        insert into settlement (member_id, year, kind, settled_on, amount)
-          select id, y, 'payment', make_date(y, 1, 31) + (y = {LAST_YEAR} and id % 10 = 0)::int, 25
+        insert into settlement (member_id, year, charge, kind, settled_on, amount)
+          select id, y, 25, 'payment', make_date(y, 1, 1), 10
+          from member, generate_series({FIRST_YEAR}, {LAST_YEAR}) y;
+        insert into settlement (member_id, year, charge, kind, settled_on, amount)
+          select id, y, 25, 'payment', make_date(y, 1, 31) + (y = {LAST_YEAR} and id % 10 = 0)::int, 15
           from member, generate_series({FIRST_YEAR}, {LAST_YEAR}) y;
         insert into term (member_id, office_id, starts_on, ends_on)
           select id, id, make_date(y, 1, 1), make_date(y, 12, 31)
           from office, generate_series({FIRST_YEAR}, {LAST_YEAR}) y;
         analyze member, class_change, settlement, term""")
     sql("alter table settlement enable trigger user")
+
+
+def check_owing(treasurer, on, ids, status, paid):
+    path = f"/owing?on={on}"
+    pages = [timed(treasurer, "GET", path)]
+    while "next" in pages[-1]:
+        pages.append(call(treasurer, "GET", f"{path}&after={pages[-1]['next']}"))
+
+    items = [one for page in pages for one in page["items"]]
+    assert [one["member_id"] for one in items] == list(ids)
+    assert {(one["status"], one["paid"], one["owing"]) for one in items} == {(status, paid, 25 - paid)}
+    assert {(len(page["items"]), page["total_owing"]) for page in pages} == {(500, len(ids) * (25 - paid))}
 
 
 def check(secretary):
@@ -113,6 +130,9 @@ try:
     wait_until_up()
     token = add_officer("secretary")
     fill(token)
+    treasurer = add_officer("treasurer")
+    check_owing(treasurer, f"{LAST_YEAR}-01-31", range(10, MEMBERS + 1, 10), "in_grace", 10)
+    check_owing(treasurer, "2199-12-31", range(1, MEMBERS + 1), "lapsed", 0)
     check(token)
 finally:
     server.terminate()
