@@ -106,6 +106,20 @@ pub data Debt { charge: Charge?, paid: Euros, owing: Euros? }
 
 // Returns none if it's settled by the end of that day.
 pub fn Bill.debt_on(self, day: Date) -> Debt? {
+  claim (result is none) == @is_settled_by(day)
+  claim if result is some(debt) {
+    debt.charge == @charge and debt.paid.units == cents_by(@credits, day) and match @charge {
+      some(charge) => debt.owing is some(left) and left.units == charge.units - debt.paid.units
+      none => debt.owing is none and debt.paid == 0
+    }
+  }
+
+  // Nobody is asked for nothing, or for more than the charge. A year with a charge of 0 only counts
+  // as settled once it has begun.
+  claim if result is some(debt) and debt.owing is some(left) and @year <= day.year {
+    left > 0 and @charge is some(charge) and left <= charge
+  }
+
   if @settled_on() is some(on) and on <= day { return none }
   paid = paid_in(@credits.filter(credit => credit.on <= day))
   Debt { charge: @charge, paid, owing: @charge.map(charge => charge - paid) }
@@ -133,6 +147,14 @@ pub fn for_year(
   all_bylaws: [Bylaws],
   year: time.Year,
 ) -> Bill {
+  claim if recorded.get(year) is some(fixed) {
+    result == fixed
+  } else {
+    result.year == year
+      and result.charge == rates.charge_for(changes, all_bylaws, year)
+      and result.credits.is_empty()
+  }
+
   recorded.get(year) else Bill { year, charge: rates.charge_for(changes, all_bylaws, year) }
 }
 
@@ -143,6 +165,14 @@ pub fn settled_years(
   all_bylaws: [Bylaws],
   last_year: time.Year,
 ) -> Settled {
+  claim every year: time.Year {
+    if changes.first() is some(first) and first.effective_on.year <= year <= last_year {
+      result.get(year) == for_year(recorded, changes, all_bylaws, year).settled_on()
+    } else {
+      not result.has(year)
+    }
+  }
+
   var settled = Map<Int, Date>()
   first = changes.first() else return settled
   for year in first.effective_on.year..last_year + 1 {
@@ -175,4 +205,21 @@ pub proof fn waiver_looks_like_payment(waived: Bill, paid: Bill, rest: [Credit],
   claim waived.settled_on() == paid.settled_on()
 
   prove every day: Date { waived.is_settled_by(day) == paid.is_settled_by(day) }
+}
+
+// Once a year is paid or waived, it's settled on the same day under any rates and classes that have
+// them as a member in that year.
+pub proof fn settled_year_never_reopens(
+  recorded: Recorded,
+  changes: Timeline,
+  all_bylaws: [Bylaws],
+  day: Date,
+  last_year: time.Year,
+) {
+  require membership.class_on(changes, day) is not none, day.year <= last_year
+  claim if recorded.get(day.year) is some(bill) and bill.settled_on() is some(on) {
+    settled_years(recorded, changes, all_bylaws, last_year).get(day.year) == on
+  }
+
+  membership.begins_by(changes, day)
 }

@@ -14,6 +14,7 @@ import ./calendar
 import ./fields { Added, Day, Euros, Year }
 import ./ledger
 import ./members
+import ./rules { Charge }
 
 pub fn add_routes(edit router: http.Router<Holder>) {
   router.query("GET /members/:id/dues", show_ledger)
@@ -50,6 +51,16 @@ fn record(
   credit: Credit,
   reason: Str?,
 ) -> Receipt {
+  // It's only saved for a year with something left to pay, and it fixes that year's charge.
+  claim before save_entry(_, _, saved_for, saved_year, charge, saved, _) {
+    saved_for == member_id
+      and saved_year == year
+      and saved == credit
+      and last find_bill(_, _, member_id, year) returned found
+      and found.settled_on() is none
+      and charge == found.charge
+  }
+
   _ = members.find(edit tx, member_id)
   if credit.on > calendar.today(edit tx) {
     fail error.new(422, "that day hasn't come yet", code: "future_date")
@@ -58,13 +69,27 @@ fn record(
   var bill = find_bill(treasurer, edit tx, member_id, year)
   owing = bill.add(credit)
     else fail error.conflict("{year} has nothing left to pay", code: "already_settled")
+  Receipt {
+    id: save_entry(treasurer, edit tx, member_id, year, bill.charge, credit, reason),
+    owing,
+  }
+}
+
+fn save_entry(
+  treasurer: Treasurer,
+  edit tx: Tx,
+  member_id: Int,
+  year: Year,
+  charge: Charge?,
+  credit: Credit,
+  reason: Str?,
+) -> Int {
   kind: Kind = if credit.amount is none { :waiver } else { :payment }
-  added = row.required(tx.execute_one<Added>("""
+  row.required(tx.execute_one<Added>("""
     insert into {access.ledger(treasurer)} (member_id, year, charge, kind, settled_on, amount, reason)
-    values ({member_id}, {year}, {bill.charge}, {kind}, {credit.on}, {credit.amount}, {reason})
+    values ({member_id}, {year}, {charge}, {kind}, {credit.on}, {credit.amount}, {reason})
     returning *
-    """))
-  Receipt { id: added.id, owing }
+    """)).id
 }
 
 fn find_bill(treasurer: Treasurer, edit tx: Tx, member_id: Int, year: Year) -> Bill {

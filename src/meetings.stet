@@ -176,6 +176,7 @@ fn draft_roll(edit tx: Tx, meeting: Meeting) -> Roll {
     cutoff == meeting.cutoff_on and new_start == meeting.terms_start_on
   }
 
+  claim before knitters.load(_, _, _, day) { day == meeting.cutoff_on }
   claim if succeeds { last roll.draw_up returned drawn and drawn == result }
 
   everyone = tx.all<Member>("select * from {access.members()} order by id")

@@ -89,6 +89,14 @@ pub proof fn has_class_while_joined(changes: Timeline, day: Date) {
   }
 }
 
+// Nobody has a class before their first change.
+pub proof fn begins_by(changes: Timeline, day: Date) {
+  require class_on(changes, day) is not none
+  claim changes.first() is some(first) and first.effective_on <= day
+
+  prove every at in 0..changes.size { changes[0].effective_on <= changes[at].effective_on }
+}
+
 // From one day to the next, a membership carries on, ends, or begins on the second day.
 pub proof fn overnight(changes: [ClassChange], eve: Date, on: Date) {
   require every other: Date { (other <= eve) == (other < on) }

@@ -5,15 +5,16 @@ import server/db { Tx }
 import server/http
 import server/verbs { Verbs }
 import ./access { Holder, Treasurer }
-import ./bills { Bill, Debt }
+import ./bills { Bill, Debt, Recorded }
 import ./bylaws
+import ./continuity
 import ./fields { Euros, Paging }
 import ./knitters { When }
 import ./ledger
 import ./members { Member }
 import ./membership { Timeline }
-import ./rules { Charge }
-import ./standing { Report, Status }
+import ./rules { Bylaws, Charge }
+import ./standing { Knitter, Report, Status }
 
 pub fn add_routes(edit router: http.Router<Holder>) {
   // The total takes every knitter's bill for the year.
@@ -70,6 +71,16 @@ fn debts_on(
   year_bills: Map<Int, Bill>,
   day: Date,
 ) -> Map<Int, Debt> {
+  claim every id: Int {
+    if year_bills.get(id) is some(bill)
+        and timelines.get(id) is some(changes)
+        and membership.class_on(changes, day) is not none {
+      result.get(id) == bill.debt_on(day)
+    } else {
+      not result.has(id)
+    }
+  }
+
   var debts = Map<Int, Debt>()
   for id, bill in year_bills {
     if membership.class_on(timelines[id], day) is not none and bill.debt_on(day) is some(debt) {
@@ -81,3 +92,24 @@ fn debts_on(
 }
 
 fn total_of(debts: Map<Int, Debt>) -> Euros { debts.values().sum(debt => debt.owing else 0) }
+
+// A member has a debt exactly when their status isn't `good`, so the two lists never disagree.
+pub proof fn owes_unless_good(
+  knitter: Knitter,
+  recorded: Recorded,
+  all_bylaws: [Bylaws],
+  day: Date,
+) {
+  require knitter.settled == bills.settled_years(recorded, knitter.changes, all_bylaws, day.year)
+  require membership.class_on(knitter.changes, day) is not none
+
+  spec debt = bills.for_year(recorded, knitter.changes, all_bylaws, day.year).debt_on(day)
+  claim (debt is none) == (knitter.report(all_bylaws, day).status is :good)
+
+  membership.begins_by(knitter.changes, day)
+  membership.has_class_while_joined(knitter.changes, day)
+  prove (debt is none) == continuity.is_paid_up(knitter.settled, day)
+  prove if debt is none {
+    continuity.is_unbroken(knitter.settled, all_bylaws, day, day)
+  }
+}
