@@ -79,8 +79,6 @@ proof fn split_at(credits: [Credit], in_order: [Credit], count: Int, day: Date) 
 
   prove cents_by(credits, day) == cents_by(in_order, day)
   prove in_order == in_order[..count] + in_order[count..]
-  prove cents_by(in_order, day)
-    == cents_by(in_order[..count], day) + cents_by(in_order[count..], day)
 }
 
 // Adds a credit, and returns what's then left to pay. If nothing was left, it returns none instead.
@@ -189,8 +187,6 @@ pub proof fn order_is_ignored(bill: Bill, other: Bill) {
   require other.year == bill.year, other.charge == bill.charge
   require is_permutation(other.credits, bill.credits)
   claim other.settled_on() == bill.settled_on()
-
-  prove every day: Date { other.is_settled_by(day) == bill.is_settled_by(day) }
 }
 
 // The day doesn't show whether a knitter was waived, or paid what was left on the same day.

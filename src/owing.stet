@@ -107,9 +107,5 @@ pub proof fn owes_unless_good(
   claim (debt is none) == (knitter.report(all_bylaws, day).status is :good)
 
   membership.begins_by(knitter.changes, day)
-  membership.has_class_while_joined(knitter.changes, day)
   prove (debt is none) == continuity.is_paid_up(knitter.settled, day)
-  prove if debt is none {
-    continuity.is_unbroken(knitter.settled, all_bylaws, day, day)
-  }
 }
