@@ -21,8 +21,8 @@
 5. Nobody is offered for an office past its limit of consecutive terms, and nobody is barred short
    of it.
 6. Once a meeting is certified, its roll and required attendance never change.
-7. Only the treasurer records dues and waivers, or sees who owes what. Only the secretary records
-   classes, terms, bylaws and meetings.
+7. Only the treasurer records dues and waivers, or sees what anyone has paid. Only the secretary
+   records classes, terms, bylaws and meetings.
 8. An account has one token, and once that's replaced, the old one can do nothing. A write that
    was still being sent gets 401.
 9. A year with a charge is settled on the day that my payments reach it or it's waived, to the cent,

@@ -12,6 +12,9 @@ It needs Postgres 14 or later. `stet build` writes tmp/main, which creates its o
     export ADMIN_TOKEN=$(openssl rand -hex 16)
     tmp/main &    # HOST and PORT default to 127.0.0.1 and 8080
 
+A build from before there were rates won't start on a database that this one has opened, since it
+would take an instalment for a whole year's dues. Stop any that's running first.
+
 To serve it under a name, list that in HOSTS, as in `HOSTS=guild.example.org`.
 
 The admin makes the officers' accounts, and they do the rest. On an empty database:
@@ -26,6 +29,7 @@ The admin makes the officers' accounts, and they do the rest. On an empty databa
     as $secretary /offices '{"name": "chair"}'
     as $secretary /bylaws '{"effective_on": "2020-01-01", "rules": {
       "grace_days": 30,
+      "dues": [{"class_id": 1, "amount": 25.00}],
       "voting": {"class_ids": [1], "min_years": 1},
       "quorum": {"comparison": "more_than", "numerator": 1, "denominator": 2, "minimum": 1},
       "offices": [{"office_id": 1, "holders": {"class_ids": [1], "min_years": 1},
@@ -33,6 +37,8 @@ The admin makes the officers' accounts, and they do the rest. On an empty databa
     as $secretary /members '{"name": "Anu", "class_id": 1, "joined_on": "2025-02-01"}'
     as $secretary /terms '{"member_id": 1, "office_id": 1, "starts_on": "2025-04-01", "ends_on": "2026-03-31"}'
     as $treasurer /members/1/payments '{"year": 2025, "paid_on": "2025-02-01", "amount": 25.00}'
+    as $treasurer /members/1/payments '{"year": 2026, "paid_on": "2026-01-10", "amount": 10.00}'
+    as $treasurer '/owing?on=2026-01-15'      # Anu owes 15.00
     as $treasurer /members/1/waivers '{"year": 2026, "granted_on": "2026-01-20", "reason": "illness"}'
     as $treasurer '/members/1/standing?on=2026-03-01'
 
@@ -41,10 +47,16 @@ The admin makes the officers' accounts, and they do the rest. On an empty databa
 
 ## The rules
 
-- **Standing** begins on the first day that a member has paid or been waived for the year they're
-  in. Dues fall due on 1 January, and are in time for `grace_days` more days. The day after that,
-  an unsettled member lapses. Settling that year's dues then reinstates them from that day, and
-  their continuous years start again. Leaving ends standing, but changing class doesn't.
+- **A year's charge** is the rate, in the bylaws in force on 1 January, of the knitter's class on
+  that day, or else of the class in which they first join that year. The year's first payment or
+  waiver fixes it, until all of that year's entries are voided.
+- **A year is settled** on the day that its payments total the charge, going by `paid_on`, or on the
+  day that it's waived. A charge of 0 is settled from 1 January. With no rate there's no charge, and
+  one payment of any amount will do.
+- **Standing** begins on the first day that a member has settled the year they're in. Dues fall due
+  on 1 January, and are in time for `grace_days` more days. The day after that, an unsettled member
+  lapses. Settling that year's dues then reinstates them from that day, and their continuous years
+  start again. Leaving ends standing, but changing class doesn't.
 - **A voter or a candidate** has to be in good standing or within grace on the cutoff date, in one
   of the bylaws' `class_ids`, with `min_years` whole continuous years.
 - **Required attendance** is `at_least` or `more_than` a share of the roll, and never below
@@ -63,14 +75,15 @@ makes a new one.
 |-|-|-|
 | admin | `GET /accounts`*, `POST /accounts` | `name`, `role` (`secretary`, `treasurer` or `admin`) |
 | admin | `POST /accounts/:id/token` | A new token, which ends the last one. Account 1's is ADMIN_TOKEN, so that gets 409 |
-| treasurer | `POST /members/:id/payments` | `year`, `paid_on`, `amount` |
-| treasurer | `POST /members/:id/waivers` | `year`, `granted_on`, `reason` |
+| treasurer | `POST /members/:id/payments` | `year`, `paid_on`, `amount`. Gives `id` and what's still `owing`, or 409 `already_settled` if nothing was left to pay |
+| treasurer | `POST /members/:id/waivers` | `year`, `granted_on`, `reason`. It covers whatever is left, or gets the same 409 |
 | treasurer | `GET /members/:id/dues`, `POST /dues/:id/void` | The ledger, and voiding a mistake in it |
+| treasurer | `GET /owing`* | Members who haven't settled the year by the day `on`, or today: `member_id`, `name`, `class_id`, `status`, `grace_ends_on`, `charge`, `paid` and `owing`. With no charge, `charge` and `owing` are null. Each page has the whole list's `total_owing` |
 | secretary | `POST /classes`, `POST /offices` | `name` |
 | secretary | `POST /members`, `PATCH /members/:id` | `name`, and for a new one `class_id` and `joined_on` |
 | secretary | `PUT` or `DELETE /members/:id/classes/:date` | `class_id` from that date, or null for leaving |
 | secretary | `POST /terms`, `PATCH` or `DELETE /terms/:id` | As above. A patch takes `ends_on` |
-| secretary | `POST /bylaws`, `DELETE /bylaws/:id` | As above. `offices` and `term_limit` are optional |
+| secretary | `POST /bylaws`, `DELETE /bylaws/:id` | As above. `dues`, `offices` and `term_limit` are optional. A rate is from 0 to 1,000,000, with at most two decimals |
 | secretary | `POST /meetings`, `DELETE /meetings/:id` | As above. `terms_start_on` defaults to `held_on` |
 | secretary | `POST /meetings/:id/certify` | The same as `GET /meetings/:id`, now fixed |
 | any of them | `GET /classes`*, `/offices`*, `/members`*, `/members/:id`, `/meetings`* | |
@@ -84,6 +97,17 @@ makes a new one.
 ## How sure it is
 
 **Proved,** of the calculations, for any records that they're given:
+- A year with no entries is charged as "The rules" say, and one with entries keeps the charge that
+  was loaded with them.
+- A year is settled on exactly the first day by which its payments reach the charge or it's waived,
+  whatever their order. One with a charge of 0 is settled from 1 January, and one with no charge by
+  its earliest entry. Once a member's year is paid or waived, it has that day under any rates and
+  classes.
+- That day is the same for a waiver as for a payment, on the same day, of what was then left.
+- An entry is refused exactly when its year is settled. What's owing, after a payment or on a given
+  day, is the charge less what has been paid, to the cent.
+- A knitter is counted as owing exactly when they're a member and haven't settled the year by that
+  day, which is exactly when a member's status isn't `good`.
 - Standing runs from the earliest day in the present membership on which the knitter was paid up,
   and since which no grace period has been missed. It never reaches back across a lapse. Continuous
   years are the anniversaries of that day.
@@ -105,29 +129,39 @@ makes a new one.
   that meeting's cutoff date and start of terms. If one was found, the answer has its roll.
 - The roll that's shown as a draft, or passed on to be saved as a certificate, is the one that was
   drawn up. None is certified before its cutoff date, by the day that the database gives.
+- Recording a payment or a waiver only saves it if the year's entries, as they were found, left
+  something to pay. It's passed on to be saved with the charge that was found.
 - The check for the secretary, and that for the treasurer, lets in that role and no other. Those and
   the admin's check look the caller's token up again, and let nobody in if that fails.
 
 No proof sees what a SQL statement does, or the JSON that's sent.
 
 **Checked by the database on every write:** a certificate is never changed or deleted, and nor is
-its meeting. A year is settled only once. A member's terms in one office never overlap. The
-first admin has no stored token.
+its meeting. No entry is added to a year that its entries have settled, or with another charge than
+theirs. A member's terms in one office never overlap. The first admin has no stored token.
+
+**Checked by the compiler:** outside the treasurer's routes, only src/ledger.stet can read the
+ledger's rows. It gives other callers just the day on which each year was settled.
 
 **Checked on every load:** a knitter's changes of class are in order of date, with one to a day. The
 proofs of history and status rely on that.
 
 **Only tested:**
-- Saving and loading the records, finding a certificate, and writing the replies. Drawn classes,
-  dues, bylaws, terms and meetings are entered, corrected and certified in no order of date. The
-  standings, rolls and refusals are compared with a model that lives through each day. That's for
-  three knitters over four years.
-- That only the treasurer can tell a waiver from a payment on the same day. One scene is played with
-  each, and every reply to the secretary, the admin and a stranger has to be the same, byte for
-  byte. That doesn't compare timing. Another test finds neither the knitter nor the reason in the
-  server's log. The admin can get a treasurer's token (NOTES.md).
+- Saving and loading the records and their fixed charges, leaving out voided entries, finding a
+  certificate, and writing the replies, with the pages and the total of who owes. Drawn classes,
+  rates, instalments, waivers, bylaws, terms and meetings are entered, corrected and certified in no
+  order of date. The standings, debts, rolls and refusals are compared with a model that lives
+  through each day. That's for three knitters over four years.
+- That entries from before there were rates have no charge, and give the same standing.
+- That no reply tells anyone but the treasurer a waiver from a payment on the same day. One scene is
+  played with each, and every reply to the secretary, the admin and a stranger has to be the same,
+  byte for byte. That doesn't compare timing. Another test changes rates and classes afterward, and
+  a third finds neither the knitter nor the reason in the server's log. The admin can get a
+  treasurer's token (NOTES.md).
 - Which role a token has and which check each route uses; and races, crashes and retries.
 - That a replaced token stops working, even for a write that was still being sent.
-- Size. test/large_guild.py runs the built server on 10,000 knitters with 50 years of dues and 20
-  offices, whose roll takes up to two seconds. By hand, 20,000 such knitters worked, and the roll of
-  40,000 was refused for needing more than a request's 256 MiB.
+- Size. test/large_guild.py runs the built server on 10,000 knitters with 50 years of dues in two
+  instalments, and 20 offices. A page of who owes takes about 0.15 s, and the roll up to two seconds.
+  By hand, with twelve instalments a year, those took 0.4 s and 4 s. A roll worked for 2 million
+  settled years, as with 40,000 such knitters. At 4 million it was refused for needing more than a
+  request's 256 MiB. Years with a charge of 0 count toward that.
