@@ -2,14 +2,12 @@
 
 ## Open questions about the spec
 
-1. **Should a payment that's found late be taken, if the year has since been settled?** Taken as no.
-   Nothing is left to pay, so it gets 409, even if its date would have settled the year sooner and
-   saved a lapse. The treasurer has to void the later entry first. If that was the year's only one,
-   the charge then follows the rates again.
-2. **What's the charge if someone pays before it can be known?** Taken as what the records give
-   then. So paying for next year before its bylaws are entered fixes the present rate. And paying for
-   a year in which the secretary hasn't yet recorded any membership fixes no charge, so one cent
-   settles it. The alternative is to refuse such a payment.
+1. **Can a knitter be removed if the ledger has only waivers for them?** Taken as no, even if those
+   are voided. The ticket names only payments, but if a waived knitter could be removed and a paid one
+   couldn't, the secretary would learn who was waived. Rule 11 forbids that, so both get the same 409.
+2. **Can a knitter be removed if they're on a certified roll?** Taken as yes. By rule 6 that roll
+   still has their name and id, and needs the same attendance. The alternative is to refuse the
+   removal.
 
 ## Rules that must always hold
 
@@ -22,7 +20,7 @@
    of it.
 6. Once a meeting is certified, its roll and required attendance never change.
 7. Only the treasurer records dues and waivers, or sees what anyone has paid. Only the secretary
-   records classes, terms, bylaws and meetings.
+   records classes, terms, bylaws and meetings, or removes a knitter.
 8. An account has one token, and once that's replaced, the old one can do nothing. A write that
    was still being sent gets 401.
 9. A year with a charge is settled on the day that my payments reach it or it's waived, to the cent,
@@ -30,6 +28,9 @@
 10. Once I've paid in full or been waived, no change of rates or class reopens that year.
 11. Nobody but the treasurer can tell a waiver from a payment, even by changing rates or classes.
 12. Nothing is recorded for a year with nothing left to pay, even if two entries are sent at once.
+13. Removing a knitter never loses a payment, a waiver or a term of office, even one that's being
+    recorded at that moment.
+14. Removing a knitter changes nobody else's standing, dues or terms.
 
 ## Other rules
 
@@ -40,6 +41,12 @@
   and one payment of any amount settles the year. A set of bylaws inherits no rates from the last.
 - A year's first entry fixes its charge, or its absence, until all of its entries are voided. Entries
   from before there were rates have no charge.
+- Paying before a charge can be known fixes what the records give then. So paying for next year
+  before its bylaws are entered fixes the present rate. And paying for a year in which no membership
+  is recorded yet fixes no charge, so one cent settles it.
+- A payment that's found after its year was settled gets 409, even if its date would have saved a
+  lapse. The treasurer has to void the later entry first. If that was the year's only one, the charge
+  then follows the rates again.
 - A charge of 0 is settled from 1 January. It has no entry to fix it, so a backdated change of rates
   or class can reopen that year.
 - A part payment preserves nothing, and an excess never counts toward another year.
@@ -82,6 +89,11 @@
   as they were then. Certifying again returns the first certificate. So if it's certified on the
   cutoff date itself, someone who pays later that day is off the roll for good.
 - A meeting isn't edited. Until it's certified, it can be deleted and entered again.
-- Knitters have no accounts, and are never deleted. The admin may read what the secretary can, but
-  records nothing for the guild.
+- A removed knitter goes with all of their changes of class, and is off every list and every roll
+  that isn't certified. Every route then treats their id as unknown, and nobody else is given it.
+  Two records are never merged.
+- A knitter who has a term of office, or any entry in the ledger, even a voided one, isn't removed.
+  So the secretary can learn that there's an entry, but not its kind, year or amount.
+- Knitters have no accounts. The admin may read what the secretary can, but records nothing for the
+  guild.
 - `/healthz` says that the server is up, even while the database is down. Other routes then get 503.
