@@ -198,7 +198,7 @@ pub fn edit_certificates(_: Secretary) -> sql.Writable<Certificates, sql.Everyon
 }
 
 // ## The treasurer's records
-// Hardship is private, so others only learn when a year was settled, and not how or why.
+// Hardship is private, so others may learn when a year was settled, but not how or why.
 
 pub type Settlements {}
 
@@ -208,6 +208,12 @@ Settlements is tables.Shared {
 }
 
 pub fn ledger(_: Treasurer) -> sql.Writable<Settlements, sql.Everyone> { Settlements.rows() }
+
+// Any entry counts, voided or not. If a waiver didn't, this would tell one from a payment.
+pub fn is_in_ledger(_: Secretary, edit tx: Tx, member_id: Int) -> Bool {
+  tx.one<Int>("select id from {Settlements.rows()} where member_id = {member_id} limit 1")
+    is not none
+}
 
 // A waiver has no amount.
 pub data LiveEntry {

@@ -880,6 +880,175 @@ test "the database itself refuses to change a certificate or its meeting" {
   })
 }
 
+// ## Removing a knitter
+
+// Class 1 is full and pays 30.00, and class 2 is honorary and pays nothing. Both may vote after a
+// year. Office 1 is the chair.
+fn guild_with_rates() -> Guild {
+  guild = Guild()
+  voting = Qualification {
+    class_ids: [guild.add_class("full"), guild.add_class("honorary")],
+    min_years: 1,
+  }
+
+  _ = guild.add_office("chair")
+  _ = guild.add_bylaws("2024-01-01", Rules { ..rules_with_rates([30.00, 0]), voting })
+  guild
+}
+
+fn is_in_use(reply: Reply) -> Bool { reply.status() == 409 and reply.text_at("code") == "in_use" }
+
+// Their classes, ledger, standing and terms.
+fn records_of(guild: Guild, id: Int) -> List<Text> {
+  paths: List<Text> = [
+    "/members/{id}",
+    "/members/{id}/dues",
+    "/members/{id}/standing",
+    "/terms?member_id={id}",
+  ]
+  paths.map(path => guild.treasurer.get(path).body)
+}
+
+// Sends the removal and the other request at once, in many orders. Returns their replies.
+fn remove_during(guild: Guild, id: Int, other: concurrent fn() -> Reply) -> (Reply, Reply) {
+  replies = simulate(only: [], () => tasks.map_index(2, i => {
+    if i == 0 { guild.remove(id) } else { other() }
+  }))
+
+  (replies[0], replies[1])
+}
+
+test "knitters who were entered by mistake are removed, unless they've paid or served" {
+  with_server(() => {
+    guild = guild_with_rates()
+    (secretary, treasurer, full, honorary, chair) = (guild.secretary, guild.treasurer, 1, 2, 1)
+
+    // A duplicate leaves every list, and the total.
+    for id in [1, 2] { expect guild.add_member("Anu", full, "2025-03-01") == id }
+    _ = created(guild.pay(1, 2025, "2025-03-01", 30.00))
+    both = treasurer.get("/owing?on=2026-01-15")
+    expect names(both, "items") == ["Anu", "Anu"] and both.json_at("total_owing") == "60.00"
+    anus = records_of(guild, 1)
+    expect guild.remove(2).status() == 204
+    expect owing_on(guild, "2026-01-15") == ["Anu in_grace 30.00 0.00 30.00"]
+    one = treasurer.get("/owing?on=2026-01-15")
+    expect one.int_at("items.0.member_id") == 1 and one.json_at("total_owing") == "30.00"
+    expect secretary.get("/members").json_at("items") == `[{"id":1,"name":"Anu"}]`
+    standings = secretary.get("/standings")
+    expect standings.int_at("items.size") == 1 and standings.int_at("items.0.member_id") == 1
+
+    // Her id is unknown from then on.
+    for reply in [
+      secretary.get("/members/2"),
+      secretary.get("/members/2/standing"),
+      treasurer.get("/members/2/dues"),
+      secretary.patch("/members/2", `{"name":"Anu Õun"}`),
+      secretary.put("/members/2/classes/2026-01-01", `{"class_id":1}`),
+      secretary.delete("/members/2/classes/2025-03-01"),
+      guild.pay(2, 2025, "2025-03-01", 30.00),
+      guild.waive(2, 2025, "2025-03-01"),
+      guild.remove(2),
+      guild.remove(99),
+    ] {
+      expect reply.status() == 404
+    }
+
+    term = guild.add_term(2, chair, "2025-04-01", "2026-03-31")
+    expect term.status() == 422 and term.text_at("code") == "unknown_member"
+    helve = guild.add_member("Helve", full, "2026-01-05")
+    expect helve != 2
+
+    // A payment keeps its knitter, even once it's voided.
+    expect is_in_use(guild.remove(1)) and records_of(guild, 1) == anus
+    guild.void(created(guild.pay(helve, 2026, "2026-01-05", 30.00)))
+    expect is_in_use(guild.remove(helve))
+    ledger = treasurer.get("/members/{helve}/dues")
+    expect ledger.json_at("items.0.amount") == "30.00"
+    expect ledger.is_time_near("items.0.voided_at", 0s)
+
+    // A duplicate no longer counts toward the attendance.
+    leida = guild.add_member("Leida", honorary, "2024-05-01")
+    duplicate = guild.add_member("Leida", honorary, "2024-05-01")
+    guild.set_class(duplicate, "2026-07-01", full)
+    meeting = guild.add_meeting("2026-01-15", "2026-02-01")
+    before = secretary.get("/meetings/{meeting}")
+    expect names(before, "roll.voters") == ["Leida", "Leida"]
+    expect before.int_at("roll.required_attendance") == 2
+    expect guild.remove(duplicate).status() == 204
+    after = secretary.get("/meetings/{meeting}")
+    expect after.int_at("roll.voters.size") == 1
+      and after.int_at("roll.voters.0.member_id") == leida
+    expect after.int_at("roll.required_attendance") == 1
+
+    // A term keeps its holder, until it's deleted.
+    mari = guild.add_member("Mari", full, "2025-01-01")
+    served = created(guild.add_term(mari, chair, "2025-04-01", "2026-03-31"))
+    maris = records_of(guild, mari)
+    expect is_in_use(guild.remove(mari)) and records_of(guild, mari) == maris
+    expect secretary.delete("/terms/{served}").status() == 204
+    expect guild.remove(mari).status() == 204
+
+    // Only the secretary may.
+    piret = guild.add_member("Piret", full, "2026-01-05")
+    for other in [treasurer, admin()] { expect other.delete("/members/{piret}").status() == 403 }
+    expect anonymous().delete("/members/{piret}").status() == 401
+    expect names(secretary.get("/members"), "items") == ["Anu", "Helve", "Leida", "Piret"]
+
+    // Of a removal and a payment at once, just one is done.
+    (removal, payment) = remove_during(guild, piret, () => guild.pay(piret, 2026, "2026-01-05", 30))
+    if payment.status() == 201 {
+      expect is_in_use(removal) and guild.status(piret, "2026-01-05") == "good since 2026-01-05"
+    } else {
+      expect removal.status() == 204 and payment.status() == 404
+    }
+  })
+}
+
+test "a knitter with only a waiver isn't removed, and the refusal is the same as for a payment" {
+  with_server(() => {
+    guild = guild_with_rates()
+    var refusals = Set<Text>()
+    for is_voided in [false, true] {
+      for amount in [none, some(Euros(30)), some(Euros(5))] {
+        id = guild.add_member("Anu", 1, "2026-01-05")
+        entry = match amount {
+          some(paid) => created(guild.pay(id, 2026, "2026-01-05", paid))
+          none => created(guild.waive(id, 2026, "2026-01-05"))
+        }
+
+        if is_voided { guild.void(entry) }
+        before = records_of(guild, id)
+        refusal = guild.remove(id)
+        expect is_in_use(refusal) and records_of(guild, id) == before
+        refusals.add(refusal.body)
+      }
+    }
+
+    expect refusals.size == 1
+  })
+}
+
+test "a removed knitter stays on a roll that was certified, and leaves any other" {
+  with_server(() => {
+    guild = guild_with_rates()
+    said = Rules { ..rules_with_rates([0]), offices: [two_terms()] }
+    _ = guild.add_bylaws("2026-01-01", said)
+    (_, duplicate) =
+      (guild.add_member("Leida", 1, "2026-01-01"), guild.add_member("Leeda", 1, "2026-01-01"))
+    (id, twin) =
+      (guild.add_meeting("2027-03-01", "2027-03-15"), guild.add_meeting("2027-03-01", "2027-03-15"))
+    certified = guild.secretary.post("/meetings/{id}/certify", "")
+    expect guild.remove(duplicate).status() == 204
+
+    expect guild.secretary.get("/meetings/{id}").body == certified.body
+    expect guild.secretary.post("/meetings/{id}/certify", "").body == certified.body
+    draft = guild.secretary.get("/meetings/{twin}")
+    for list in ["roll.voters", "roll.offices.0.eligible"] {
+      expect names(certified, list) == ["Leida", "Leeda"] and names(draft, list) == ["Leida"]
+    }
+  })
+}
+
 // ## Hardship is private
 
 // Settles 2027 four times over: after an instalment, by a mistake that's then voided, late, and in
@@ -1041,6 +1210,7 @@ fn set_up_officers(name: Str) -> Customer {
   guild.set_class(member, "2027-06-01", none)
   _ = created(guild.waive(member, 2028, "2027-02-01"))
   _ = created(guild.add_term(member, office, "2026-01-01", "2026-12-31"))
+  expect guild.remove(guild.add_member(name, class_id, "2026-01-01")).status() == 204
   _ = guild.add_meeting("2027-02-01", "2027-03-15")
   expect guild.secretary.post(
     "/meetings/{guild.add_meeting("2027-03-01", "2027-03-15")}/certify",
@@ -1149,6 +1319,7 @@ test "no write is saved once its sender's token has been replaced" {
       (2, "PATCH", "/members/1", `{"name":"Anu Õun"}`),
       (2, "PUT", "/members/1/classes/2027-06-01", `{"class_id":null}`),
       (2, "DELETE", "/members/1/classes/2027-06-01", `{}`),
+      (2, "DELETE", "/members/3", `{}`),
       (
         2,
         "POST",

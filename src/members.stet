@@ -17,6 +17,7 @@ pub fn add_routes(edit router: http.Router<Holder>) {
   router.change("POST /members", add_member)
   router.query("GET /members/:id", show_member)
   router.change("PATCH /members/:id", rename_member)
+  router.change("DELETE /members/:id", remove_member)
   router.change("PUT /members/:id/classes/:effective_on", set_class)
   router.change("DELETE /members/:id/classes/:effective_on", remove_class_change)
 }
@@ -80,6 +81,25 @@ fn rename_member(secretary: Secretary, edit tx: Tx, id: Int, new: NewName) -> Me
       "update {access.edit_members(secretary)} set name = {new.name} where id = {id} returning *"
     )
   )
+}
+
+// This is for a knitter who was entered by mistake. A certificate keeps its own copy of them.
+fn remove_member(secretary: Secretary, edit tx: Tx, id: Int) {
+  if has_term(edit tx, id) or access.is_in_ledger(secretary, edit tx, id) {
+    fail error.conflict("that member has a term of office or a ledger entry", code: "in_use")
+  }
+
+  delete_with_classes(secretary, edit tx, id)
+}
+
+fn has_term(edit tx: Tx, id: Int) -> Bool {
+  tx.one<Int>("select id from {access.terms()} where member_id = {id} limit 1") is not none
+}
+
+// Fails with 404 if there's no such member.
+fn delete_with_classes(secretary: Secretary, edit tx: Tx, id: Int) {
+  tx.execute("delete from {access.edit_class_changes(secretary)} where member_id = {id}")
+  tx.must_change("delete from {access.edit_members(secretary)} where id = {id}")
 }
 
 // A null means that they've left the guild. It has to be sent, so that `{}` can't expel anyone.

@@ -50,6 +50,8 @@ pub fn Guild.add_member(self, name: Str, class_id: Int, joined_on: Str) -> Int {
   created(@secretary.post("/members", body.finish()))
 }
 
+pub fn Guild.remove(self, member: Int) -> Reply { @secretary.delete("/members/{member}") }
+
 pub fn Guild.set_class(self, member: Int, effective_on: Str, class_id: Int?) {
   body = if class_id is some(id) { "\{\"class_id\":{id}}" } else { `{"class_id":null}` }
   expect @secretary.put("/members/{member}/classes/{effective_on}", body).status() == 204
