@@ -1049,6 +1049,113 @@ test "a removed knitter stays on a roll that was certified, and leaves any other
   })
 }
 
+test "of a removal and a payment, a waiver or a term at once, just one is done" {
+  kind = each("payment", "waiver", "term")
+  with_server(() => {
+    guild = guild_with_rates()
+    id = guild.add_member("Piret", 1, "2026-01-05")
+    (removal, added) = remove_during(guild, id, () => match kind {
+      "payment" => guild.pay(id, 2026, "2026-01-05", 10.00)
+      "waiver" => guild.waive(id, 2026, "2026-01-05")
+      else => guild.add_term(id, 1, "2026-04-01", "2027-03-31")
+    })
+
+    kept = test_db.rows("select id from settlement union all select id from term")
+    if added.status() == 201 {
+      expect is_in_use(removal) and kept.size == 1
+      expect guild.secretary.get("/members/{id}").int_at("classes.size") == 1
+    } else {
+      expect added.status() == (if kind == "term" { 422 } else { 404 })
+      expect removal.status() == 204 and kept.is_empty()
+    }
+  })
+}
+
+test "a change of class that races a removal leaves nothing behind" {
+  with_server(() => {
+    guild = guild_with_rates()
+    id = guild.add_member("Piret", 1, "2026-01-05")
+    (removal, change) = remove_during(
+      guild,
+      id,
+      () => guild.secretary.put("/members/{id}/classes/2026-07-01", `{"class_id":2}`),
+    )
+    expect removal.status() == 204 and change.status() is 204 | 404
+    expect test_db.rows("select id from member union all select member_id from class_change")
+      .is_empty()
+  })
+}
+
+test "a roll that's certified during a removal counts the knitter throughout, or not at all" {
+  with_server(() => {
+    guild = guild_with_rates()
+    (_, duplicate) =
+      (guild.add_member("Leida", 2, "2024-05-01"), guild.add_member("Leeda", 2, "2024-05-01"))
+    id = guild.add_meeting("2026-01-15", "2026-02-01")
+    (removal, certified) =
+      remove_during(guild, duplicate, () => guild.secretary.post("/meetings/{id}/certify", ""))
+    expect removal.status() == 204 and guild.secretary.get("/meetings/{id}").body == certified.body
+    voters = names(certified, "roll.voters").join(" ")
+    expect (voters, certified.int_at("roll.required_attendance")) is ("Leida Leeda", 2)
+      | ("Leida", 1)
+  })
+}
+
+test "whatever fails, a knitter is removed with their classes or not at all, and a retry is safe" {
+  with_server(() => {
+    guild = guild_with_rates()
+    id = guild.add_member("Piret", 1, "2026-01-05")
+    retrying = Guild { ..guild, secretary: guild.secretary.with_header("idempotency-key", "k") }
+    first = simulate(() => retrying.remove(id))
+    left = test_db.rows("select id from member union all select member_id from class_change").size
+    expect left is 0 | 2
+    if first.end is :status(204) { expect left == 0 }
+
+    expect retrying.remove(id).status() == 204
+    expect guild.secretary.get("/members/{id}").status() == 404
+    start([])
+    expect guild.add_member("Helve", 1, "2026-01-05") != id
+  })
+}
+
+test "the database itself refuses to delete a knitter who has a ledger entry or a term" {
+  with_server(() => {
+    guild = guild_with_rates()
+    [paid, waived, served, unused] = ["Anu", "Eha", "Mari", "Piret"].map(
+      name => guild.add_member(name, 1, "2026-01-05")
+    ) else panic("there are four")
+    guild.void(created(guild.pay(paid, 2026, "2026-01-05")))
+    _ = created(guild.waive(waived, 2026, "2026-01-05"))
+    _ = created(guild.add_term(served, 1, "2026-04-01", "2027-03-31"))
+    with db.Pool = db.new_pool(), db.Db = test_db.of_scene() {
+      _ = db.execute("delete from class_change")
+      for id in [paid, waived, served] {
+        expect db.execute("delete from member where id = {id}") fails error.Error { .. }
+      }
+
+      expect db.execute("delete from member where id = {unused}") == 1
+    }
+  })
+}
+
+test "a removal spoils no page that follows, and a repeated request doesn't bring the knitter back" {
+  with_server(() => {
+    guild = guild_with_rates()
+    retrying = guild.secretary.with_header("idempotency-key", "k")
+    body = `{"name":"Anu","class_id":1,"joined_on":"2026-01-05"}`
+    anu = created(retrying.post("/members", body))
+    _ = guild.add_member("Eha", 1, "2026-01-05")
+    second_pages = ["members", "standings", "owing"].map(
+      list => "/{list}?after={guild.treasurer.get("/{list}?limit=1").text_at("next")}"
+    )
+
+    expect guild.remove(anu).status() == 204
+    for path in second_pages { expect names(guild.treasurer.get(path), "items") == ["Eha"] }
+    expect retrying.post("/members", body).status() == 409
+    expect names(guild.secretary.get("/members"), "items") == ["Eha"]
+  })
+}
+
 // ## Hardship is private
 
 // Settles 2027 four times over: after an instalment, by a mistake that's then voided, late, and in
