@@ -13,6 +13,8 @@ import ./scene { Guild, bylaws_body, created }
 
 // The weights leave most years settled, so that standing often lasts long enough to matter.
 table Step       | weight: F64 {
+  add_member     | 2.0
+  remove_member  | 3.0
   set_class      | 3.0
   remove_class   | 1.0
   rename         | 1.0
@@ -30,17 +32,12 @@ table Step       | weight: F64 {
 
 pub type DrawnGuild { guild: Guild, rng: Rng, records: Records = Records {} }
 
-// It has three knitters, two classes and two offices.
+// It has three to five knitters, two classes and two offices.
 pub fn DrawnGuild.new(seed: u32) -> DrawnGuild {
   var drawn = DrawnGuild { guild: Guild(), rng: random.new(seed) }
   for name in ["full", "apprentice"] { _ = drawn.guild.add_class(name) }
   for name in ["chair", "board"] { _ = drawn.guild.add_office(name) }
-  for name in ["Liis", "Anu", "Eha"] {
-    (class_id, joined_on) = (drawn.any_class(), day_at(0, drawn.any_of(Offset.all)))
-    id = drawn.guild.add_member(name, class_id, "{joined_on}")
-    drawn.records.names[id] = name
-    drawn.records.classes[(id, joined_on)] = class_id
-  }
+  for name in ["Liis", "Anu", "Eha"] { drawn.add_member(name) }
 
   // Otherwise most years' first entries would come before any rates, and fix no charge.
   if drawn.rng.chance(0.7) { drawn.add_bylaws(date("2024-01-01")) }
@@ -53,7 +50,12 @@ fn DrawnGuild.any_of<T: Copy>(edit self, choices: [T]) -> T {
   @rng.choice(choices) else panic("there's something to choose")
 }
 
-fn DrawnGuild.any_member(edit self) -> Int { @any_of(@records.names.keys()) }
+// It's mostly one of the first three, so that they have long records and the rest can be removed.
+fn DrawnGuild.any_member(edit self) -> Int {
+  ids = @records.names.keys()
+  @any_of(ids.first_items(if @rng.chance(0.7) { 3 } else { ids.size }))
+}
+
 fn DrawnGuild.any_class(edit self) -> Int { @rng.between(1, 2) }
 fn DrawnGuild.any_day(edit self) -> Date { day_at(@rng.below(4), @any_of(Offset.all)) }
 
@@ -96,6 +98,8 @@ fn today() -> Date { date("2027-03-01") }
 pub fn DrawnGuild.take_a_step(edit self) {
   at = @rng.weighted(Step.all.map(step => step.weight)) else panic("each step has a weight")
   match Step.all[at] {
+    :add_member => if @records.names.size < 5 { @add_member("Anu") }
+    :remove_member => @remove_member()
     :set_class => @set_class()
     :remove_class => @remove_class()
     :rename => @rename()
@@ -109,6 +113,26 @@ pub fn DrawnGuild.take_a_step(edit self) {
     :add_meeting => @add_meeting()
     :remove_meeting => @remove_meeting()
     :certify => @certify()
+  }
+}
+
+fn DrawnGuild.add_member(edit self, name: Str) {
+  (class_id, joined_on) = (@any_class(), day_at(0, @any_of(Offset.all)))
+  id = @guild.add_member(name, class_id, "{joined_on}")
+  expect not @records.removed.has(id)
+  @records.names[id] = name
+  @records.classes[(id, joined_on)] = class_id
+}
+
+fn DrawnGuild.remove_member(edit self) {
+  id = @any_of(@records.names.keys())
+  reply = @guild.remove(id)
+  if @records.is_in_use(id) {
+    expect reply.text_at("code") == "in_use"
+  } else {
+    expect reply.status() == 204
+    @records.remove(id)
+    if @records.names.size < 3 { @add_member("Mall") }
   }
 }
 

@@ -25,6 +25,17 @@ pub data Records {
   bylaws: Map<Int, Bylaws> = Map(),
   terms: Map<Int, Tenure> = Map(),
   meetings: Map<Int, Meeting> = Map(),
+  removed: Set<Int> = Set(),  // The ids of knitters who were entered by mistake.
+}
+
+pub fn Records.is_in_use(self, id: Int) -> Bool {
+  @dues.any((_, entry) => entry.member_id == id) or @terms.any((_, term) => term.member_id == id)
+}
+
+pub fn Records.remove(edit self, id: Int) {
+  @names.retain((other, _) => other != id)
+  @classes.retain(((other, _), _) => other != id)
+  @removed.add(id)
 }
 
 pub fn Records.enter(edit self, id: Int, entry: Dues) {
