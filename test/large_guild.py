@@ -91,6 +91,23 @@ def fill(secretary):
     sql("alter table settlement enable trigger user")
 
 
+def check_removal(secretary):
+    """Removes a duplicate who has a change of class on every day that's allowed."""
+    duplicate = call(secretary, "POST", "/members", {"name": "Kuduja 1", "class_id": 1, "joined_on": "1800-01-01"})["id"]
+    sql(f"""
+        insert into class_change
+          select {duplicate}, day, 1 from generate_series(date '1800-01-02', '2199-12-31', '1 day') day""")
+    timed(secretary, "DELETE", f"/members/{duplicate}")
+
+    for member, status in [(1, 409), (MEMBERS, 409), (duplicate, 404)]:
+        try:
+            call(secretary, "DELETE", f"/members/{member}")
+        except urllib.error.HTTPError as refusal:
+            assert refusal.code == status
+        else:
+            raise SystemExit(f"member {member} was removed")
+
+
 def check_owing(treasurer, on, ids, status, paid):
     path = f"/owing?on={on}"
     pages = [timed(treasurer, "GET", path)]
@@ -130,6 +147,7 @@ try:
     wait_until_up()
     token = add_officer("secretary")
     fill(token)
+    check_removal(token)
     treasurer = add_officer("treasurer")
     check_owing(treasurer, f"{LAST_YEAR}-01-31", range(10, MEMBERS + 1, 10), "in_grace", 10)
     check_owing(treasurer, "2199-12-31", range(1, MEMBERS + 1), "lapsed", 0)
