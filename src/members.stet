@@ -85,6 +85,26 @@ fn rename_member(secretary: Secretary, edit tx: Tx, id: Int, new: NewName) -> Me
 
 // This is for a knitter who was entered by mistake. A certificate keeps its own copy of them.
 fn remove_member(secretary: Secretary, edit tx: Tx, id: Int) {
+  // Only this knitter is deleted, and only once neither a term nor an entry was found for them.
+  claim before delete_with_classes(_, _, deleted) {
+    deleted == id
+      and has_term(_, id) returned false
+      and access.is_in_ledger(_, _, id) returned false
+  }
+
+  // Anyone else is deleted, unless a lookup fails.
+  claim succeeds == (delete_with_classes(_, _, id) returned _)
+  claim delete_with_classes(_, _, id) called
+    or has_term(_, id) returned true
+    or access.is_in_ledger(_, _, id) returned true
+    or has_term failed _
+    or access.is_in_ledger failed _
+
+  // It never makes way by changing someone's service, the books or a certified roll.
+  claim never uses access.edit_terms
+  claim never uses access.ledger
+  claim never uses access.edit_certificates
+
   if has_term(edit tx, id) or access.is_in_ledger(secretary, edit tx, id) {
     fail error.conflict("that member has a term of office or a ledger entry", code: "in_use")
   }
