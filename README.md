@@ -63,6 +63,8 @@ The admin makes the officers' accounts, and they do the rest. On an empty databa
   `minimum`, which defaults to 1.
 - **A candidate is barred** after `max_terms` consecutive terms in that office. It takes
   `break_days` out of the office to break a run, counted up to the day that the new terms start.
+- **A knitter who was entered by mistake** can be removed, unless they have a term of office, or a
+  payment or a waiver in the ledger, even a voided one. A roll that's already certified keeps them.
 
 ## Routes
 
@@ -81,6 +83,7 @@ makes a new one.
 | treasurer | `GET /owing`* | Members who haven't settled the year by the day `on`, or today: `member_id`, `name`, `class_id`, `status`, `grace_ends_on`, `charge`, `paid` and `owing`. With no charge, `charge` and `owing` are null. Each page has the whole list's `total_owing` |
 | secretary | `POST /classes`, `POST /offices` | `name` |
 | secretary | `POST /members`, `PATCH /members/:id` | `name`, and for a new one `class_id` and `joined_on` |
+| secretary | `DELETE /members/:id` | Removes the knitter and their changes of class, or gets 409 `in_use`. The id is never used again |
 | secretary | `PUT` or `DELETE /members/:id/classes/:date` | `class_id` from that date, or null for leaving |
 | secretary | `POST /terms`, `PATCH` or `DELETE /terms/:id` | As above. A patch takes `ends_on` |
 | secretary | `POST /bylaws`, `DELETE /bylaws/:id` | As above. `dues`, `offices` and `term_limit` are optional. A rate is from 0 to 1,000,000, with at most two decimals |
@@ -131,6 +134,8 @@ makes a new one.
   drawn up. None is certified before its cutoff date, by the day that the database gives.
 - Recording a payment or a waiver only saves it if the year's entries, as they were found, left
   something to pay. It's passed on to be saved with the charge that was found.
+- A removal passes that knitter, and no other, on to be deleted exactly when it has looked for a term
+  and for a ledger entry of theirs, and found neither.
 - The check for the secretary, and that for the treasurer, lets in that role and no other. Those and
   the admin's check look the caller's token up again, and let nobody in if that fails.
 
@@ -138,10 +143,13 @@ No proof sees what a SQL statement does, or the JSON that's sent.
 
 **Checked by the database on every write:** a certificate is never changed or deleted, and nor is
 its meeting. No entry is added to a year that its entries have settled, or with another charge than
-theirs. A member's terms in one office never overlap. The first admin has no stored token.
+theirs. A member's terms in one office never overlap. No knitter is deleted while a term or a ledger
+entry names them, and neither is saved for one who's gone. The first admin has no stored token.
 
 **Checked by the compiler:** outside the treasurer's routes, only src/ledger.stet can read the
-ledger's rows. It gives other callers just the day on which each year was settled.
+ledger's rows. It gives other callers just the day on which each year was settled. The one exception
+is in src/access.stet, which tells the secretary whether a knitter has any entry at all. A removal
+has no way to write to the ledger, the terms or the certificates.
 
 **Checked on every load:** a knitter's changes of class are in order of date, with one to a day. The
 proofs of history and status rely on that.
@@ -150,8 +158,12 @@ proofs of history and status rely on that.
 - Saving and loading the records and their fixed charges, leaving out voided entries, finding a
   certificate, and writing the replies, with the pages and the total of who owes. Drawn classes,
   rates, instalments, waivers, bylaws, terms and meetings are entered, corrected and certified in no
-  order of date. The standings, debts, rolls and refusals are compared with a model that lives
-  through each day. That's for three knitters over four years.
+  order of date, while knitters are added and removed. The standings, debts, rolls and refusals are
+  compared with a model that lives through each day. That's for three to five knitters over four
+  years.
+- That a removal finds a knitter's terms and entries, takes them off every list, and changes nobody
+  else's standing, dues or terms. Also that it's refused in the same words for a waiver as for a
+  payment, and that the id isn't used again.
 - That entries from before there were rates have no charge, and give the same standing.
 - That no reply tells anyone but the treasurer a waiver from a payment on the same day. One scene is
   played with each, and every reply to the secretary, the admin and a stranger has to be the same,
@@ -162,6 +174,7 @@ proofs of history and status rely on that.
 - That a replaced token stops working, even for a write that was still being sent.
 - Size. test/large_guild.py runs the built server on 10,000 knitters with 50 years of dues in two
   instalments, and 20 offices. A page of who owes takes about 0.15 s, and the roll up to two seconds.
+  Removing a knitter with a change of class on every day of 400 years takes about 0.2 s.
   By hand, with twelve instalments a year, those took 0.4 s and 4 s. A roll worked for 2 million
   settled years, as with 40,000 such knitters. At 4 million it was refused for needing more than a
   request's 256 MiB. Years with a charge of 0 count toward that.
