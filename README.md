@@ -149,7 +149,7 @@ entry names them, and neither is saved for one who's gone. The first admin has n
 **Checked by the compiler:** outside the treasurer's routes, only src/ledger.stet can read the
 ledger's rows. It gives other callers just the day on which each year was settled. The one exception
 is in src/access.stet, which tells the secretary whether a knitter has any entry at all. A removal
-has no way to write to the ledger, the terms or the certificates.
+never calls the functions that open the ledger, the terms or the certificates for writing.
 
 **Checked on every load:** a knitter's changes of class are in order of date, with one to a day. The
 proofs of history and status rely on that.
