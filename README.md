@@ -100,17 +100,17 @@ makes a new one.
 ## How sure it is
 
 **Proved,** of the calculations, for any records that they're given:
-- A year with no entries is charged as "The rules" say, and one with entries keeps the charge that
-  was loaded with them.
+- A year is charged as "The rules" say. Once it has an entry (a payment or a waiver), it keeps the
+  charge that's stored with that entry.
 - A year is settled on exactly the first day by which its payments reach the charge or it's waived,
   whatever their order. One with a charge of 0 is settled from 1 January, and one with no charge by
-  its earliest entry. Once a member's year is paid or waived, it has that day under any rates and
-  classes.
-- That day is the same for a waiver as for a payment, on the same day, of what was then left.
-- An entry is refused exactly when its year is settled. What's owing, after a payment or on a given
-  day, is the charge less what has been paid, to the cent.
-- A knitter is counted as owing exactly when they're a member and haven't settled the year by that
-  day, which is exactly when a member's status isn't `good`.
+  its earliest entry.
+- Once a member has paid a year in full or had it waived, no change of rates or class moves that day.
+- A waiver settles a year on the same day as paying the rest that day would.
+- A year takes more entries until it's settled, and then takes none, even one with an earlier date.
+  Until then, what's owing is the charge less what has been paid, to the cent.
+- A member owes on a day exactly when they haven't settled that year by then, which is exactly when
+  their status isn't `good`. Nobody else is counted as owing.
 - Standing runs from the earliest day in the present membership on which the knitter was paid up,
   and since which no grace period has been missed. It never reaches back across a lapse. Continuous
   years are the anniversaries of that day.
@@ -125,31 +125,35 @@ makes a new one.
   standing and continuous years that they had on that date.
 - Required attendance is the fewest people who meet those bylaws' quorum.
 - Everyone who qualifies for an office is either eligible or barred, under their own name, and is
-  barred exactly when their run of consecutive terms has reached the limit.
+  barred exactly when their run of consecutive terms has reached the limit. Only terms that began
+  before the meeting's `terms_start_on` count.
 
 **Proved,** of the server:
-- A roll is only drawn up to show or certify a meeting for which no certificate was found, and by
-  that meeting's cutoff date and start of terms. If one was found, the answer has its roll.
-- The roll that's shown as a draft, or passed on to be saved as a certificate, is the one that was
-  drawn up. None is certified before its cutoff date, by the day that the database gives.
-- Recording a payment or a waiver only saves it if the year's entries, as they were found, left
-  something to pay. It's passed on to be saved with the charge that was found.
-- A removal passes that knitter, and no other, on to be deleted exactly when it has looked for a term
-  and for a ledger entry of theirs, and found neither.
-- The check for the secretary, and that for the treasurer, lets in that role and no other. Those and
-  the admin's check look the caller's token up again, and let nobody in if that fails.
+- If a meeting's certificate is found, showing or certifying the meeting gives that roll, and draws
+  up no other.
+- Otherwise the roll is drawn up by the meeting's own cutoff date and start of terms, and is shown or
+  sent to be saved unchanged. It's never certified before the cutoff date, by the database's clock.
+- A payment or a waiver is only sent to be saved if its year was found to have something left to pay,
+  and it goes with the charge that was found. That every such entry is accepted is only tested.
+- A removal asks the database to delete that knitter, and no other. It does so exactly when it finds
+  no term and no ledger entry of theirs.
+- The secretary's check lets in only the secretary, and the treasurer's only the treasurer. Those two
+  and the admin's let nobody in whose token fails a second check. That this check catches a replaced
+  token is only tested.
 
-No proof sees what a SQL statement does, or the JSON that's sent.
+No proof sees what a SQL statement does, or the JSON that's sent. So it's only tested that the
+calculations are given the right records, and that their answers reach the caller.
 
 **Checked by the database on every write:** a certificate is never changed or deleted, and nor is
 its meeting. No entry is added to a year that its entries have settled, or with another charge than
 theirs. A member's terms in one office never overlap. No knitter is deleted while a term or a ledger
 entry names them, and neither is saved for one who's gone. The first admin has no stored token.
 
-**Checked by the compiler:** outside the treasurer's routes, only src/ledger.stet can read the
-ledger's rows. It gives other callers just the day on which each year was settled. The one exception
-is in src/access.stet, which tells the secretary whether a knitter has any entry at all. A removal
-never calls the functions that open the ledger, the terms or the certificates for writing.
+**Checked by the compiler:** outside the treasurer's routes, only src/ledger.stet and src/access.stet
+can read the ledger's rows. What those two pass on is only tested: other officers get the day on
+which each year was settled, and the secretary can learn whether a knitter has any entry at all. The
+compiler also checks that a removal never calls the functions that open the ledger, the terms or the
+certificates for writing.
 
 **Checked on every load:** a knitter's changes of class are in order of date, with one to a day. The
 proofs of history and status rely on that.
