@@ -2,12 +2,7 @@
 
 ## Open questions about the spec
 
-1. **Can a knitter be removed if the ledger has only waivers for them?** Taken as no, even if those
-   are voided. The ticket names only payments, but if a waived knitter could be removed and a paid one
-   couldn't, the secretary would learn who was waived. Rule 11 forbids that, so both get the same 409.
-2. **Can a knitter be removed if they're on a certified roll?** Taken as yes. By rule 6 that roll
-   still has their name and id, and needs the same attendance. The alternative is to refuse the
-   removal.
+None.
 
 ## Rules that must always hold
 
@@ -26,7 +21,8 @@
 9. A year with a charge is settled on the day that my payments reach it or it's waived, to the cent,
    and never sooner or later.
 10. Once I've paid in full or been waived, no change of rates or class reopens that year.
-11. Nobody but the treasurer can tell a waiver from a payment, even by changing rates or classes.
+11. Nobody but the treasurer can tell a waiver from a payment, on the same day, of what was left to
+    pay, even by changing rates or classes.
 12. Nothing is recorded for a year with nothing left to pay, even if two entries are sent at once.
 13. Removing a knitter never loses a payment, a waiver or a term of office, even one that's being
     recorded at that moment.
@@ -92,8 +88,11 @@
 - A removed knitter goes with all of their changes of class, and is off every list and every roll
   that isn't certified. Every route then treats their id as unknown, and nobody else is given it.
   Two records are never merged.
-- A knitter who has a term of office, or any entry in the ledger, even a voided one, isn't removed.
-  So the secretary can learn that there's an entry, but not its kind, year or amount.
+- A knitter who's on a certified roll can be removed. That roll still has their name and id, and
+  needs the same attendance.
+- A knitter who has a term of office, or any entry in the ledger, isn't removed, even if that's only a
+  voided waiver. The refusal is the same for each, so the secretary can learn that there's an entry,
+  but not its kind, year or amount.
 - Knitters have no accounts. The admin may read what the secretary can, but records nothing for the
   guild.
 - `/healthz` says that the server is up, even while the database is down. Other routes then get 503.

@@ -2,7 +2,7 @@
 
 An HTTP service on Postgres that works out a guild's unbroken standing from dues, grace periods and
 waivers. For each meeting it gives the voting roll, the attendance needed and the candidates barred
-by term limits, and keeps them fixed once they're certified. NOTES.md has the open questions.
+by term limits, and keeps them fixed once they're certified. NOTES.md has the finer rules.
 
 ## Running it
 
@@ -53,6 +53,9 @@ The admin makes the officers' accounts, and they do the rest. On an empty databa
 - **A year is settled** on the day that its payments total the charge, going by `paid_on`, or on the
   day that it's waived. A charge of 0 is settled from 1 January. With no rate there's no charge, and
   one payment of any amount will do.
+- **A waiver is private.** Only the treasurer can tell it from a payment, on the same day, of what was
+  left to pay. That has a limit: a secretary who raises a rate before dues come in can see who still
+  settles, since a waiver covers the new rate and a payment of the old one doesn't.
 - **Standing** begins on the first day that a member has settled the year they're in. Dues fall due
   on 1 January, and are in time for `grace_days` more days. The day after that, an unsettled member
   lapses. Settling that year's dues then reinstates them from that day, and their continuous years
@@ -169,11 +172,11 @@ proofs of history and status rely on that.
   else's standing, dues or terms. Also that it's refused in the same words for a waiver as for a
   payment, and that the id isn't used again.
 - That entries from before there were rates have no charge, and give the same standing.
-- That no reply tells anyone but the treasurer a waiver from a payment on the same day. One scene is
-  played with each, and every reply to the secretary, the admin and a stranger has to be the same,
-  byte for byte. That doesn't compare timing. Another test changes rates and classes afterward, and
-  a third finds neither the knitter nor the reason in the server's log. The admin can get a
-  treasurer's token (NOTES.md).
+- That no reply tells anyone but the treasurer a waiver from a payment of the rest on the same day.
+  One scene is played with each, and every reply to the secretary, the admin and a stranger has to be
+  the same, byte for byte. That doesn't compare timing. Other tests change rates beforehand, change
+  rates and classes afterward, and find neither the knitter nor the reason in the server's log. The
+  admin can get a treasurer's token (NOTES.md).
 - Which role a token has and which check each route uses; and races, crashes and retries.
 - That a replaced token stops working, even for a write that was still being sent.
 - Size. test/large_guild.py runs the built server on 10,000 knitters with 50 years of dues in two

@@ -1259,6 +1259,26 @@ test "no change of rates or class reopens a year, or tells who was waived from w
   })
 }
 
+test "under a rate that was raised beforehand, a waiver looks like paying the rest, but no less" {
+  with_server(() => {
+    guild = guild_with_rates()
+    raised = guild.add_bylaws("2026-01-01", rules_with_rates([30.01]))
+    [waived, paid, short] = ["Anu", "Eha", "Mari"].map(
+      name => guild.add_member(name, 1, "2026-01-01")
+    ) else panic("there are three")
+    _ = created(guild.waive(waived, 2026, "2026-01-10"))
+    _ = created(guild.pay(paid, 2026, "2026-01-10", 30.01))
+    _ = created(guild.pay(short, 2026, "2026-01-10", 30.00))
+    expect guild.secretary.delete("/bylaws/{raised}").status() == 204
+
+    for id in [waived, paid] {
+      expect guild.status(id, "2026-03-01") == "good since 2026-01-10"
+    }
+
+    expect guild.status(short, "2026-03-01") == "unpaid"
+  })
+}
+
 test "the log never says why a waiver was asked for, or for whom" {
   with_server(() => {
     guild = Guild()
