@@ -20,6 +20,20 @@ with Keys, KeyChecks = scene.fake_keys()
 
 fn with_server(steps: fn()) { test_db.run(main, database.Migrations.steps, steps) }
 
+// Class 1 is full and pays this, and class 2 is honorary and pays nothing. Both may vote after a
+// year.
+fn charging(full: Charge) -> Rules {
+  Rules { ..rules_with_rates([full, 0]), voting: Qualification { class_ids: [1, 2], min_years: 1 } }
+}
+
+// A full member pays 30.00 from 2024 on. Office 1 is the chair.
+fn guild_with_rates() -> Guild {
+  guild = Guild()
+  _ = (guild.add_class("full"), guild.add_class("honorary"), guild.add_office("chair"))
+  _ = guild.add_bylaws("2024-01-01", charging(30.00))
+  guild
+}
+
 // ## Accounts
 
 test "only the admin hands out tokens, and a new token ends the last one" {
@@ -550,6 +564,73 @@ test "five knitters pay by class and in instalments, through corrections and a c
   })
 }
 
+// ## Putting a charge right
+// Each of these stories is played in `guild_with_rates`.
+
+fn join_and_pay_for_2025(guild: Guild, name: Str) -> Int {
+  id = guild.add_member(name, 1, "2025-01-01")
+  _ = created(guild.pay(id, 2025, "2025-01-01", 30.00))
+  id
+}
+
+// Returns the id of the bylaws of 2026, and Anu's.
+fn correct_a_mistyped_rate(guild: Guild) -> (Int, Int) {
+  (anu, helve) = (join_and_pay_for_2025(guild, "Anu"), join_and_pay_for_2025(guild, "Helve"))
+  mistyped = guild.add_bylaws("2026-01-01", charging(300.00))
+  meeting = guild.add_meeting("2026-01-05", "2026-01-15")
+  certified = guild.secretary.post("/meetings/{meeting}/certify", "")
+  expect names(certified, "roll.voters") == ["Anu", "Helve"]
+  expect certified.int_at("roll.required_attendance") == 2
+  helves = guild.pay(helve, 2026, "2026-01-06", 30.00)
+  expect helves.json_at("owing") == "270.00"
+
+  before = guild.secretary.get("/bylaws").body
+  expect guild.correct_rates(mistyped, charging(30.00).dues).status() == 204
+  expect guild.secretary.get("/bylaws").body == before.replace("300.00", "30.00")
+  expect guild.secretary.get("/meetings/{meeting}").body == certified.body
+  expect guild.pay(anu, 2026, "2026-01-20", 30.00).json_at("owing") == "0.00"
+  expect guild.status(anu, "2026-03-01") == "good since 2025-01-01"
+
+  // A charge that an entry has fixed stays until that's voided.
+  expect owing_on(guild, "2026-03-01") == ["Helve lapsed 300.00 30.00 270.00"]
+  guild.void(created(helves))
+  _ = created(guild.pay(helve, 2026, "2026-01-06", 30.00))
+  expect guild.status(helve, "2026-03-01") == "good since 2025-01-01"
+  (mistyped, anu)
+}
+
+fn refuse_bad_corrections(guild: Guild, certified_under: Int) {
+  before = guild.secretary.get("/bylaws").body
+  path = "/bylaws/{certified_under}/dues"
+  body = `{"dues":[{"class_id":1,"amount":45.00},{"class_id":2,"amount":0}]}`
+  for other in [guild.treasurer, admin()] { expect other.put(path, body).status() == 403 }
+  expect guild.secretary.put("/bylaws/99/dues", body).status() == 404
+  for (bad, status) in [
+    (Text(`{}`), 400),
+    (Text(`{"dues":null}`), 400),
+    (body.replace(`"class_id":2`, `"class_id":1`), 400),
+    (body.replace(`"class_id":2`, `"class_id":9`), 422),
+    (body.replace("45.00", "1.005"), 400),
+    (body.replace("45.00", "-1"), 400),
+    (body.replace("45.00", "1000000.01"), 400),
+    (body.replace(`"dues"`, `"grace_days":60,"dues"`), 400),
+  ] {
+    expect guild.secretary.put(path, bad).status() == status
+  }
+
+  deleting = guild.secretary.delete("/bylaws/{certified_under}")
+  expect deleting.status() == 409 and deleting.text_at("code") == "certified"
+  expect guild.secretary.get("/bylaws").body == before
+}
+
+test "the secretary can correct a mistyped rate, even if a certified meeting went by its bylaws" {
+  with_server(() => {
+    guild = guild_with_rates()
+    (corrected, _) = correct_a_mistyped_rate(guild)
+    refuse_bad_corrections(guild, corrected)
+  })
+}
+
 // ## Standing
 
 test "standing follows payments, a waiver, a lapse and a reinstatement" {
@@ -881,20 +962,6 @@ test "the database itself refuses to change a certificate or its meeting" {
 }
 
 // ## Removing a knitter
-
-// Class 1 is full and pays 30.00, and class 2 is honorary and pays nothing. Both may vote after a
-// year. Office 1 is the chair.
-fn guild_with_rates() -> Guild {
-  guild = Guild()
-  voting = Qualification {
-    class_ids: [guild.add_class("full"), guild.add_class("honorary")],
-    min_years: 1,
-  }
-
-  _ = guild.add_office("chair")
-  _ = guild.add_bylaws("2024-01-01", Rules { ..rules_with_rates([30.00, 0]), voting })
-  guild
-}
 
 fn is_in_use(reply: Reply) -> Bool { reply.status() == 409 and reply.text_at("code") == "in_use" }
 

@@ -1,10 +1,10 @@
 // Helpers for the tests that run the real server, beside an empty database, on a simulated network
 // and clock. The clock starts on 2027-03-01.
-import json
+import json { Json }
 import keys { FakeKeys }
 import server/scenarios { Reply, TestClient, as_user }
 import ./fields { Euros }
-import ./rules { Rules }
+import ./rules { Rate, Rules }
 
 const admin_token: Str = "the admin's token for tests"
 
@@ -63,6 +63,12 @@ pub fn bylaws_body(effective_on: Str, said: Rules) -> Text {
 
 pub fn Guild.add_bylaws(self, effective_on: Str, said: Rules) -> Int {
   created(@secretary.post("/bylaws", bylaws_body(effective_on, said)))
+}
+
+data Correction is Json { dues: List<Rate> }
+
+pub fn Guild.correct_rates(self, bylaws_id: Int, dues: [Rate]) -> Reply {
+  @secretary.put("/bylaws/{bylaws_id}/dues", json.encode(Correction { dues }))
 }
 
 pub fn Guild.pay(self, member: Int, year: Int, paid_on: Str, amount: Euros = 25) -> Reply {
