@@ -21,6 +21,7 @@ table Step       | weight: F64 {
   settle         | 14.0
   void           | 2.0
   add_bylaws     | 2.0
+  correct_rates  | 3.0
   remove_bylaws  | 0.5
   add_term       | 8.0
   move_end       | 1.5
@@ -74,10 +75,14 @@ fn DrawnGuild.any_rules(edit self) -> Rules {
     offices.push(OfficeRules { office_id, holders: @any_qualification(), term_limit })
   }
 
+  dues = @any_rates()
+  Rules { grace_days: @any_of(Grace.all).days, voting: @any_qualification(), quorum, offices, dues }
+}
+
+fn DrawnGuild.any_rates(edit self) -> List<Rate> {
   amounts: List<Charge> = [0, 12.50, 30.00, 30.00]
   rated = @rng.sample([1, 2], @any_of([0, 1, 2, 2, 2]))
-  dues = rated.map(class_id => Rate { class_id, amount: @any_of(amounts) })
-  Rules { grace_days: @any_of(Grace.all).days, voting: @any_qualification(), quorum, offices, dues }
+  rated.map(class_id => Rate { class_id, amount: @any_of(amounts) })
 }
 
 fn DrawnGuild.any_qualification(edit self) -> Qualification {
@@ -106,6 +111,7 @@ pub fn DrawnGuild.take_a_step(edit self) {
     :settle => @settle()
     :void => @void()
     :add_bylaws => @add_bylaws(@any_day())
+    :correct_rates => @correct_rates()
     :remove_bylaws => @remove_bylaws()
     :add_term => @add_term()
     :move_end => @move_end()
@@ -193,6 +199,14 @@ fn DrawnGuild.add_bylaws(edit self, effective_on: Date) {
     id = created(reply)
     @records.bylaws[id] = Bylaws { id, effective_on, rules: said }
   }
+}
+
+// Any set's rates can be corrected, whatever has been certified or paid under it.
+fn DrawnGuild.correct_rates(edit self) {
+  id = @rng.choice(@records.bylaws.keys()) else return
+  dues = @any_rates()
+  expect @guild.correct_rates(id, dues).status() == 204
+  @records.bylaws[id].rules.dues = dues
 }
 
 fn DrawnGuild.remove_bylaws(edit self) {
@@ -297,6 +311,11 @@ pub fn DrawnGuild.compare_owing(edit self) {
   second = @guild.treasurer.get("/owing?on={day}&after={first.text_at("next")}")
   expect second.json_at("items") == json.encode(expected[2..])
   expect second.json_at("total_owing") == total and not second.contains(`"next"`)
+}
+
+pub fn DrawnGuild.compare_bylaws(self) {
+  expected = @records.bylaws.values().sorted_by(bylaws => bylaws.effective_on)
+  expect @guild.treasurer.get("/bylaws").json_at("items") == json.encode(expected)
 }
 
 pub fn DrawnGuild.compare_meetings(self) {
