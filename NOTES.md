@@ -27,6 +27,8 @@ None.
 13. Removing a knitter never loses a payment, a waiver or a term of office, even one that's being
     recorded at that moment.
 14. Removing a knitter changes nobody else's standing, dues or terms.
+15. Correcting a rate never changes a certified roll or its required attendance, and never reopens a
+    year that I've paid in full or had waived.
 
 ## Other rules
 
@@ -79,7 +81,8 @@ None.
 - Bylaws, classes and payments may be dated in the past, and then change standing and any roll that
   isn't certified. That can erase a lapse, or cause one.
 - Only one set of bylaws takes effect on a day. A set that a certified meeting went by can't be
-  deleted.
+  deleted, but its rates can be corrected. Charges then follow as they do after backdated bylaws, and
+  the old rates aren't kept.
 - A meeting with no bylaws in force on its cutoff date has no roll, and asking for it gets 409.
 - A meeting can be certified from its cutoff date on. That also fixes the candidates, and the names
   as they were then. Certifying again returns the first certificate. So if it's certified on the

@@ -1,5 +1,5 @@
-// The routes for bylaws. A set is never edited. It's replaced from a later date, or deleted if it
-// was entered by mistake and no certified meeting went by it.
+// The routes for bylaws. Only a set's rates are ever edited. Otherwise it's replaced from a later
+// date, or deleted if it was entered by mistake and no certified meeting went by it.
 import error
 import json { Json }
 import sql { Row }
@@ -11,12 +11,13 @@ import ./access { Holder, Secretary }
 import ./classes
 import ./fields { Added, Day }
 import ./offices
-import ./rules { Bylaws, Rules }
+import ./rules { Bylaws, Rate, Rules }
 
 pub fn add_routes(edit router: http.Router<Holder>) {
   router.query("GET /bylaws", list_bylaws)
   router.query("GET /bylaws/in-force/:day", show_in_force)
   router.change("POST /bylaws", add_bylaws)
+  router.change("PUT /bylaws/:id/dues", correct_rates)
   router.change("DELETE /bylaws/:id", remove_bylaws)
 }
 
@@ -42,11 +43,10 @@ data NewBylaws is Json { effective_on: Day, rules: Rules }
 fn add_bylaws(secretary: Secretary, edit tx: Tx, new: NewBylaws) -> Created<Added> {
   office_ids = new.rules.offices.map(office => office.office_id)
   error.check(Set.of(office_ids).size == office_ids.size, "an office is listed twice")
-  rated_classes = new.rules.dues.map(rate => rate.class_id)
-  error.check(Set.of(rated_classes).size == rated_classes.size, "a class has two rates")
+  rated = rated_classes(new.rules.dues)
   offices.check_known(edit tx, office_ids)
   holder_classes = new.rules.offices.flat_map(office => office.holders.class_ids)
-  classes.check_known(edit tx, new.rules.voting.class_ids + holder_classes + rated_classes)
+  classes.check_known(edit tx, new.rules.voting.class_ids + holder_classes + rated)
 
   added = tx.execute_one<Added>("""
     insert into {access.edit_bylaws(secretary)} (effective_on, rules)
@@ -54,6 +54,27 @@ fn add_bylaws(secretary: Secretary, edit tx: Tx, new: NewBylaws) -> Created<Adde
     on conflict (effective_on) do nothing returning *
     """)
   Created(added else fail error.conflict("other bylaws take effect that day", code: "date_taken"))
+}
+
+// Fails with 400 if a class is listed twice.
+fn rated_classes(dues: [Rate]) -> List<Int> {
+  ids = dues.map(rate => rate.class_id)
+  error.check(Set.of(ids).size == ids.size, "a class has two rates")
+  ids
+}
+
+data NewRates is Json { dues: List<Rate> }
+
+// A certificate has its own copy of the roll, so this may follow a certified meeting.
+fn correct_rates(secretary: Secretary, edit tx: Tx, id: Int, new: NewRates) {
+  // It never touches a certified roll, or a charge that an entry has fixed.
+  claim never uses access.edit_certificates
+  claim never uses access.ledger
+
+  stored = error.found(tx.find<Stored>(access.bylaws(), id))
+  classes.check_known(edit tx, rated_classes(new.dues))
+  corrected = json.AsText(Rules { ..stored.rules.value, dues: new.dues })
+  tx.execute("update {access.edit_bylaws(secretary)} set rules = {corrected} where id = {id}")
 }
 
 fn remove_bylaws(secretary: Secretary, edit tx: Tx, id: Int) {

@@ -436,6 +436,10 @@ test "entries and bylaws from before there were rates give the same standing" {
     expect guild.status(1, "2026-01-20") == "good since 2025-03-02"
     expect guild.pay(1, 2025, "2025-04-01").text_at("code") == "already_settled"
     expect guild.pay(1, 2027, "2027-01-05").json_at("owing") == "5.00"
+
+    // A set that was saved with no `dues` can be given some.
+    expect guild.correct_rates(1, [Rate { class_id: 1, amount: 20.00 }]).status() == 204
+    expect guild.secretary.get("/bylaws").json_at("items.0.rules.dues.0.amount") == "20.00"
   })
 }
 
@@ -859,6 +863,7 @@ test "a certified roll stays exactly the same, whatever is changed behind it" {
     _ = guild.add_paid_member("Liis", 1)
     quorum = Quorum { comparison: :at_least, numerator: 1, denominator: 1, minimum: 9 }
     _ = guild.add_bylaws("2027-02-01", Rules { ..usual_rules(), quorum })
+    expect guild.correct_rates(1, [Rate { class_id: 1, amount: 40.00 }]).status() == 204
     expect guild.secretary.delete("/bylaws/1").text_at("code") == "certified"
     expect guild.secretary.delete("/meetings/{id}").text_at("code") == "certified"
     kill()
@@ -905,6 +910,26 @@ test "certifying twice at once, while a payment is voided, gives one whole roll"
     expect replies[1].body == shown.body and replies[2].body == shown.body
     outcome = (names(shown, "roll.voters").join(" "), shown.int_at("roll.required_attendance"))
     expect outcome is ("Anu Eha", 2) | ("Anu", 1)
+  })
+}
+
+test "a roll that's certified during a correction goes by the old rates or the new, for good" {
+  with_server(() => {
+    guild = guild_with_rates()
+    for name in ["Leida", "Mall"] { _ = guild.add_member(name, 2, "2024-05-01") }
+    id = guild.add_meeting("2026-01-15", "2026-02-01")
+    replies = simulate(only: [], () => tasks.map_index(2, i => {
+      if i == 0 {
+        guild.correct_rates(1, rules_with_rates([30.00, 5.00]).dues)
+      } else {
+        guild.secretary.post("/meetings/{id}/certify", "")
+      }
+    }))
+
+    shown = guild.secretary.get("/meetings/{id}")
+    expect replies[0].status() == 204 and replies[1].body == shown.body
+    outcome = (names(shown, "roll.voters").join(" "), shown.int_at("roll.required_attendance"))
+    expect outcome is ("Leida Mall", 2) | ("", 1)
   })
 }
 
@@ -1400,7 +1425,8 @@ fn set_up_officers(name: Str) -> Customer {
   (class_id, office) = (guild.add_class(name), guild.add_office(name))
   said = Rules { ..usual_rules(), offices: [two_terms()] }
   _ = guild.add_bylaws("{2000 + class_id}-01-01", said)
-  _ = guild.add_bylaws("{2030 + class_id}-01-01", said)
+  latest = guild.add_bylaws("{2030 + class_id}-01-01", said)
+  expect guild.correct_rates(latest, [Rate { class_id, amount: 30.00 }]).status() == 204
   member = guild.add_paid_member(name, class_id)
   guild.set_class(member, "2027-06-01", none)
   _ = created(guild.waive(member, 2028, "2027-02-01"))
@@ -1524,6 +1550,7 @@ test "no write is saved once its sender's token has been replaced" {
       (2, "PATCH", "/terms/1", `{"ends_on":"2025-06-30"}`),
       (2, "DELETE", "/terms/1", `{}`),
       (2, "POST", "/bylaws", bylaws_body("2031-01-01", usual_rules())),
+      (2, "PUT", "/bylaws/2/dues", `{"dues":[{"class_id":1,"amount":25}]}`),
       (2, "DELETE", "/bylaws/2", `{}`),
       (
         2,
