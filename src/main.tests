@@ -635,6 +635,27 @@ test "the secretary can correct a mistyped rate, even if a certified meeting wen
   })
 }
 
+fn pay_before_a_return_is_recorded(guild: Guild) {
+  mari = guild.add_member("Mari", 1, "2024-01-01")
+  guild.set_class(mari, "2025-01-01", none)
+  payments = [2026, 2025, 2016].map(year => guild.pay(mari, year, "2026-02-01", 10.00))
+  for refused in payments + [guild.waive(mari, 2026, "2026-02-01")] {
+    expect refused.status() == 409 and refused.text_at("code") == "not_a_member"
+  }
+
+  expect guild.treasurer.get("/members/{mari}/dues").json_at("items") == "[]"
+  guild.set_class(mari, "2026-02-01", 1)
+  expect guild.pay(mari, 2026, "2026-02-01", 10.00).json_at("owing") == "20.00"
+  expect guild.status(mari, "2026-02-10") == "unpaid"
+  _ = created(guild.pay(mari, 2026, "2026-02-20", 20.00))
+  expect guild.status(mari, "2026-02-20") == "good since 2026-02-20"
+  expect guild.pay(mari, 2027, "2026-12-20", 30.00).json_at("owing") == "0.00"
+}
+
+test "nothing is paid or waived for a year until the knitter is recorded as a member in it" {
+  with_server(() => pay_before_a_return_is_recorded(guild_with_rates()))
+}
+
 // ## Standing
 
 test "standing follows payments, a waiver, a lapse and a reinstatement" {
