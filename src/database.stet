@@ -157,5 +157,20 @@ pub Migrations is db.Schema {
             and other.id <> new.id and other.voided_at is null)
         """,
     ),
+    // An entry's knitter takes a class by the end of its year, and it isn't over by 1 January.
+    db_rules.on_insert(
+      "entry_is_for_a_member",
+      "settlement",
+      """
+        exists (
+          select 1 from class_change held
+          where held.member_id = new.member_id and held.class_id is not null
+            and held.effective_on <= make_date(new.year, 12, 31)
+            and not exists (
+              select 1 from class_change later
+              where later.member_id = new.member_id and held.effective_on < later.effective_on
+                and later.effective_on <= make_date(new.year, 1, 1)))
+        """,
+    ),
   ]
 }

@@ -174,6 +174,8 @@ fn DrawnGuild.settle(edit self) {
 
   if on > today() {
     expect reply.text_at("code") == "future_date"
+  } else if not @records.is_member_in(member_id, year) {
+    expect reply.text_at("code") == "not_a_member"
   } else if @records.settled_on(member_id, year) is not none {
     expect reply.text_at("code") == "already_settled"
   } else {

@@ -390,6 +390,7 @@ test "the database itself refuses an entry for a settled year, or toward another
   with_server(() => {
     guild = Guild()
     anu = add_charged_member(guild)
+    guild.set_class(anu, "2024-01-01", guild.add_class("has no rate"))
     _ = created(guild.pay(anu, 2024, "2024-01-01", 0.01))
     _ = created(guild.waive(anu, 2026, "2026-01-01"))
     _ = created(guild.pay(anu, 2027, "2027-01-01", 29.99))
@@ -408,6 +409,22 @@ test "the database itself refuses an entry for a settled year, or toward another
     }
 
     expect guild.status(anu, "2027-02-01") == "good since 2025-03-01"
+  })
+}
+
+test "the database itself refuses an entry for a year in which the knitter is never a member" {
+  with_server(() => {
+    guild = Guild()
+    full = guild.add_class("full")
+    anu = guild.add_member("Anu", full, "2021-12-31")
+    _ = guild.add_member("Eha", full, "2020-01-01")
+    guild.set_class(anu, "2023-01-01", none)
+    guild.set_class(anu, "2024-01-01", full)
+    guild.set_class(anu, "2025-01-02", none)
+    with db.Pool = db.new_pool(), db.Db = test_db.of_scene() {
+      for year in [2020, 2023, 2026] { expect insert_payment(year, 30) fails error.Error { .. } }
+      for year in [2021, 2022, 2024, 2025] { insert_payment(year, 30) }
+    }
   })
 }
 
@@ -1449,7 +1466,7 @@ fn set_up_officers(name: Str) -> Customer {
   latest = guild.add_bylaws("{2030 + class_id}-01-01", said)
   expect guild.correct_rates(latest, [Rate { class_id, amount: 30.00 }]).status() == 204
   member = guild.add_paid_member(name, class_id)
-  guild.set_class(member, "2027-06-01", none)
+  guild.set_class(member, "2028-06-01", none)
   _ = created(guild.waive(member, 2028, "2027-02-01"))
   _ = created(guild.add_term(member, office, "2026-01-01", "2026-12-31"))
   expect guild.remove(guild.add_member(name, class_id, "2026-01-01")).status() == 204

@@ -53,6 +53,16 @@ fn Records.entries(self, id: Int, year: Int) -> List<Dues> {
   @dues.values().filter(entry => entry.member_id == id and entry.year == year and not entry.is_void)
 }
 
+pub fn Records.is_member_in(self, id: Int, year: Int) -> Bool {
+  var is_member = false
+  for today in samples.date("2023-01-01").through(samples.date("{year}-12-31")) {
+    if @classes.get((id, today)) is some(moved) { is_member = moved is not none }
+    if today.year == year and is_member { return true }
+  }
+
+  false
+}
+
 // Goes through the days until the first in that year on which they're a member.
 fn Records.charge(self, id: Int, year: Int) -> Euros? {
   if @charges.get((id, year)) is some(fixed) { return fixed }
