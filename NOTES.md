@@ -2,7 +2,9 @@
 
 ## Open questions about the spec
 
-None.
+1. **Does "nothing new is recorded for a year in which I'm not a member" cover terms of office?** Taken
+   as no, since the ticket only names payments and waivers. So a term is recorded whatever its
+   holder's membership.
 
 ## Rules that must always hold
 
@@ -29,6 +31,7 @@ None.
 14. Removing a knitter changes nobody else's standing, dues or terms.
 15. Correcting a rate never changes a certified roll or its required attendance, and never reopens a
     year that I've paid in full or had waived.
+16. No new payment or waiver is recorded for a year in which I'm not a member.
 
 ## Other rules
 
@@ -40,8 +43,10 @@ None.
 - A year's first entry fixes its charge, or its absence, until all of its entries are voided. Entries
   from before there were rates have no charge.
 - Paying before a charge can be known fixes what the records give then. So paying for next year
-  before its bylaws are entered fixes the present rate. And paying for a year in which no membership
-  is recorded yet fixes no charge, so one cent settles it.
+  before its bylaws are entered fixes the present rate.
+- A membership that hasn't ended counts for every later year. An entry stays in the ledger if the
+  membership is then taken out of its year.
+- An entry's refusals come in this order: `future_date`, `not_a_member`, `already_settled`.
 - A payment that's found after its year was settled gets 409, even if its date would have saved a
   lapse. The treasurer has to void the later entry first. If that was the year's only one, the charge
   then follows the rates again.

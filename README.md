@@ -80,8 +80,8 @@ makes a new one.
 |-|-|-|
 | admin | `GET /accounts`*, `POST /accounts` | `name`, `role` (`secretary`, `treasurer` or `admin`) |
 | admin | `POST /accounts/:id/token` | A new token, which ends the last one. Account 1's is ADMIN_TOKEN, so that gets 409 |
-| treasurer | `POST /members/:id/payments` | `year`, `paid_on`, `amount`. Gives `id` and what's still `owing`, or 409 `already_settled` if nothing was left to pay |
-| treasurer | `POST /members/:id/waivers` | `year`, `granted_on`, `reason`. It covers whatever is left, or gets the same 409 |
+| treasurer | `POST /members/:id/payments` | `year`, `paid_on`, `amount`. Gives `id` and what's still `owing`. It gets 409 `not_a_member` if they aren't recorded as a member on any day of that year, or else `already_settled` if nothing was left to pay |
+| treasurer | `POST /members/:id/waivers` | `year`, `granted_on`, `reason`. It covers whatever is left, or gets the same 409s |
 | treasurer | `GET /members/:id/dues`, `POST /dues/:id/void` | The ledger, and voiding a mistake in it |
 | treasurer | `GET /owing`* | Members who haven't settled the year by the day `on`, or today: `member_id`, `name`, `class_id`, `status`, `grace_ends_on`, `charge`, `paid` and `owing`. With no charge, `charge` and `owing` are null. Each page has the whole list's `total_owing` |
 | secretary | `POST /classes`, `POST /offices` | `name` |
@@ -150,8 +150,9 @@ calculations are given the right records, and that their answers reach the calle
 
 **Checked by the database on every write:** a certificate is never changed or deleted, and nor is
 its meeting. No entry is added to a year that its entries have settled, or with another charge than
-theirs. A member's terms in one office never overlap. No knitter is deleted while a term or a ledger
-entry names them, and neither is saved for one who's gone. The first admin has no stored token.
+theirs, or in which its knitter is never a member. A member's terms in one office never overlap. No
+knitter is deleted while a term or a ledger entry names them, and neither is saved for one who's
+gone. The first admin has no stored token.
 
 **Checked by the compiler:** outside the treasurer's routes, only src/ledger.stet and src/access.stet
 can read the ledger's rows. What those two pass on is only tested: other officers get the day on

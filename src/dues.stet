@@ -14,6 +14,8 @@ import ./calendar
 import ./fields { Added, Day, Euros, Year }
 import ./ledger
 import ./members
+import ./membership
+import ./rates
 import ./rules { Charge }
 
 pub fn add_routes(edit router: http.Router<Holder>) {
@@ -92,8 +94,19 @@ fn save_entry(
     """)).id
 }
 
+// Fails with 409 unless they're a member on some day of that year. Until then their charge isn't
+// known, and an entry would fix that there's none.
 fn find_bill(treasurer: Treasurer, edit tx: Tx, member_id: Int, year: Year) -> Bill {
-  (timelines, all_bylaws) = (members.timelines(edit tx, [member_id]), bylaws.load(edit tx))
+  claim if succeeds {
+    last members.timelines returned found and membership.is_member_in(found[member_id], year)
+  }
+
+  timelines = members.timelines(edit tx, [member_id])
+  if rates.charged_class(timelines[member_id], year) is none {
+    fail error.conflict("that knitter isn't a member in {year}", code: "not_a_member")
+  }
+
+  all_bylaws = bylaws.load(edit tx)
   ledger.bills_for(treasurer, edit tx, timelines, all_bylaws, year)[member_id]
 }
 

@@ -673,6 +673,48 @@ test "nothing is paid or waived for a year until the knitter is recorded as a me
   with_server(() => pay_before_a_return_is_recorded(guild_with_rates()))
 }
 
+test "`not_a_member` comes before `already_settled`, and saved entries stay" {
+  with_server(() => {
+    guild = guild_with_rates()
+    anu = join_and_pay_for_2025(guild, "Anu")
+    ledger = guild.treasurer.get("/members/{anu}/dues").body
+    guild.set_class(anu, "2025-01-01", none)
+    for refused in [guild.pay(anu, 2025, "2025-02-01"), guild.waive(anu, 2025, "2025-02-01")] {
+      expect refused.text_at("code") == "not_a_member"
+    }
+
+    expect guild.treasurer.get("/members/{anu}/dues").body == ledger
+    guild.set_class(anu, "2025-12-31", 1)
+    expect guild.pay(anu, 2025, "2025-02-01").text_at("code") == "already_settled"
+  })
+}
+
+test "a part payment that races a return or a leaving is refused, or counts toward the charge" {
+  is_returning = each(false, true)
+  with_server(() => {
+    guild = guild_with_rates()
+    mari = guild.add_member("Mari", 1, "2026-02-01")
+    if is_returning { guild.set_class(mari, "2026-02-01", none) }
+    change = if is_returning { `{"class_id":1}` } else { `{"class_id":null}` }
+    replies = simulate(only: [], () => tasks.map_index(2, i => {
+      if i == 0 {
+        guild.pay(mari, 2026, "2026-02-01", 10.00)
+      } else {
+        guild.secretary.put("/members/{mari}/classes/2026-02-01", change)
+      }
+    }))
+
+    expect replies[1].status() == 204
+    guild.set_class(mari, "2026-02-01", 1)
+    if replies[0].status() == 201 {
+      expect owing_on(guild, "2026-03-01") == ["Mari unpaid 30.00 10.00 20.00"]
+    } else {
+      expect replies[0].text_at("code") == "not_a_member"
+      expect owing_on(guild, "2026-03-01") == ["Mari unpaid 30.00 0.00 30.00"]
+    }
+  })
+}
+
 // ## Standing
 
 test "standing follows payments, a waiver, a lapse and a reinstatement" {

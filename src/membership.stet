@@ -36,6 +36,10 @@ pub fn class_on(changes: [ClassChange], day: Date) -> Int? {
     .max_by(change => change.effective_on)?.class_id
 }
 
+pub spec fn is_member_in(changes: [ClassChange], year: time.Year) -> Bool {
+  any day: Date { day.year == year and class_on(changes, day) is not none }
+}
+
 // This change put them in a class by `day`, and they haven't left since.
 spec fn is_current(changes: [ClassChange], change: ClassChange, day: Date) -> Bool {
   change.class_id is not none and change.effective_on <= day and every other in changes {
@@ -86,6 +90,28 @@ pub proof fn has_class_while_joined(changes: Timeline, day: Date) {
 
   prove every i in 0..changes.size {
     every j in 0..i { changes[j].effective_on < changes[i].effective_on }
+  }
+}
+
+// Someone is a member in a year if they begin it as one, or take a class during it.
+pub proof fn is_member_at_start_or_joins(changes: Timeline, year: time.Year) {
+  spec first_day = Date { year, month: 1, day: 1 }
+  claim is_member_in(changes, year)
+    == (class_on(changes, first_day) is not none or any change in changes {
+      change.effective_on.year == year and change.class_id is not none
+    })
+
+  prove every i in 0..changes.size {
+    every j in 0..i { changes[j].effective_on < changes[i].effective_on }
+  }
+
+  prove every change in changes { class_on(changes, change.effective_on) == change.class_id }
+  prove every day: Date {
+    if day.year == year and class_on(changes, day) is not none {
+      class_on(changes, first_day) is not none or any change in changes {
+        change.effective_on.year == year and change.class_id is not none
+      }
+    }
   }
 }
 

@@ -4,8 +4,9 @@ import ./continuity
 import ./membership { Timeline }
 import ./rules { Bylaws, Charge }
 
-// Returns their class on 1 January, or else the one in which they first join that year.
-fn charged_class(changes: Timeline, year: time.Year) -> Int? {
+// Returns their class on 1 January, or else the one in which they first join that year. It's none
+// if they aren't a member on any day of it.
+pub fn charged_class(changes: Timeline, year: time.Year) -> Int? {
   claim if membership.class_on(changes, continuity.due_day(year)) is some(class_id) {
     result == class_id
   } else if result is some(class_id) {
@@ -18,11 +19,9 @@ fn charged_class(changes: Timeline, year: time.Year) -> Int? {
     }
   }
 
-  // Nobody who's a member for part of the year is left without one.
-  claim every day: time.Date {
-    if day.year == year and membership.class_on(changes, day) is not none { result is not none }
-  }
+  claim (result is not none) == membership.is_member_in(changes, year)
 
+  proof membership.is_member_at_start_or_joins(changes, year)
   membership.class_on(changes, continuity.due_day(year))
     else changes.first_where(change => {
       change.effective_on.year == year and change.class_id is not none
