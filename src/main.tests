@@ -715,6 +715,24 @@ test "a part payment that races a return or a leaving is refused, or counts towa
   })
 }
 
+fn forget_the_rates(guild: Guild) {
+  leida = guild.add_member("Leida", 2, "2024-05-01")
+  before = guild.secretary.get("/bylaws").body
+  refused = guild.forget_rates("2026-06-01", charging(30.00))
+  expect refused.status() == 422 and refused.text_at("code") == "dues_missing"
+  expect guild.secretary.get("/bylaws").body == before
+  expect guild.status(leida, "2027-02-01") == "good since 2024-05-01"
+
+  no_rates = guild.add_bylaws("2026-06-01", Rules { ..charging(30.00), dues: [] })
+  expect guild.status(leida, "2027-02-01") == "lapsed"
+  expect guild.secretary.delete("/bylaws/{no_rates}").status() == 204
+  expect guild.forget_rates("2023-01-01", charging(30.00)).status() == 201
+}
+
+test "bylaws that follow any with rates have to give theirs, or say that there are none" {
+  with_server(() => forget_the_rates(guild_with_rates()))
+}
+
 // ## Standing
 
 test "standing follows payments, a waiver, a lapse and a reinstatement" {

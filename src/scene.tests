@@ -65,6 +65,12 @@ pub fn Guild.add_bylaws(self, effective_on: Str, said: Rules) -> Int {
   created(@secretary.post("/bylaws", bylaws_body(effective_on, said)))
 }
 
+// Sends these rules, but leaves out `dues`.
+pub fn Guild.forget_rates(self, effective_on: Str, said: Rules) -> Reply {
+  body = bylaws_body(effective_on, Rules { ..said, dues: [] }).replace(`,"dues":[]`, "")
+  @secretary.post("/bylaws", body)
+}
+
 data Correction is Json { dues: List<Rate> }
 
 pub fn Guild.correct_rates(self, bylaws_id: Int, dues: [Rate]) -> Reply {
