@@ -21,6 +21,7 @@ table Step       | weight: F64 {
   settle         | 14.0
   void           | 2.0
   add_bylaws     | 2.0
+  forget_rates   | 1.5
   correct_rates  | 3.0
   remove_bylaws  | 0.5
   add_term       | 8.0
@@ -111,6 +112,7 @@ pub fn DrawnGuild.take_a_step(edit self) {
     :settle => @settle()
     :void => @void()
     :add_bylaws => @add_bylaws(@any_day())
+    :forget_rates => @forget_rates()
     :correct_rates => @correct_rates()
     :remove_bylaws => @remove_bylaws()
     :add_term => @add_term()
@@ -195,6 +197,21 @@ fn DrawnGuild.void(edit self) {
 fn DrawnGuild.add_bylaws(edit self, effective_on: Date) {
   said = @any_rules()
   reply = @guild.secretary.post("/bylaws", bylaws_body("{effective_on}", said))
+  @expect_bylaws(reply, effective_on, said)
+}
+
+// No rate ever ends without the secretary saying so.
+fn DrawnGuild.forget_rates(edit self) {
+  (effective_on, said) = (@any_day(), Rules { ..@any_rules(), dues: [] })
+  reply = @guild.forget_rates("{effective_on}", said)
+  if @records.has_rates_on_eve_of(effective_on) {
+    expect reply.status() == 422 and reply.text_at("code") == "dues_missing"
+  } else {
+    @expect_bylaws(reply, effective_on, said)
+  }
+}
+
+fn DrawnGuild.expect_bylaws(edit self, reply: Reply, effective_on: Date, said: Rules) {
   if @records.bylaws.any((_, other) => other.effective_on == effective_on) {
     expect reply.text_at("code") == "date_taken"
   } else {

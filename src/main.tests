@@ -1502,7 +1502,7 @@ test "the server agrees with records on paper, whatever order they're corrected 
   with_server(() => {
     var drawn = DrawnGuild(seed)
     for _ in 0..4 {
-      for _ in 0..32 { drawn.take_a_step() }
+      for _ in 0..33 { drawn.take_a_step() }
       drawn.compare_bylaws()
       drawn.compare_standings()
       for _ in 0..3 { drawn.compare_owing() }

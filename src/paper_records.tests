@@ -53,6 +53,11 @@ fn Records.entries(self, id: Int, year: Int) -> List<Dues> {
   @dues.values().filter(entry => entry.member_id == id and entry.year == year and not entry.is_void)
 }
 
+pub fn Records.has_rates_on_eve_of(self, day: Date) -> Bool {
+  earlier = @bylaws.values().filter(bylaws => bylaws.effective_on < day)
+  earlier.max_by(bylaws => bylaws.effective_on) is some(latest) and latest.rules.dues.size > 0
+}
+
 pub fn Records.is_member_in(self, id: Int, year: Int) -> Bool {
   var is_member = false
   for today in samples.date("2023-01-01").through(samples.date("{year}-12-31")) {
