@@ -40,6 +40,8 @@
 - A year's charge is the rate, in the bylaws in force on 1 January, of the knitter's class on that
   day, or else of the class in which they first join that year. With no such rate there's no charge,
   and one payment of any amount settles the year. A set of bylaws inherits no rates from the last.
+- A set that was accepted without `dues` has no rates, even if the set before it is given some later.
+  `dues_missing` comes before `date_taken`.
 - A year's first entry fixes its charge, or its absence, until all of its entries are voided. Entries
   from before there were rates have no charge.
 - Paying before a charge can be known fixes what the records give then. So paying for next year

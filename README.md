@@ -89,7 +89,7 @@ makes a new one.
 | secretary | `DELETE /members/:id` | Removes the knitter and their changes of class, or gets 409 `in_use`. The id is never used again |
 | secretary | `PUT` or `DELETE /members/:id/classes/:date` | `class_id` from that date, or null for leaving |
 | secretary | `POST /terms`, `PATCH` or `DELETE /terms/:id` | As above. A patch takes `ends_on` |
-| secretary | `POST /bylaws`, `DELETE /bylaws/:id` | As above. `dues`, `offices` and `term_limit` are optional. A rate is from 0 to 1,000,000, with at most two decimals |
+| secretary | `POST /bylaws`, `DELETE /bylaws/:id` | As above. `offices` and `term_limit` are optional. Leaving out `dues` gets 422 `dues_missing` if the bylaws in force on the day before give any rate, and an empty list means no rates. A rate is from 0 to 1,000,000, with at most two decimals |
 | secretary | `PUT /bylaws/:id/dues` | `dues`, which replaces that set's rates and nothing else, even if a certified meeting went by it. A charge that an entry has fixed stays |
 | secretary | `POST /meetings`, `DELETE /meetings/:id` | As above. `terms_start_on` defaults to `held_on` |
 | secretary | `POST /meetings/:id/certify` | The same as `GET /meetings/:id`, now fixed |

@@ -11,7 +11,7 @@ import ./access { Holder, Secretary }
 import ./classes
 import ./fields { Added, Day }
 import ./offices
-import ./rules { Bylaws, Rate, Rules }
+import ./rules { Bylaws, GraceDays, OfficeRules, Qualification, Quorum, Rate, Rules }
 
 pub fn add_routes(edit router: http.Router<Holder>) {
   router.query("GET /bylaws", list_bylaws)
@@ -38,19 +38,39 @@ fn show_in_force(_: SignedIn<Holder>, edit tx: Tx, day: Day) -> Bylaws {
   rules.in_force(all_bylaws, day) else fail error.not_found("no bylaws are in force on that day")
 }
 
-data NewBylaws is Json { effective_on: Day, rules: Rules }
+// Unlike a saved set, a new one tells `dues` that are left out from an empty list.
+data NewRules {
+  grace_days: GraceDays,
+  voting: Qualification,
+  quorum: Quorum,
+  offices: List<OfficeRules> = [],
+  dues: List<Rate>?,
+}
+
+NewRules is Json { null_is_none = false }
+
+data NewBylaws is Json { effective_on: Day, rules: NewRules }
 
 fn add_bylaws(secretary: Secretary, edit tx: Tx, new: NewBylaws) -> Created<Added> {
-  office_ids = new.rules.offices.map(office => office.office_id)
+  NewRules { grace_days, voting, quorum, offices: office_rules, dues } = new.rules
+  said = Rules { grace_days, voting, quorum, offices: office_rules, dues: dues else [] }
+  office_ids = said.offices.map(office => office.office_id)
   error.check(Set.of(office_ids).size == office_ids.size, "an office is listed twice")
-  rated = rated_classes(new.rules.dues)
+  rated = rated_classes(said.dues)
   offices.check_known(edit tx, office_ids)
-  holder_classes = new.rules.offices.flat_map(office => office.holders.class_ids)
-  classes.check_known(edit tx, new.rules.voting.class_ids + holder_classes + rated)
+  holder_classes = said.offices.flat_map(office => office.holders.class_ids)
+  classes.check_known(edit tx, said.voting.class_ids + holder_classes + rated)
+  if dues is none and rules.has_rates_before(load(edit tx), new.effective_on) {
+    fail error.new(
+      422,
+      "the bylaws before these give rates, so `dues` is needed",
+      code: "dues_missing",
+    )
+  }
 
   added = tx.execute_one<Added>("""
     insert into {access.edit_bylaws(secretary)} (effective_on, rules)
-    values ({new.effective_on}, {json.AsText(new.rules)})
+    values ({new.effective_on}, {json.AsText(said)})
     on conflict (effective_on) do nothing returning *
     """)
   Created(added else fail error.conflict("other bylaws take effect that day", code: "date_taken"))

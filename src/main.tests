@@ -733,6 +733,33 @@ test "bylaws that follow any with rates have to give theirs, or say that there a
   with_server(() => forget_the_rates(guild_with_rates()))
 }
 
+test "only the rates of the day before make `dues` needed, even if they're all 0" {
+  with_server(() => {
+    guild = Guild()
+    _ = guild.add_class("honorary")
+    first = guild.add_bylaws("2024-01-01", rules_with_rates([0]))
+    expect guild.forget_rates("2024-01-01", usual_rules()).text_at("code") == "date_taken"
+    expect guild.forget_rates("2024-01-02", usual_rules()).text_at("code") == "dues_missing"
+
+    _ = guild.add_bylaws("2025-01-01", usual_rules())
+    expect guild.forget_rates("2025-01-01", usual_rules()).text_at("code") == "dues_missing"
+    expect guild.forget_rates("2025-01-02", usual_rules()).status() == 201
+    expect guild.correct_rates(first, []).status() == 204
+    expect guild.forget_rates("2024-01-02", usual_rules()).status() == 201
+  })
+}
+
+test "a term limit may be null, but `dues` may not" {
+  with_server(() => {
+    guild = guild_with_rates()
+    unlimited = OfficeRules { ..two_terms(), term_limit: none }
+    body = bylaws_body("2020-01-01", Rules { ..usual_rules(), offices: [unlimited] })
+    expect guild.secretary.post("/bylaws", body.replace(`"dues":[]`, `"dues":null`)).status() == 400
+    with_null = body.replace(`"holders"`, `"term_limit":null,"holders"`)
+    expect guild.secretary.post("/bylaws", with_null).status() == 201
+  })
+}
+
 // ## Standing
 
 test "standing follows payments, a waiver, a lapse and a reinstatement" {

@@ -67,6 +67,12 @@ pub fn in_force(all_bylaws: [Bylaws], day: Date) -> read Bylaws? {
   all_bylaws[try latest]
 }
 
+// Says whether the bylaws in force on the day before give any rate, even one of 0.
+pub fn has_rates_before(all_bylaws: [Bylaws], day: Date) -> Bool {
+  eve = day.plus_days(-1) else return false
+  in_force(all_bylaws, eve) is some(bylaws) and not bylaws.rules.dues.is_empty()
+}
+
 spec fn Quorum.is_met(self, present: Int, roll_size: Int) -> Bool {
   present >= @minimum and match @comparison {
     :at_least => present * @denominator >= roll_size * @numerator
