@@ -760,6 +760,47 @@ test "a term limit may be null, but `dues` may not" {
   })
 }
 
+fn drop_a_charge_to_nothing(guild: Guild, bylaws_of_2026: Int, anu: Int) {
+  (piret, salme) = (join_and_pay_for_2025(guild, "Piret"), join_and_pay_for_2025(guild, "Salme"))
+  _ = created(guild.pay(piret, 2026, "2026-01-10", 10.00))
+  ledger = guild.treasurer.get("/members/{piret}/dues")
+  expect guild.status(anu, "2026-03-01") == "good since 2025-01-01"
+
+  expect guild.correct_rates(bylaws_of_2026, charging(0).dues).status() == 204
+  for id in [anu, piret, salme] {
+    expect guild.status(id, "2026-03-01") == "good since 2025-01-01"
+    refused = guild.pay(id, 2026, "2026-03-01")
+    expect refused.status() == 409 and refused.text_at("code") == "already_settled"
+  }
+
+  shown = [piret, salme].map(id => guild.secretary.get("/members/{id}/standing?on=2026-03-01"))
+  expect shown[0].json_at("history") == shown[1].json_at("history")
+  expect owing_on(guild, "2026-03-01") == []
+
+  // Once there's a charge again, it's the one that her payment fixed.
+  expect guild.correct_rates(bylaws_of_2026, charging(40.00).dues).status() == 204
+  expect owing_on(guild, "2026-03-01")
+    == ["Piret lapsed 30.00 10.00 20.00", "Salme lapsed 40.00 0.00 40.00"]
+  expect guild.status(anu, "2026-03-01") == "good since 2025-01-01"
+
+  guild.set_class(piret, "2026-01-01", 2)
+  expect guild.status(piret, "2026-03-01") == "good since 2025-01-01"
+  expect owing_on(guild, "2026-03-01") == ["Salme lapsed 40.00 0.00 40.00"]
+  expect guild.treasurer.get("/members/{piret}/dues").body == ledger.body
+  expect ledger.json_at("items.1.amount") == "10.00"
+}
+
+test "after other corrections, a charge of 0 settles a year whether or not part of it was paid" {
+  with_server(() => {
+    guild = guild_with_rates()
+    (bylaws_of_2026, anu) = correct_a_mistyped_rate(guild)
+    refuse_bad_corrections(guild, bylaws_of_2026)
+    pay_before_a_return_is_recorded(guild)
+    forget_the_rates(guild)
+    drop_a_charge_to_nothing(guild, bylaws_of_2026, anu)
+  })
+}
+
 // ## Standing
 
 test "standing follows payments, a waiver, a lapse and a reinstatement" {
