@@ -203,6 +203,37 @@ pub proof fn waiver_looks_like_payment(waived: Bill, paid: Bill, rest: [Credit],
   prove every day: Date { waived.is_settled_by(day) == paid.is_settled_by(day) }
 }
 
+// A year that would be settled with nothing paid is settled just as soon, whatever has been paid.
+pub proof fn paying_never_hurts(
+  recorded: Recorded,
+  changes: Timeline,
+  all_bylaws: [Bylaws],
+  year: time.Year,
+) {
+  claim if for_year(Map(), changes, all_bylaws, year).settled_on() is some(unpaid_on) {
+    for_year(recorded, changes, all_bylaws, year).settled_on() is some(on) and on <= unpaid_on
+  }
+}
+
+// What standing goes by is the same for two ledgers that only differ in years with a charge of 0.
+pub proof fn free_years_show_no_payments(
+  recorded: Recorded,
+  other: Recorded,
+  changes: Timeline,
+  all_bylaws: [Bylaws],
+  last_year: time.Year,
+) {
+  require every year: time.Year {
+    rates.charge_for(changes, all_bylaws, year) == 0
+      or identical(recorded.get(year), other.get(year))
+  }
+
+  claim every year: time.Year {
+    settled_years(recorded, changes, all_bylaws, last_year).get(year)
+      == settled_years(other, changes, all_bylaws, last_year).get(year)
+  }
+}
+
 // Once a year is paid or waived, it's settled on the same day under any rates and classes that have
 // them as a member in that year.
 pub proof fn settled_year_never_reopens(

@@ -68,10 +68,13 @@ pub fn Records.is_member_in(self, id: Int, year: Int) -> Bool {
   false
 }
 
-// Goes through the days until the first in that year on which they're a member.
 fn Records.charge(self, id: Int, year: Int) -> Euros? {
-  if @charges.get((id, year)) is some(fixed) { return fixed }
+  rate = @rate(id, year)
+  if rate != 0 and @charges.get((id, year)) is some(fixed) { fixed } else { rate }
+}
 
+// Goes through the days until the first in that year on which they're a member.
+fn Records.rate(self, id: Int, year: Int) -> Euros? {
   var class_id: Int? = none, rates = Map<Int, Euros>()
   all_bylaws = @bylaws.values()
   for today in samples.date("2023-01-01").through(samples.date("{year}-12-31")) {
