@@ -20,8 +20,8 @@
    records classes, terms, bylaws and meetings, or removes a knitter.
 8. An account has one token, and once that's replaced, the old one can do nothing. A write that
    was still being sent gets 401.
-9. A year with a charge is settled on the day that my payments reach it or it's waived, to the cent,
-   and never sooner or later.
+9. A year with a charge above 0 is settled on the day that my payments reach it or it's waived, to
+   the cent, and never sooner or later.
 10. Once I've paid in full or been waived, no change of rates or class reopens that year.
 11. Nobody but the treasurer can tell a waiver from a payment, on the same day, of what was left to
     pay, even by changing rates or classes.
@@ -32,6 +32,7 @@
 15. Correcting a rate never changes a certified roll or its required attendance, and never reopens a
     year that I've paid in full or had waived.
 16. No new payment or waiver is recorded for a year in which I'm not a member.
+17. In a year whose charge is 0, my standing never shows what I've paid.
 
 ## Other rules
 
@@ -43,7 +44,7 @@
 - A set that was accepted without `dues` has no rates, even if the set before it is given some later.
   `dues_missing` comes before `date_taken`.
 - A year's first entry fixes its charge, or its absence, until all of its entries are voided. Entries
-  from before there were rates have no charge.
+  from before there were rates have no charge. The one exception is while the rates charge 0.
 - Paying before a charge can be known fixes what the records give then. So paying for next year
   before its bylaws are entered fixes the present rate.
 - A membership that hasn't ended counts for every later year. An entry stays in the ledger if the
@@ -52,8 +53,9 @@
 - A payment that's found after its year was settled gets 409, even if its date would have saved a
   lapse. The treasurer has to void the later entry first. If that was the year's only one, the charge
   then follows the rates again.
-- A charge of 0 is settled from 1 January. It has no entry to fix it, so a backdated change of rates
-  or class can reopen that year.
+- A charge of 0 is settled from 1 January, even for someone who had paid late, and so erases that
+  lapse. Nothing fixes it, so a backdated change of rates or class can reopen that year, unless its
+  entries had settled it.
 - A part payment preserves nothing, and an excess never counts toward another year.
 - A waiver covers whatever is left, even if an instalment is voided afterward. It counts as a payment
   on the day that it was granted, so a late one fills no gap.

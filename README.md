@@ -49,10 +49,12 @@ The admin makes the officers' accounts, and they do the rest. On an empty databa
 
 - **A year's charge** is the rate, in the bylaws in force on 1 January, of the knitter's class on
   that day, or else of the class in which they first join that year. The year's first payment or
-  waiver fixes it, until all of that year's entries are voided.
+  waiver fixes it, until all of that year's entries are voided. But while the rates and their class
+  give 0, the charge is 0 whatever was fixed. The entries stay in the ledger, and apply again if that
+  ends.
 - **A year is settled** on the day that its payments total the charge, going by `paid_on`, or on the
-  day that it's waived. A charge of 0 is settled from 1 January. With no rate there's no charge, and
-  one payment of any amount will do.
+  day that it's waived. A charge of 0 is settled from 1 January, and takes no entries. With no rate
+  there's no charge, and one payment of any amount will do.
 - **A waiver is private.** Only the treasurer can tell it from a payment, on the same day, of what was
   left to pay. That has a limit: a secretary who raises a rate before dues come in can see who still
   settles, since a waiver covers the new rate and a payment of the old one doesn't.
@@ -90,7 +92,7 @@ makes a new one.
 | secretary | `PUT` or `DELETE /members/:id/classes/:date` | `class_id` from that date, or null for leaving |
 | secretary | `POST /terms`, `PATCH` or `DELETE /terms/:id` | As above. A patch takes `ends_on` |
 | secretary | `POST /bylaws`, `DELETE /bylaws/:id` | As above. `offices` and `term_limit` are optional. Leaving out `dues` gets 422 `dues_missing` if the bylaws in force on the day before give any rate, and an empty list means no rates. A rate is from 0 to 1,000,000, with at most two decimals |
-| secretary | `PUT /bylaws/:id/dues` | `dues`, which replaces that set's rates and nothing else, even if a certified meeting went by it. A charge that an entry has fixed stays |
+| secretary | `PUT /bylaws/:id/dues` | `dues`, which replaces that set's rates and nothing else, even if a certified meeting went by it. A charge that an entry has fixed stays, except while the rate is 0 |
 | secretary | `POST /meetings`, `DELETE /meetings/:id` | As above. `terms_start_on` defaults to `held_on` |
 | secretary | `POST /meetings/:id/certify` | The same as `GET /meetings/:id`, now fixed |
 | any of them | `GET /classes`*, `/offices`*, `/members`*, `/members/:id`, `/meetings`* | |
@@ -105,11 +107,14 @@ makes a new one.
 
 **Proved,** of the calculations, for any records that they're given:
 - A year is charged as "The rules" say. Once it has an entry (a payment or a waiver), it keeps the
-  charge that's stored with that entry.
+  charge that's stored with that entry, except while the rates and their class give 0.
 - A year is settled on exactly the first day by which its payments reach the charge or it's waived,
   whatever their order. One with a charge of 0 is settled from 1 January, and one with no charge by
   its earliest entry.
-- Once a member has paid a year in full or had it waived, no change of rates or class moves that day.
+- Once a member has paid a year in full or had it waived, no change of rates or class reopens it. Nor
+  does one move that day, except to 1 January while the charge is 0.
+- A year that would be settled with nothing paid is settled just as soon, whatever has been paid. The
+  days that standing goes by don't depend on the entries of a year whose charge is 0.
 - A waiver settles a year on the same day as paying the rest that day would.
 - A year takes more entries until it's settled, and then takes none, even one with an earlier date.
   Until then, what's owing is the charge less what has been paid, to the cent.

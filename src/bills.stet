@@ -139,13 +139,14 @@ fn paid_in(credits: [Credit]) -> Euros {
 // The bill of each year that has a credit, with the charge that its first one fixed.
 pub type Recorded = Map<Int, Bill>
 
+// While the rates give a charge of 0, any credits and the charge that they fixed are set aside.
 pub fn for_year(
   recorded: Recorded,
   changes: Timeline,
   all_bylaws: [Bylaws],
   year: time.Year,
 ) -> Bill {
-  claim if recorded.get(year) is some(fixed) {
+  claim if recorded.get(year) is some(fixed) and rates.charge_for(changes, all_bylaws, year) != 0 {
     result == fixed
   } else {
     result.year == year
@@ -153,7 +154,9 @@ pub fn for_year(
       and result.credits.is_empty()
   }
 
-  recorded.get(year) else Bill { year, charge: rates.charge_for(changes, all_bylaws, year) }
+  charge = rates.charge_for(changes, all_bylaws, year)
+  if charge == 0 { return Bill { year, charge } }
+  recorded.get(year) else Bill { year, charge }
 }
 
 // Returns what their standing goes by, from the year of their first change of class to `last_year`.
@@ -235,7 +238,7 @@ pub proof fn free_years_show_no_payments(
 }
 
 // Once a year is paid or waived, it's settled on the same day under any rates and classes that have
-// them as a member in that year.
+// them as a member in that year, or from 1 January while those charge 0.
 pub proof fn settled_year_never_reopens(
   recorded: Recorded,
   changes: Timeline,
@@ -245,7 +248,14 @@ pub proof fn settled_year_never_reopens(
 ) {
   require membership.class_on(changes, day) is not none, day.year <= last_year
   claim if recorded.get(day.year) is some(bill) and bill.settled_on() is some(on) {
-    settled_years(recorded, changes, all_bylaws, last_year).get(day.year) == on
+    is_free = rates.charge_for(changes, all_bylaws, day.year) == 0
+    settled_years(recorded, changes, all_bylaws, last_year).get(day.year)
+      == if is_free { continuity.due_day(day.year) } else { on }
+  }
+
+  // So there's no day on which they stop being paid up.
+  claim if recorded.get(day.year) is some(bill) and bill.is_settled_by(day) {
+    continuity.is_paid_up(settled_years(recorded, changes, all_bylaws, last_year), day)
   }
 
   membership.begins_by(changes, day)

@@ -314,7 +314,7 @@ test "a year's charge is fixed until its last entry is voided" {
     guild = Guild()
     anu = add_charged_member(guild)
     first = created(guild.pay(anu, 2026, "2026-01-10", 10.00))
-    _ = guild.add_bylaws("2026-01-01", rules_with_rates([0]))
+    backdated = guild.add_bylaws("2026-01-01", rules_with_rates([0.01]))
     second = guild.pay(anu, 2026, "2026-01-11", 5.00)
     expect second.json_at("owing") == "15.00"
 
@@ -323,6 +323,8 @@ test "a year's charge is fixed until its last entry is voided" {
     expect third.json_at("owing") == "20.00" and guild.status(anu, "2026-02-01") == "lapsed"
 
     for reply in [second, third] { guild.void(created(reply)) }
+    expect owing_on(guild, "2026-02-01") == ["Anu lapsed 0.01 0.00 0.01"]
+    expect guild.correct_rates(backdated, rules_with_rates([0]).dues).status() == 204
     expect guild.status(anu, "2026-01-01") == "good since 2025-03-01"
     expect guild.waive(anu, 2026, "2026-01-12").text_at("code") == "already_settled"
   })
@@ -445,7 +447,7 @@ test "entries and bylaws from before there were rates give the same standing" {
   test_db.run(main, before_rates, inserts: stored, () => {
     guild = Guild()
     expect guild.status(1, "2026-01-20") == "good since 2025-03-02"
-    for (effective_on, rate) in [("2025-01-01", Euros(30)), ("2026-01-01", 0), ("2027-01-01", 30)] {
+    for (effective_on, rate) in [("2025-01-01", Euros(30)), ("2026-01-01", 5), ("2027-01-01", 30)] {
       _ = guild.add_bylaws(effective_on, rules_with_rates([rate]))
     }
 
@@ -453,6 +455,10 @@ test "entries and bylaws from before there were rates give the same standing" {
     expect guild.status(1, "2026-01-20") == "good since 2025-03-02"
     expect guild.pay(1, 2025, "2025-04-01").text_at("code") == "already_settled"
     expect guild.pay(1, 2027, "2027-01-05").json_at("owing") == "5.00"
+
+    // A charge of 0 counts for these too.
+    expect guild.correct_rates(3, rules_with_rates([0]).dues).status() == 204
+    expect guild.status(1, "2026-01-19") == "good since 2025-03-02"
 
     // A set that was saved with no `dues` can be given some.
     expect guild.correct_rates(1, [Rate { class_id: 1, amount: 20.00 }]).status() == 204
@@ -798,6 +804,30 @@ test "after other corrections, a charge of 0 settles a year whether or not part 
     pay_before_a_return_is_recorded(guild)
     forget_the_rates(guild)
     drop_a_charge_to_nothing(guild, bylaws_of_2026, anu)
+  })
+}
+
+test "a part payment that races a correction to 0 is refused, or is kept and fixes the old charge" {
+  with_server(() => {
+    guild = guild_with_rates()
+    piret = join_and_pay_for_2025(guild, "Piret")
+    replies = simulate(only: [], () => tasks.map_index(2, i => {
+      if i == 0 {
+        guild.pay(piret, 2026, "2026-01-10", 10.00)
+      } else {
+        guild.correct_rates(1, charging(0).dues)
+      }
+    }))
+
+    expect replies[1].status() == 204
+      and guild.status(piret, "2026-03-01") == "good since 2025-01-01"
+    expect guild.correct_rates(1, charging(40.00).dues).status() == 204
+    if replies[0].status() == 201 {
+      expect owing_on(guild, "2026-03-01") == ["Piret lapsed 30.00 10.00 20.00"]
+    } else {
+      expect replies[0].text_at("code") == "already_settled"
+      expect owing_on(guild, "2026-03-01") == ["Piret lapsed 40.00 0.00 40.00"]
+    }
   })
 }
 
@@ -1507,8 +1537,12 @@ test "no change of rates or class reopens a year, or tells who was waived from w
       for member in settled {
         for class_id in [full, friend] {
           guild.set_class(member, "2026-01-01", class_id)
-          expect guild.status(member, "2026-01-19") == "unpaid"
-          expect guild.status(member, "2026-12-31") == "good since 2026-01-20"
+          shown = [guild.status(member, "2026-01-19"), guild.status(member, "2026-12-31")]
+          if rates == [0, 0] {
+            expect shown == ["good since 2026-01-01", "good since 2026-01-01"]
+          } else {
+            expect shown == ["unpaid", "good since 2026-01-20"]
+          }
         }
       }
 
