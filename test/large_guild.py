@@ -1,51 +1,10 @@
 #!/usr/bin/env python3
 """Runs the built server on a guild of 10,000 knitters with 50 years of instalments and 20 offices."""
-import json
-import os
-import subprocess
-import time
 import urllib.error
-import urllib.request
+
+from built_server import call, running, sql, timed
 
 MEMBERS, OFFICES, FIRST_YEAR, LAST_YEAR = 10_000, 20, 1976, 2025
-ADMIN = "a token that only this script uses"
-
-
-def call(token, method, path, body=None):
-    request = urllib.request.Request(
-        os.environ["URL"] + path,
-        method=method,
-        data=None if body is None else json.dumps(body).encode(),
-        headers={"authorization": f"Bearer {token}", "content-type": "application/json"},
-    )
-    with urllib.request.urlopen(request, timeout=60) as reply:
-        return json.loads(reply.read() or "null")
-
-
-def timed(token, method, path):
-    began = time.monotonic()
-    reply = call(token, method, path)
-    print(f"{method} {path}: {time.monotonic() - began:.2f} s")
-    return reply
-
-
-def sql(statements):
-    command = ["psql", os.environ["DATABASE_URL"], "-q", "-v", "ON_ERROR_STOP=1", "-c", statements]
-    subprocess.run(command, check=True)
-
-
-def wait_until_up():
-    for _ in range(300):
-        try:
-            return urllib.request.urlopen(os.environ["URL"] + "/healthz").close()
-        except urllib.error.URLError:
-            time.sleep(0.1)
-    raise SystemExit("the server didn't start")
-
-
-def add_officer(role):
-    account = call(ADMIN, "POST", "/accounts", {"name": role, "role": role})
-    return call(ADMIN, "POST", f"/accounts/{account['id']}/token")["token"]
 
 
 def fill(secretary):
@@ -142,16 +101,9 @@ def check(secretary):
     assert timed(secretary, "GET", path)["roll"] == roll
 
 
-server = subprocess.Popen([os.environ["PROGRAM"]], env={**os.environ, "ADMIN_TOKEN": ADMIN})
-try:
-    wait_until_up()
-    token = add_officer("secretary")
-    fill(token)
-    check_removal(token)
-    treasurer = add_officer("treasurer")
+with running() as (secretary, treasurer):
+    fill(secretary)
+    check_removal(secretary)
     check_owing(treasurer, f"{LAST_YEAR}-01-31", range(10, MEMBERS + 1, 10), "in_grace", 10)
     check_owing(treasurer, "2199-12-31", range(1, MEMBERS + 1), "lapsed", 0)
-    check(token)
-finally:
-    server.terminate()
-    server.wait()
+    check(secretary)
