@@ -186,9 +186,15 @@ proofs of history and status rely on that.
   admin can get a treasurer's token (NOTES.md).
 - Which role a token has and which check each route uses; and races, crashes and retries.
 - That a replaced token stops working, even for a write that was still being sent.
-- Size. test/large_guild.py runs the built server on 10,000 knitters with 50 years of dues in two
-  instalments, and 20 offices. A page of who owes takes about 0.15 s, and the roll up to two seconds.
-  Removing a knitter with a change of class on every day of 400 years takes about 0.2 s.
-  By hand, with twelve instalments a year, those took 0.4 s and 4 s. A roll worked for 2 million
-  settled years, as with 40,000 such knitters. At 4 million it was refused for needing more than a
-  request's 256 MiB. Years with a charge of 0 count toward that.
+- Size. The scripts in test/ run the built server on three guilds:
+  - 500 knitters with 50 years of 52 instalments, which is 1.3 million entries. `/standings`,
+    `/owing` and the roll each take about two seconds.
+  - 10,000 knitters with 50 years of two instalments, and 20 offices. A page of who owes takes about
+    0.15 s, and the roll up to two seconds. Removing a knitter with a change of class on every day of
+    400 years takes about 0.2 s.
+  - 2,000 knitters with from none to 150,000 entries each, all in one year.
+
+  By hand, the roll of 10,000 knitters with 50 years of twelve instalments took up to 9 s. Standings,
+  who owes and rolls get 500 after 10 s of CPU time, of which those 6 million entries took about half.
+  A roll worked for 2 million settled years, as with 40,000 knitters. At 4 million it was refused for
+  needing more than a request's 256 MiB. Years with a charge of 0 count toward that.

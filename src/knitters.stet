@@ -15,8 +15,11 @@ import ./standing { Knitter, Report }
 import ./terms { Term }
 
 pub fn add_routes(edit router: http.Router<Holder>) {
-  router.query("GET /standings", list_standings)
-  router.query("GET /members/:id/standing", show_standing)
+  // These read every entry in each knitter's ledger.
+  router.with(http.Options { cpu: 10s }, group => {
+    group.query("GET /standings", list_standings)
+    group.query("GET /members/:id/standing", show_standing)
+  })
 }
 
 data MemberTerm is Row { member_id: Int, term: Term }

@@ -1,5 +1,6 @@
 // Loads the payments and waivers that count. Hardship is private, so only the treasurer is given
 // bills. Others only learn when a year was settled, and not how or why.
+import sql
 import time
 import server/db { Tx }
 import ./access { LiveEntry, Treasurer }
@@ -8,8 +9,9 @@ import ./continuity { Settled }
 import ./membership { Timeline }
 import ./rules { Bylaws }
 
-// With instalments, every year's entries for a whole guild wouldn't fit in a request's memory.
+// With instalments, a whole guild's entries wouldn't fit in a request's memory.
 const members_at_once = 500
+const entries_at_once = 100_000
 
 // Returns the years that each of these members has settled, up to `last_year`.
 pub fn settled_years(
@@ -19,13 +21,9 @@ pub fn settled_years(
   last_year: time.Year,
 ) -> Map<Int, Settled> {
   var settled = Map<Int, Settled>()
-  for ids in timelines.keys().chunks(members_at_once) {
-    entries =
-      tx.all<LiveEntry>("select * from {access.live_entries()} where member_id = any({ids})")
-    for id, recorded in by_member(ids, entries) {
-      settled[id] = bills.settled_years(recorded, timelines[id], all_bylaws, last_year)
-    }
-  }
+  for_each_member(edit tx, timelines.keys(), access.live_entries(), (id, recorded) => {
+    settled[id] = bills.settled_years(recorded, timelines[id], all_bylaws, last_year)
+  })
 
   settled
 }
@@ -38,16 +36,39 @@ pub fn bills_for(
   all_bylaws: [Bylaws],
   year: time.Year,
 ) -> Map<Int, Bill> {
-  ids = timelines.keys()
-  entries = tx.all<LiveEntry>(
-    "select * from {access.live_entries()} where member_id = any({ids}) and year = {year}"
-  )
+  entries = access.live_entries().where("year = {year}")
   var found = Map<Int, Bill>()
-  for id, recorded in by_member(ids, entries) {
+  for_each_member(edit tx, timelines.keys(), entries, (id, recorded) => {
     found[id] = bills.for_year(recorded, timelines[id], all_bylaws, year)
-  }
+  })
 
   found
+}
+
+// Calls `visit` with each member's share of these entries, in the order of `ids`. It loads fewer
+// members at a time where they have many entries, but always the whole of a member's.
+fn for_each_member(
+  edit tx: Tx,
+  ids: [Int],
+  entries: sql.Rows<LiveEntry>,
+  visit: fn(Int, Recorded),
+) {
+  var done = 0, at_once = members_at_once
+  while done < ids.size {
+    batch = ids[done..].first_items(at_once)
+    limit = if batch.size > 1 { some(entries_at_once) } else { none }
+    loaded =
+      tx.all<LiveEntry>("select * from {entries} where member_id = any({batch}) limit {limit}")
+    if loaded.size == limit {
+      // Some may have been cut off, so none of them is used.
+      at_once = batch.size.ceil_div(4)
+      continue
+    }
+
+    for id, recorded in by_member(batch, loaded) { visit(id, recorded) }
+    done += batch.size
+    if loaded.size < entries_at_once / 4 { at_once = min(at_once * 2, members_at_once) }
+  }
 }
 
 // The database sees to it that a year's live entries all have the same charge.
