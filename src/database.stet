@@ -157,19 +157,25 @@ pub Migrations is db.Schema {
             and other.id <> new.id and other.voided_at is null)
         """,
     ),
-    // An entry's knitter takes a class by the end of its year, and it isn't over by 1 January.
-    db_rules.on_insert(
+    // An entry's knitter begins its year as a member, or takes a class during it. It's a plain
+    // trigger, since db_rules would add others that slow every write to class_change.
+    db.step(
       "entry_is_for_a_member",
-      "settlement",
       """
-        exists (
-          select 1 from class_change held
-          where held.member_id = new.member_id and held.class_id is not null
-            and held.effective_on <= make_date(new.year, 12, 31)
+        create function check_membership() returns trigger language plpgsql as $$ begin
+          if (select class_id from class_change
+              where member_id = new.member_id and effective_on <= make_date(new.year, 1, 1)
+              order by effective_on desc limit 1) is null
             and not exists (
-              select 1 from class_change later
-              where later.member_id = new.member_id and held.effective_on < later.effective_on
-                and later.effective_on <= make_date(new.year, 1, 1)))
+              select 1 from class_change
+              where member_id = new.member_id and class_id is not null
+                and effective_on between make_date(new.year, 1, 1) and make_date(new.year, 12, 31))
+          then raise check_violation using constraint = 'entry_is_for_a_member';
+          end if;
+          return new;
+        end $$;
+        create trigger entry_is_for_a_member after insert on settlement
+          for each row execute function check_membership()
         """,
     ),
   ]
