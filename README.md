@@ -142,8 +142,9 @@ makes a new one.
   up no other.
 - Otherwise the roll is drawn up by the meeting's own cutoff date and start of terms, and is shown or
   sent to be saved unchanged. It's never certified before the cutoff date, by the database's clock.
-- A payment or a waiver is only sent to be saved if its year was found to have something left to pay,
-  and it goes with the charge that was found. That every such entry is accepted is only tested.
+- A payment or a waiver is only sent to be saved if its knitter was found to be a member on some day
+  of its year, and that year to have something left to pay. It goes with the charge that was found.
+  That every such entry is accepted is only tested.
 - A removal asks the database to delete that knitter, and no other. It does so exactly when it finds
   no term and no ledger entry of theirs.
 - The secretary's check lets in only the secretary, and the treasurer's only the treasurer. Those two
@@ -163,7 +164,8 @@ gone. The first admin has no stored token.
 can read the ledger's rows. What those two pass on is only tested: other officers get the day on
 which each year was settled, and the secretary can learn whether a knitter has any entry at all. The
 compiler also checks that a removal never calls the functions that open the ledger, the terms or the
-certificates for writing.
+certificates for writing, and that correcting rates never calls those for the ledger or the
+certificates.
 
 **Checked on every load:** a knitter's changes of class are in order of date, with one to a day. The
 proofs of history and status rely on that.
@@ -175,6 +177,8 @@ proofs of history and status rely on that.
   order of date, while knitters are added and removed. The standings, debts, rolls and refusals are
   compared with a model that lives through each day. That's for three to five knitters over four
   years.
+- That correcting rates changes nothing else in a set of bylaws, and when leaving out `dues` is
+  refused. Both are among the drawn steps.
 - That a removal finds a knitter's terms and entries, takes them off every list, and changes nobody
   else's standing, dues or terms. Also that it's refused in the same words for a waiver as for a
   payment, and that the id isn't used again.
