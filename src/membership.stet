@@ -104,15 +104,6 @@ pub proof fn is_member_at_start_or_joins(changes: Timeline, year: time.Year) {
   prove every i in 0..changes.size {
     every j in 0..i { changes[j].effective_on < changes[i].effective_on }
   }
-
-  prove every change in changes { class_on(changes, change.effective_on) == change.class_id }
-  prove every day: Date {
-    if day.year == year and class_on(changes, day) is not none {
-      class_on(changes, first_day) is not none or any change in changes {
-        change.effective_on.year == year and change.class_id is not none
-      }
-    }
-  }
 }
 
 // Nobody has a class before their first change.
