@@ -43,8 +43,8 @@
   and one payment of any amount settles the year. A set of bylaws inherits no rates from the last.
 - A set that was accepted without `dues` has no rates, even if the set before it is given some later.
   `dues_missing` comes before `date_taken`.
-- A year's first entry fixes its charge, or its absence, until all of its entries are voided. Entries
-  from before there were rates have no charge. The one exception is while the rates charge 0.
+- A year's first entry fixes its charge, or its absence, until all of its entries are voided. The one
+  exception is while the rates and class give 0. Entries from before there were rates have no charge.
 - Paying before a charge can be known fixes what the records give then. So paying for next year
   before its bylaws are entered fixes the present rate.
 - A membership that hasn't ended counts for every later year. An entry stays in the ledger if the
