@@ -9,7 +9,7 @@ import ./paper_records { Dues, Meeting, Records, Tenure }
 import ./roll { Roll }
 import ./rules { Bylaws, Charge, OfficeRules, Qualification, Quorum, Rate, Rules, TermLimit }
 import ./samples { Grace, Offset, date, day_at }
-import ./scene { Guild, bylaws_body, created }
+import ./scene { Guild, created }
 
 // The weights leave most years settled, so that standing often lasts long enough to matter.
 table Step       | weight: F64 {
@@ -196,7 +196,7 @@ fn DrawnGuild.void(edit self) {
 
 fn DrawnGuild.add_bylaws(edit self, effective_on: Date) {
   said = @any_rules()
-  reply = @guild.secretary.post("/bylaws", bylaws_body("{effective_on}", said))
+  reply = @guild.try_add_bylaws("{effective_on}", said)
   @expect_bylaws(reply, effective_on, said)
 }
 
@@ -292,7 +292,7 @@ fn DrawnGuild.remove_meeting(edit self) {
 
 fn DrawnGuild.certify(edit self) {
   id = @rng.choice(@records.meetings.keys()) else return
-  reply = @guild.secretary.post("/meetings/{id}/certify", "")
+  reply = @guild.certify(id)
   if @records.meetings[id].cutoff_on > today() {
     expect reply.text_at("code") == "before_cutoff"
   } else {

@@ -12,27 +12,15 @@ import server/two_worlds
 import ./drawn_guild { DrawnGuild }
 import ./fields { Euros }
 import ./rules { Charge, OfficeRules, Qualification, Quorum, Rate, Rules, TermLimit }
-import ./samples { rules_with_rates, usual_rules }
-import ./scene { Guild, add_officer, admin, bylaws_body, created, names, with_token }
+import ./samples { charging, rules_with_rates, two_terms, usual_rules }
+import ./scene {
+  Guild, MeetingIds, add_officer, admin, bylaws_body, created, guild_with_rates, names, with_token,
+}
 
 with scenarios
 with Keys, KeyChecks = scene.fake_keys()
 
 fn with_server(steps: fn()) { test_db.run(main, database.Migrations.steps, steps) }
-
-// Class 1 is full and pays this, and class 2 is honorary and pays nothing. Both may vote after a
-// year.
-fn charging(full: Charge) -> Rules {
-  Rules { ..rules_with_rates([full, 0]), voting: Qualification { class_ids: [1, 2], min_years: 1 } }
-}
-
-// A full member pays 30.00 from 2024 on. Office 1 is the chair.
-fn guild_with_rates() -> Guild {
-  guild = Guild()
-  _ = (guild.add_class("full"), guild.add_class("honorary"), guild.add_office("chair"))
-  _ = guild.add_bylaws("2024-01-01", charging(30.00))
-  guild
-}
 
 // ## Accounts
 
@@ -247,7 +235,7 @@ test "a year is settled once, unless its entry is voided, and the ledger keeps b
     anu = guild.add_member("Anu", guild.add_class("full"), "2026-01-01")
     mistake = created(guild.pay(anu, 2026, "2026-01-05"))
     expect guild.waive(anu, 2026, "2026-01-06").text_at("code") == "already_settled"
-    expect guild.treasurer.post("/dues/{mistake}/void", "").status() == 204
+    guild.void(mistake)
     expect guild.waive(anu, 2026, "2026-01-06").status() == 201
     expect guild.pay(9, 2026, "2026-01-05").status() == 404
 
@@ -292,7 +280,7 @@ test "a payment that's sent again after a lost reply is recorded once" {
   with_server(() => {
     guild = Guild()
     anu = guild.add_member("Anu", guild.add_class("full"), "2026-01-01")
-    retrying = Guild { ..guild, treasurer: guild.treasurer.with_header("idempotency-key", "k") }
+    retrying = guild.with_key()
     _ = simulate(only: [:lost_reply], () => retrying.pay(anu, 2026, "2026-01-05"))
     expect retrying.pay(anu, 2026, "2026-01-05").status() == 201
     expect guild.treasurer.get("/members/{anu}/dues").int_at("items.size") == 1
@@ -301,18 +289,10 @@ test "a payment that's sent again after a lost reply is recorded once" {
 
 // ## Charges
 
-// A year costs 30.00 in her class, and she has paid for 2025. Returns her id.
-fn add_charged_member(guild: Guild) -> Int {
-  anu = guild.add_member("Anu", guild.add_class("full"), "2025-03-01")
-  _ = guild.add_bylaws("2024-01-01", rules_with_rates([30.00]))
-  _ = created(guild.pay(anu, 2025, "2025-03-01", 30.00))
-  anu
-}
-
 test "a year's charge is fixed until its last entry is voided" {
   with_server(() => {
-    guild = Guild()
-    anu = add_charged_member(guild)
+    guild = guild_with_rates()
+    anu = guild.join_and_pay_for_2025("Anu")
     first = created(guild.pay(anu, 2026, "2026-01-10", 10.00))
     backdated = guild.add_bylaws("2026-01-01", rules_with_rates([0.01]))
     second = guild.pay(anu, 2026, "2026-01-11", 5.00)
@@ -323,22 +303,22 @@ test "a year's charge is fixed until its last entry is voided" {
     expect third.json_at("owing") == "20.00" and guild.status(anu, "2026-02-01") == "lapsed"
 
     for reply in [second, third] { guild.void(created(reply)) }
-    expect owing_on(guild, "2026-02-01") == ["Anu lapsed 0.01 0.00 0.01"]
+    expect guild.owing_on("2026-02-01") == ["Anu lapsed 0.01 0.00 0.01"]
     expect guild.correct_rates(backdated, rules_with_rates([0]).dues).status() == 204
-    expect guild.status(anu, "2026-01-01") == "good since 2025-03-01"
+    expect guild.status(anu, "2026-01-01") == "good since 2025-01-01"
     expect guild.waive(anu, 2026, "2026-01-12").text_at("code") == "already_settled"
   })
 }
 
 test "a waiver still covers the year if an instalment is voided" {
   with_server(() => {
-    guild = Guild()
-    anu = add_charged_member(guild)
+    guild = guild_with_rates()
+    anu = guild.join_and_pay_for_2025("Anu")
     instalment = created(guild.pay(anu, 2026, "2026-01-10", 10.00))
     expect guild.waive(anu, 2026, "2026-01-20").body == `{"id":3}`
     guild.void(instalment)
-    expect guild.status(anu, "2026-01-19") == "in_grace since 2025-03-01"
-    expect guild.status(anu, "2026-01-20") == "good since 2025-03-01"
+    expect guild.status(anu, "2026-01-19") == "in_grace since 2025-01-01"
+    expect guild.status(anu, "2026-01-20") == "good since 2025-01-01"
     expect guild.pay(anu, 2026, "2026-01-05").text_at("code") == "already_settled"
   })
 }
@@ -346,8 +326,8 @@ test "a waiver still covers the year if an instalment is voided" {
 test "of two entries at once that would each settle the year, just one is saved" {
   is_waived = each(false, true)
   with_server(() => {
-    guild = Guild()
-    anu = add_charged_member(guild)
+    guild = guild_with_rates()
+    anu = guild.join_and_pay_for_2025("Anu")
     _ = created(guild.pay(anu, 2026, "2026-01-10", 20.00))
     replies = simulate(only: [], () => tasks.map_index(2, i => {
       if i == 0 and is_waived {
@@ -365,11 +345,11 @@ test "of two entries at once that would each settle the year, just one is saved"
 
 test "first instalments that race a change of rates are both saved, toward one charge" {
   with_server(() => {
-    guild = Guild()
-    anu = add_charged_member(guild)
+    guild = guild_with_rates()
+    anu = guild.join_and_pay_for_2025("Anu")
     replies = simulate(only: [], () => tasks.map_index(3, i => {
       if i == 1 {
-        guild.secretary.post("/bylaws", bylaws_body("2026-01-01", rules_with_rates([40.00])))
+        guild.try_add_bylaws("2026-01-01", rules_with_rates([40.00]))
       } else {
         guild.pay(anu, 2026, "2026-01-10", 10.00)
       }
@@ -390,8 +370,8 @@ fn insert_payment(year: Int, charge: Euros?) {
 
 test "the database itself refuses an entry for a settled year, or toward another charge" {
   with_server(() => {
-    guild = Guild()
-    anu = add_charged_member(guild)
+    guild = guild_with_rates()
+    anu = guild.join_and_pay_for_2025("Anu")
     guild.set_class(anu, "2024-01-01", guild.add_class("has no rate"))
     _ = created(guild.pay(anu, 2024, "2024-01-01", 0.01))
     _ = created(guild.waive(anu, 2026, "2026-01-01"))
@@ -410,7 +390,7 @@ test "the database itself refuses an entry for a settled year, or toward another
       insert_payment(2027, 30)
     }
 
-    expect guild.status(anu, "2027-02-01") == "good since 2025-03-01"
+    expect guild.status(anu, "2027-02-01") == "good since 2024-01-01"
   })
 }
 
@@ -498,15 +478,6 @@ test "the pages of who owes are full, however many between them don't, and each 
   })
 }
 
-// Each knitter who owes on that day, as "name status charge paid owing".
-fn owing_on(guild: Guild, on: Str) -> List<Text> {
-  reply = guild.treasurer.get("/owing?on={on}")
-  List.filled_by(reply.int_at("items.size"), i => {
-    amounts = ["charge", "paid", "owing"].map(field => reply.json_at("items.{i}.{field}"))
-    "{reply.text_at("items.{i}.name")} {reply.text_at("items.{i}.status")} {amounts.join(" ")}"
-  })
-}
-
 test "five knitters pay by class and in instalments, through corrections and a change of rates" {
   with_server(() => {
     guild = Guild()
@@ -546,12 +517,12 @@ test "five knitters pay by class and in instalments, through corrections and a c
     expect guild.pay(leida, 2026, "2026-06-01").status() == 409
     guild.set_class(leida, "2026-07-01", full)
     expect guild.status(leida, "2026-12-31") == "good since 2024-05-01"
-    expect owing_on(guild, "2027-01-05").has("Leida in_grace 30.00 0.00 30.00")
+    expect guild.owing_on("2027-01-05").has("Leida in_grace 30.00 0.00 30.00")
 
     mari = guild.add_member("Mari", student, "2026-02-01")
     maris_five = created(guild.pay(mari, 2026, "2026-02-01", 5.00))
     piret = guild.add_member("Piret", friend, "2026-01-05")
-    expect owing_on(guild, "2026-02-05") == [
+    expect guild.owing_on("2026-02-05") == [
       "Helve lapsed 30.00 29.99 0.01",
       "Mari unpaid 12.50 5.00 7.50",
       "Piret unpaid null 0.00 null",
@@ -566,12 +537,12 @@ test "five knitters pay by class and in instalments, through corrections and a c
     expect guild.pay(piret, 2026, "2026-03-01", 0.01).json_at("owing") == "0.00"
     expect guild.status(piret, "2026-03-01") == "good since 2026-03-01"
     meeting = guild.add_meeting("2026-03-01", "2026-03-15")
-    certified = guild.secretary.post("/meetings/{meeting}/certify", "")
+    certified = guild.certify(meeting)
     expect names(certified, "roll.voters") == ["Anu", "Leida"]
 
     // Voiding an instalment reopens the year, but not the certificate.
     guild.void(created(anus_ten))
-    expect owing_on(guild, "2026-03-01").has("Anu lapsed 30.00 20.00 10.00")
+    expect guild.owing_on("2026-03-01").has("Anu lapsed 30.00 20.00 10.00")
     expect guild.secretary.get("/meetings/{meeting}").body == certified.body
     _ = created(guild.waive(anu, 2026, "2026-01-20"))
     expect guild.status(anu, "2026-01-19") == "in_grace since 2025-03-01"
@@ -585,27 +556,21 @@ test "five knitters pay by class and in instalments, through corrections and a c
     })
 
     for id in [anu, helve, piret] { expect guild.status(id, "2026-03-01").starts_with("good") }
-    expect owing_on(guild, "2026-03-01") == ["Mari unpaid 12.50 5.00 7.50"]
+    expect guild.owing_on("2026-03-01") == ["Mari unpaid 12.50 5.00 7.50"]
     guild.void(maris_five)
-    expect owing_on(guild, "2026-03-01") == ["Mari unpaid 40.00 0.00 40.00"]
+    expect guild.owing_on("2026-03-01") == ["Mari unpaid 40.00 0.00 40.00"]
   })
 }
 
 // ## Putting a charge right
 // Each of these stories is played in `guild_with_rates`.
 
-fn join_and_pay_for_2025(guild: Guild, name: Str) -> Int {
-  id = guild.add_member(name, 1, "2025-01-01")
-  _ = created(guild.pay(id, 2025, "2025-01-01", 30.00))
-  id
-}
-
 // Returns the id of the bylaws of 2026, and Anu's.
 fn correct_a_mistyped_rate(guild: Guild) -> (Int, Int) {
-  (anu, helve) = (join_and_pay_for_2025(guild, "Anu"), join_and_pay_for_2025(guild, "Helve"))
+  (anu, helve) = (guild.join_and_pay_for_2025("Anu"), guild.join_and_pay_for_2025("Helve"))
   mistyped = guild.add_bylaws("2026-01-01", charging(300.00))
   meeting = guild.add_meeting("2026-01-05", "2026-01-15")
-  certified = guild.secretary.post("/meetings/{meeting}/certify", "")
+  certified = guild.certify(meeting)
   expect names(certified, "roll.voters") == ["Anu", "Helve"]
   expect certified.int_at("roll.required_attendance") == 2
   helves = guild.pay(helve, 2026, "2026-01-06", 30.00)
@@ -619,7 +584,7 @@ fn correct_a_mistyped_rate(guild: Guild) -> (Int, Int) {
   expect guild.status(anu, "2026-03-01") == "good since 2025-01-01"
 
   // A charge that an entry has fixed stays until that's voided.
-  expect owing_on(guild, "2026-03-01") == ["Helve lapsed 300.00 30.00 270.00"]
+  expect guild.owing_on("2026-03-01") == ["Helve lapsed 300.00 30.00 270.00"]
   guild.void(created(helves))
   _ = created(guild.pay(helve, 2026, "2026-01-06", 30.00))
   expect guild.status(helve, "2026-03-01") == "good since 2025-01-01"
@@ -682,7 +647,7 @@ test "nothing is paid or waived for a year until the knitter is recorded as a me
 test "`not_a_member` comes before `already_settled`, and saved entries stay" {
   with_server(() => {
     guild = guild_with_rates()
-    anu = join_and_pay_for_2025(guild, "Anu")
+    anu = guild.join_and_pay_for_2025("Anu")
     ledger = guild.treasurer.get("/members/{anu}/dues").body
     guild.set_class(anu, "2025-01-01", none)
     for refused in [guild.pay(anu, 2025, "2025-02-01"), guild.waive(anu, 2025, "2025-02-01")] {
@@ -701,22 +666,22 @@ test "a part payment that races a return or a leaving is refused, or counts towa
     guild = guild_with_rates()
     mari = guild.add_member("Mari", 1, "2026-02-01")
     if is_returning { guild.set_class(mari, "2026-02-01", none) }
-    change = if is_returning { `{"class_id":1}` } else { `{"class_id":null}` }
+    class_id = if is_returning { some(1) } else { none }
     replies = simulate(only: [], () => tasks.map_index(2, i => {
       if i == 0 {
         guild.pay(mari, 2026, "2026-02-01", 10.00)
       } else {
-        guild.secretary.put("/members/{mari}/classes/2026-02-01", change)
+        guild.try_set_class(mari, "2026-02-01", class_id)
       }
     }))
 
     expect replies[1].status() == 204
     guild.set_class(mari, "2026-02-01", 1)
     if replies[0].status() == 201 {
-      expect owing_on(guild, "2026-03-01") == ["Mari unpaid 30.00 10.00 20.00"]
+      expect guild.owing_on("2026-03-01") == ["Mari unpaid 30.00 10.00 20.00"]
     } else {
       expect replies[0].text_at("code") == "not_a_member"
-      expect owing_on(guild, "2026-03-01") == ["Mari unpaid 30.00 0.00 30.00"]
+      expect guild.owing_on("2026-03-01") == ["Mari unpaid 30.00 0.00 30.00"]
     }
   })
 }
@@ -767,7 +732,7 @@ test "a term limit may be null, but `dues` may not" {
 }
 
 fn drop_a_charge_to_nothing(guild: Guild, bylaws_of_2026: Int, anu: Int) {
-  (piret, salme) = (join_and_pay_for_2025(guild, "Piret"), join_and_pay_for_2025(guild, "Salme"))
+  (piret, salme) = (guild.join_and_pay_for_2025("Piret"), guild.join_and_pay_for_2025("Salme"))
   _ = created(guild.pay(piret, 2026, "2026-01-10", 10.00))
   ledger = guild.treasurer.get("/members/{piret}/dues")
   expect guild.status(anu, "2026-03-01") == "good since 2025-01-01"
@@ -781,17 +746,17 @@ fn drop_a_charge_to_nothing(guild: Guild, bylaws_of_2026: Int, anu: Int) {
 
   shown = [piret, salme].map(id => guild.secretary.get("/members/{id}/standing?on=2026-03-01"))
   expect shown[0].json_at("history") == shown[1].json_at("history")
-  expect owing_on(guild, "2026-03-01") == []
+  expect guild.owing_on("2026-03-01") == []
 
   // Once there's a charge again, it's the one that her payment fixed.
   expect guild.correct_rates(bylaws_of_2026, charging(40.00).dues).status() == 204
-  expect owing_on(guild, "2026-03-01")
+  expect guild.owing_on("2026-03-01")
     == ["Piret lapsed 30.00 10.00 20.00", "Salme lapsed 40.00 0.00 40.00"]
   expect guild.status(anu, "2026-03-01") == "good since 2025-01-01"
 
   guild.set_class(piret, "2026-01-01", 2)
   expect guild.status(piret, "2026-03-01") == "good since 2025-01-01"
-  expect owing_on(guild, "2026-03-01") == ["Salme lapsed 40.00 0.00 40.00"]
+  expect guild.owing_on("2026-03-01") == ["Salme lapsed 40.00 0.00 40.00"]
   expect guild.treasurer.get("/members/{piret}/dues").body == ledger.body
   expect ledger.json_at("items.1.amount") == "10.00"
 }
@@ -810,7 +775,7 @@ test "after other corrections, a charge of 0 settles a year whether or not part 
 test "a part payment that races a correction to 0 is refused, or is kept and fixes the old charge" {
   with_server(() => {
     guild = guild_with_rates()
-    piret = join_and_pay_for_2025(guild, "Piret")
+    piret = guild.join_and_pay_for_2025("Piret")
     replies = simulate(only: [], () => tasks.map_index(2, i => {
       if i == 0 {
         guild.pay(piret, 2026, "2026-01-10", 10.00)
@@ -823,10 +788,10 @@ test "a part payment that races a correction to 0 is refused, or is kept and fix
       and guild.status(piret, "2026-03-01") == "good since 2025-01-01"
     expect guild.correct_rates(1, charging(40.00).dues).status() == 204
     if replies[0].status() == 201 {
-      expect owing_on(guild, "2026-03-01") == ["Piret lapsed 30.00 10.00 20.00"]
+      expect guild.owing_on("2026-03-01") == ["Piret lapsed 30.00 10.00 20.00"]
     } else {
       expect replies[0].text_at("code") == "already_settled"
-      expect owing_on(guild, "2026-03-01") == ["Piret lapsed 40.00 0.00 40.00"]
+      expect guild.owing_on("2026-03-01") == ["Piret lapsed 40.00 0.00 40.00"]
     }
   })
 }
@@ -868,7 +833,7 @@ test "each knitter's standing is their own, and a voided payment counts for noth
       (guild.add_member("Anu", full, "2027-01-01"), guild.add_member("Eha", full, "2027-01-01"))
     mistake = created(guild.pay(anu, 2027, "2027-01-10"))
     _ = created(guild.pay(eha, 2027, "2027-01-10"))
-    expect guild.treasurer.post("/dues/{mistake}/void", "").status() == 204
+    guild.void(mistake)
 
     first = guild.treasurer.get("/standings?limit=1")
     expect first.int_at("items.size") == 1 and first.text_at("items.0.status") == "unpaid"
@@ -973,15 +938,6 @@ test "when overlapping terms are sent at once, only one is recorded" {
   })
 }
 
-// Class 1 may hold office 1, for two terms in a row. A year out of it is a break.
-fn two_terms() -> OfficeRules {
-  OfficeRules {
-    office_id: 1,
-    holders: Qualification { class_ids: [1], min_years: 0 },
-    term_limit: TermLimit { max_terms: 2, break_days: 365 },
-  }
-}
-
 test "a meeting names those who are barred, and counts a break up to the day that new terms start" {
   with_server(() => {
     guild = Guild()
@@ -1019,33 +975,21 @@ test "bylaws list an office once, and only with classes and offices that exist" 
       ([unknown_class], 422),
     ]
     for (listed, status) in cases {
-      body = bylaws_body("2020-01-01", Rules { ..usual_rules(), offices: listed })
-      expect guild.secretary.post("/bylaws", body).status() == status
+      said = Rules { ..usual_rules(), offices: listed }
+      expect guild.try_add_bylaws("2020-01-01", said).status() == status
     }
   })
 }
 
 // ## Certifying
 
-// Anu and Eha may vote, and Anu has had two terms in the chair. Returns the meeting's id.
-fn set_up_meeting(guild: Guild) -> Int {
-  (full, chair) = (guild.add_class("full"), guild.add_office("chair"))
-  _ = guild.add_bylaws("2020-01-01", Rules { ..usual_rules(), offices: [two_terms()] })
-  (anu, _) = (guild.add_paid_member("Anu", full), guild.add_paid_member("Eha", full))
-  for year in [2025, 2026] {
-    _ = created(guild.add_term(anu, chair, "{year}-01-01", "{year}-12-31"))
-  }
-
-  guild.add_meeting("2027-03-01", "2027-03-15")
-}
-
 test "a certified roll stays exactly the same, whatever is changed behind it" {
   with_server(() => {
     guild = Guild()
-    id = set_up_meeting(guild)
+    MeetingIds { id, ehas_dues } = guild.set_up_meeting()
     twin = guild.add_meeting("2027-03-01", "2027-03-15")
     draft = guild.secretary.get("/meetings/{id}")
-    certified = guild.secretary.post("/meetings/{id}/certify", "")
+    certified = guild.certify(id)
     expect draft.json_at("certified_at") == "null" and certified.is_time_near("certified_at", 0s)
     expect certified.json_at("roll") == draft.json_at("roll")
     expect names(certified, "roll.voters") == ["Anu", "Eha"]
@@ -1054,7 +998,7 @@ test "a certified roll stays exactly the same, whatever is changed behind it" {
 
     expect guild.secretary.patch("/members/1", `{"name":"Anu Õun"}`).status() == 200
     expect guild.secretary.delete("/terms/1").status() == 204
-    expect guild.treasurer.post("/dues/4/void", "").status() == 204
+    guild.void(ehas_dues)
     guild.set_class(2, "2027-02-15", none)
     _ = guild.add_paid_member("Liis", 1)
     quorum = Quorum { comparison: :at_least, numerator: 1, denominator: 1, minimum: 9 }
@@ -1067,7 +1011,7 @@ test "a certified roll stays exactly the same, whatever is changed behind it" {
     start([])
 
     expect guild.treasurer.get("/meetings/{id}").body == certified.body
-    expect guild.secretary.post("/meetings/{id}/certify", "").body == certified.body
+    expect guild.certify(id).body == certified.body
 
     uncertified = guild.treasurer.get("/meetings/{twin}")
     expect names(uncertified, "roll.voters") == ["Anu Õun", "Liis"]
@@ -1078,12 +1022,12 @@ test "a certified roll stays exactly the same, whatever is changed behind it" {
 test "a meeting isn't certified before its cutoff date, or without bylaws" {
   with_server(() => {
     guild = Guild()
-    _ = set_up_meeting(guild)
+    _ = guild.set_up_meeting()
     (early, lawless) =
       (guild.add_meeting("2027-03-02", "2027-03-02"), guild.add_meeting("2019-03-02", "2019-03-02"))
-    expect guild.secretary.post("/meetings/{early}/certify", "").text_at("code") == "before_cutoff"
-    expect guild.secretary.post("/meetings/{lawless}/certify", "").text_at("code") == "no_bylaws"
-    expect guild.secretary.post("/meetings/9/certify", "").status() == 404
+    expect guild.certify(early).text_at("code") == "before_cutoff"
+    expect guild.certify(lawless).text_at("code") == "no_bylaws"
+    expect guild.certify(9).status() == 404
     expect test_db.rows("select 1 from certificate").is_empty()
   })
 }
@@ -1091,13 +1035,9 @@ test "a meeting isn't certified before its cutoff date, or without bylaws" {
 test "certifying twice at once, while a payment is voided, gives one whole roll" {
   with_server(() => {
     guild = Guild()
-    id = set_up_meeting(guild)
+    MeetingIds { id, ehas_dues } = guild.set_up_meeting()
     replies = simulate(only: [], () => tasks.map_index(3, i => {
-      if i == 0 {
-        guild.treasurer.post("/dues/4/void", "")
-      } else {
-        guild.secretary.post("/meetings/{id}/certify", "")
-      }
+      if i == 0 { guild.try_void(ehas_dues) } else { guild.certify(id) }
     }))
 
     expect replies.map(reply => reply.status()) == [204, 200, 200]
@@ -1118,7 +1058,7 @@ test "a roll that's certified during a correction goes by the old rates or the n
       if i == 0 {
         guild.correct_rates(1, rules_with_rates([30.00, 5.00]).dues)
       } else {
-        guild.secretary.post("/meetings/{id}/certify", "")
+        guild.certify(id)
       }
     }))
 
@@ -1133,13 +1073,9 @@ test "when a meeting is certified while it or its bylaws are deleted, just one o
   (path, too_late) = each(("/meetings/1", 404), ("/bylaws/1", 409))
   with_server(() => {
     guild = Guild()
-    id = set_up_meeting(guild)
+    id = guild.set_up_meeting().id
     replies = simulate(only: [], () => tasks.map_index(2, i => {
-      if i == 0 {
-        guild.secretary.post("/meetings/{id}/certify", "")
-      } else {
-        guild.secretary.delete(path)
-      }
+      if i == 0 { guild.certify(id) } else { guild.secretary.delete(path) }
     }))
 
     (certifying, deleting) = (replies[0], replies[1])
@@ -1156,10 +1092,10 @@ test "when a meeting is certified while it or its bylaws are deleted, just one o
 test "a certificate that was sent out is never replaced, whatever fails" {
   with_server(() => {
     guild = Guild()
-    id = set_up_meeting(guild)
-    first = simulate(() => guild.secretary.post("/meetings/{id}/certify", ""))
-    expect guild.treasurer.post("/dues/4/void", "").status() == 204
-    again = guild.secretary.post("/meetings/{id}/certify", "")
+    MeetingIds { id, ehas_dues } = guild.set_up_meeting()
+    first = simulate(() => guild.certify(id))
+    guild.void(ehas_dues)
+    again = guild.certify(id)
     expect again.status() == 200
     if first.end is :status(200) { expect again.body == first.body }
   })
@@ -1168,8 +1104,8 @@ test "a certificate that was sent out is never replaced, whatever fails" {
 test "the database itself refuses to change a certificate or its meeting" {
   with_server(() => {
     guild = Guild()
-    id = set_up_meeting(guild)
-    certified = guild.secretary.post("/meetings/{id}/certify", "")
+    id = guild.set_up_meeting().id
+    certified = guild.certify(id)
     with db.Pool = db.new_pool(), db.Db = test_db.of_scene() {
       expect db.execute("update certificate set roll = '\{}'") fails error.Error { .. }
       expect db.execute("delete from certificate") fails error.Error { .. }
@@ -1218,7 +1154,7 @@ test "knitters who were entered by mistake are removed, unless they've paid or s
     expect names(both, "items") == ["Anu", "Anu"] and both.json_at("total_owing") == "60.00"
     anus = records_of(guild, 1)
     expect guild.remove(2).status() == 204
-    expect owing_on(guild, "2026-01-15") == ["Anu in_grace 30.00 0.00 30.00"]
+    expect guild.owing_on("2026-01-15") == ["Anu in_grace 30.00 0.00 30.00"]
     one = treasurer.get("/owing?on=2026-01-15")
     expect one.int_at("items.0.member_id") == 1 and one.json_at("total_owing") == "30.00"
     expect secretary.get("/members").json_at("items") == `[{"id":1,"name":"Anu"}]`
@@ -1325,11 +1261,11 @@ test "a removed knitter stays on a roll that was certified, and leaves any other
       (guild.add_member("Leida", 1, "2026-01-01"), guild.add_member("Leeda", 1, "2026-01-01"))
     (id, twin) =
       (guild.add_meeting("2027-03-01", "2027-03-15"), guild.add_meeting("2027-03-01", "2027-03-15"))
-    certified = guild.secretary.post("/meetings/{id}/certify", "")
+    certified = guild.certify(id)
     expect guild.remove(duplicate).status() == 204
 
     expect guild.secretary.get("/meetings/{id}").body == certified.body
-    expect guild.secretary.post("/meetings/{id}/certify", "").body == certified.body
+    expect guild.certify(id).body == certified.body
     draft = guild.secretary.get("/meetings/{twin}")
     for list in ["roll.voters", "roll.offices.0.eligible"] {
       expect names(certified, list) == ["Leida", "Leeda"] and names(draft, list) == ["Leida"]
@@ -1363,11 +1299,7 @@ test "a change of class that races a removal leaves nothing behind" {
   with_server(() => {
     guild = guild_with_rates()
     id = guild.add_member("Piret", 1, "2026-01-05")
-    (removal, change) = remove_during(
-      guild,
-      id,
-      () => guild.secretary.put("/members/{id}/classes/2026-07-01", `{"class_id":2}`),
-    )
+    (removal, change) = remove_during(guild, id, () => guild.try_set_class(id, "2026-07-01", 2))
     expect removal.status() == 204 and change.status() is 204 | 404
     expect test_db.rows("select id from member union all select member_id from class_change")
       .is_empty()
@@ -1380,8 +1312,7 @@ test "a roll that's certified during a removal counts the knitter throughout, or
     (_, duplicate) =
       (guild.add_member("Leida", 2, "2024-05-01"), guild.add_member("Leeda", 2, "2024-05-01"))
     id = guild.add_meeting("2026-01-15", "2026-02-01")
-    (removal, certified) =
-      remove_during(guild, duplicate, () => guild.secretary.post("/meetings/{id}/certify", ""))
+    (removal, certified) = remove_during(guild, duplicate, () => guild.certify(id))
     expect removal.status() == 204 and guild.secretary.get("/meetings/{id}").body == certified.body
     voters = names(certified, "roll.voters").join(" ")
     expect (voters, certified.int_at("roll.required_attendance")) is ("Leida Leeda", 2)
@@ -1393,7 +1324,7 @@ test "whatever fails, a knitter is removed with their classes or not at all, and
   with_server(() => {
     guild = guild_with_rates()
     id = guild.add_member("Piret", 1, "2026-01-05")
-    retrying = Guild { ..guild, secretary: guild.secretary.with_header("idempotency-key", "k") }
+    retrying = guild.with_key()
     first = simulate(() => retrying.remove(id))
     left = test_db.rows("select id from member union all select member_id from class_change").size
     expect left is 0 | 2
@@ -1429,7 +1360,7 @@ test "the database itself refuses to delete a knitter who has a ledger entry or 
 test "a removal spoils no page that follows, and a repeated request doesn't bring the knitter back" {
   with_server(() => {
     guild = guild_with_rates()
-    retrying = guild.secretary.with_header("idempotency-key", "k")
+    retrying = guild.with_key().secretary
     body = `{"name":"Anu","class_id":1,"joined_on":"2026-01-05"}`
     anu = created(retrying.post("/members", body))
     _ = guild.add_member("Eha", 1, "2026-01-05")
@@ -1456,13 +1387,9 @@ fn settle_four(
 ) -> Reply {
   _ = created(settle(guild, part_paid, "2027-01-20"))
   mistake = created(settle(guild, three[2], "2027-01-20"))
-  expect guild.treasurer.post("/dues/{mistake}/void", "").status() == 204
+  guild.void(mistake)
   _ = created(settle(guild, three[1], "2027-02-10"))
-  settle(with_key(guild, guild.treasurer), three[0], "2027-01-20")
-}
-
-fn with_key(guild: Guild, sender: TestClient) -> Guild {
-  Guild { ..guild, treasurer: sender.with_header("idempotency-key", "k") }
+  settle(guild.with_key(), three[0], "2027-01-20")
 }
 
 // This finds each route by itself, and compares every reply and refusal byte for byte.
@@ -1470,7 +1397,7 @@ test "only the treasurer can tell a waiver from a payment on the same day" {
   set_time_limit(5m)
   two_worlds.run(with_server, worlds => {
     guild = Guild()
-    certified = set_up_meeting(guild)
+    certified = guild.set_up_meeting().id
     three = ["Liis", "Mall", "Õie"].map(name => guild.add_member(name, 1, "2026-01-01"))
     for id in three { _ = created(guild.pay(id, 2026, "2026-01-01")) }
 
@@ -1493,13 +1420,14 @@ test "only the treasurer can tell a waiver from a payment on the same day" {
 
     // The others repeat the treasurer's requests, with the same key, in case a refusal tells.
     for other in outsiders {
-      _ = with_key(guild, other).waive(three[0], 2027, "2027-01-20")
-      _ = with_key(guild, other).pay(three[0], 2027, "2027-01-20")
-      _ = other.post("/dues/{entry}/void", "")
+      posing = Guild { ..guild, treasurer: other }
+      _ = posing.with_key().waive(three[0], 2027, "2027-01-20")
+      _ = posing.with_key().pay(three[0], 2027, "2027-01-20")
+      _ = posing.try_void(entry)
     }
 
     _ = guild.add_bylaws("2027-01-01", rules_with_rates([40.00, 40.00]))
-    expect guild.secretary.post("/meetings/{certified}/certify", "").status() == 200
+    expect guild.certify(certified).status() == 200
     for other in outsiders { _ = other.delete("/bylaws/3") }
 
     draft = guild.add_meeting("2027-01-25", "2027-03-15")
@@ -1633,10 +1561,7 @@ fn set_up_officers(name: Str) -> Customer {
   _ = created(guild.add_term(member, office, "2026-01-01", "2026-12-31"))
   expect guild.remove(guild.add_member(name, class_id, "2026-01-01")).status() == 204
   _ = guild.add_meeting("2027-02-01", "2027-03-15")
-  expect guild.secretary.post(
-    "/meetings/{guild.add_meeting("2027-03-01", "2027-03-15")}/certify",
-    "",
-  ).status() == 200
+  expect guild.certify(guild.add_meeting("2027-03-01", "2027-03-15")).status() == 200
 
   (secretary, treasurer) = (guild.secretary, guild.treasurer)
   Customer {
@@ -1713,9 +1638,9 @@ test "each list can be read a page at a time, and skips and repeats nothing" {
 test "while the database is down nobody is told that their token is wrong" {
   with_server(() => {
     guild = Guild()
-    id = set_up_meeting(guild)
+    id = guild.set_up_meeting().id
     set_peer("sql", :down)
-    expect guild.secretary.post("/meetings/{id}/certify", "").status() == 503
+    expect guild.certify(id).status() == 503
     set_peer("sql", :ok)
     wait(1m)
     expect guild.secretary.get("/meetings/{id}").json_at("certified_at") == "null"
@@ -1726,7 +1651,7 @@ test "while the database is down nobody is told that their token is wrong" {
 test "no write is saved once its sender's token has been replaced" {
   with_server(() => {
     guild = Guild()
-    _ = set_up_meeting(guild)
+    _ = guild.set_up_meeting()
     _ = (
       guild.add_meeting("2027-03-01", "2027-03-15"),
       guild.add_bylaws("2030-01-01", usual_rules()),

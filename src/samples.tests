@@ -1,6 +1,6 @@
 // Values that several files of tests use.
 import time { Date }
-import ./rules { Bylaws, Charge, Qualification, Quorum, Rate, Rules }
+import ./rules { Bylaws, Charge, OfficeRules, Qualification, Quorum, Rate, Rules, TermLimit }
 
 pub fn date(text: Str) -> Date { Date.parse(text) else panic("a test has a bad date") }
 
@@ -21,6 +21,21 @@ pub fn with_grace(effective_on: Date, grace_days: rules.GraceDays) -> Bylaws {
 pub fn rules_with_rates(amounts: [Charge]) -> Rules {
   dues = List.filled_by(amounts.size, at => Rate { class_id: at + 1, amount: amounts[at] })
   Rules { ..usual_rules(), dues }
+}
+
+// Class 1 is full and pays this, and class 2 is honorary and pays nothing. Both may vote after a
+// year.
+pub fn charging(full: Charge) -> Rules {
+  Rules { ..rules_with_rates([full, 0]), voting: Qualification { class_ids: [1, 2], min_years: 1 } }
+}
+
+// Class 1 may hold office 1, for two terms in a row. A year out of it is a break.
+pub fn two_terms() -> OfficeRules {
+  OfficeRules {
+    office_id: 1,
+    holders: Qualification { class_ids: [1], min_years: 0 },
+    term_limit: TermLimit { max_terms: 2, break_days: 365 },
+  }
 }
 
 pub fn with_rates(effective_on: Str, amounts: [Charge]) -> Bylaws {

@@ -1,10 +1,16 @@
 // Helpers for the tests that run the real server, beside an empty database, on a simulated network
 // and clock. The clock starts on 2027-03-01.
+//
+// A helper that returns the Reply leaves the test to judge it. Any other expects its request to
+// work.
 import json { Json }
 import keys { FakeKeys }
 import server/scenarios { Reply, TestClient, as_user }
 import ./fields { Euros }
 import ./rules { Rate, Rules }
+import ./samples { charging, two_terms, usual_rules }
+
+// ## Callers
 
 const admin_token: Str = "the admin's token for tests"
 
@@ -26,20 +32,38 @@ pub fn add_officer(name: Str, role: Str) -> TestClient {
   with_token(name, admin().post("/accounts/{id}/token", "").text_at("token"))
 }
 
-// Returns the id of what a request added.
-pub fn created(reply: Reply) -> Int {
-  expect reply.status() == 201
-  reply.int_at("id")
-}
-
 pub data Guild { secretary: TestClient, treasurer: TestClient }
 
+// The secretary has account 2, and the treasurer has account 3.
 pub fn Guild.new() -> Guild {
   Guild {
     secretary: add_officer("sirje", "secretary"),
     treasurer: add_officer("tiina", "treasurer"),
   }
 }
+
+// The same officers, who now send one idempotency key with every request.
+pub fn Guild.with_key(self) -> Guild {
+  Guild {
+    secretary: @secretary.with_header("idempotency-key", "k"),
+    treasurer: @treasurer.with_header("idempotency-key", "k"),
+  }
+}
+
+// ## Replies
+
+// Returns the id of what a request added.
+pub fn created(reply: Reply) -> Int {
+  expect reply.status() == 201
+  reply.int_at("id")
+}
+
+// The names in a list of people, such as "roll.voters".
+pub fn names(reply: Reply, list: Str) -> List<Text> {
+  List.filled_by(reply.int_at("{list}.size"), i => reply.text_at("{list}.{i}.name"))
+}
+
+// ## The secretary's requests
 
 pub fn Guild.add_class(self, name: Str) -> Int {
   created(@secretary.post("/classes", json.object().put("name", name).finish()))
@@ -52,17 +76,25 @@ pub fn Guild.add_member(self, name: Str, class_id: Int, joined_on: Str) -> Int {
 
 pub fn Guild.remove(self, member: Int) -> Reply { @secretary.delete("/members/{member}") }
 
-pub fn Guild.set_class(self, member: Int, effective_on: Str, class_id: Int?) {
+pub fn Guild.try_set_class(self, member: Int, effective_on: Str, class_id: Int?) -> Reply {
   body = if class_id is some(id) { "\{\"class_id\":{id}}" } else { `{"class_id":null}` }
-  expect @secretary.put("/members/{member}/classes/{effective_on}", body).status() == 204
+  @secretary.put("/members/{member}/classes/{effective_on}", body)
+}
+
+pub fn Guild.set_class(self, member: Int, effective_on: Str, class_id: Int?) {
+  expect @try_set_class(member, effective_on, class_id).status() == 204
 }
 
 pub fn bylaws_body(effective_on: Str, said: Rules) -> Text {
   json.object().put("effective_on", effective_on).put("rules", said).finish()
 }
 
+pub fn Guild.try_add_bylaws(self, effective_on: Str, said: Rules) -> Reply {
+  @secretary.post("/bylaws", bylaws_body(effective_on, said))
+}
+
 pub fn Guild.add_bylaws(self, effective_on: Str, said: Rules) -> Int {
-  created(@secretary.post("/bylaws", bylaws_body(effective_on, said)))
+  created(@try_add_bylaws(effective_on, said))
 }
 
 // Sends these rules, but leaves out `dues`.
@@ -77,6 +109,34 @@ pub fn Guild.correct_rates(self, bylaws_id: Int, dues: [Rate]) -> Reply {
   @secretary.put("/bylaws/{bylaws_id}/dues", json.encode(Correction { dues }))
 }
 
+pub fn Guild.add_office(self, name: Str) -> Int {
+  created(@secretary.post("/offices", json.object().put("name", name).finish()))
+}
+
+pub fn Guild.add_term(self, member: Int, office: Int, starts_on: Str, ends_on: Str) -> Reply {
+  holder = json.object().put("member_id", member).put("office_id", office)
+  @secretary.post("/terms", holder.put("starts_on", starts_on).put("ends_on", ends_on).finish())
+}
+
+pub fn Guild.add_meeting(self, cutoff_on: Str, held_on: Str) -> Int {
+  body =
+    json.object().put("title", "Üldkoosolek").put("held_on", held_on).put("cutoff_on", cutoff_on)
+  created(@secretary.post("/meetings", body.finish()))
+}
+
+pub fn Guild.certify(self, meeting: Int) -> Reply {
+  @secretary.post("/meetings/{meeting}/certify", "")
+}
+
+// Their status on that day, and the start of their standing if they have one.
+pub fn Guild.status(self, member: Int, on: Str) -> Text {
+  shown = @secretary.get("/members/{member}/standing?on={on}")
+  status = shown.text_at("status")
+  if shown.json_at("since") == "null" { status } else { "{status} since {shown.text_at("since")}" }
+}
+
+// ## The treasurer's requests
+
 pub fn Guild.pay(self, member: Int, year: Int, paid_on: Str, amount: Euros = 25) -> Reply {
   body = json.object().put("year", year).put("paid_on", paid_on).put("amount", amount)
   @treasurer.post("/members/{member}/payments", body.finish())
@@ -87,22 +147,37 @@ pub fn Guild.waive(self, member: Int, year: Int, granted_on: Str) -> Reply {
   @treasurer.post("/members/{member}/waivers", body.finish())
 }
 
-pub fn Guild.void(self, entry: Int) {
-  expect @treasurer.post("/dues/{entry}/void", "").status() == 204
+pub fn Guild.try_void(self, entry: Int) -> Reply { @treasurer.post("/dues/{entry}/void", "") }
+pub fn Guild.void(self, entry: Int) { expect @try_void(entry).status() == 204 }
+
+// Each knitter who owes on that day, as "name status charge paid owing".
+pub fn Guild.owing_on(self, on: Str) -> List<Text> {
+  reply = @treasurer.get("/owing?on={on}")
+  List.filled_by(reply.int_at("items.size"), i => {
+    amounts = ["charge", "paid", "owing"].map(field => reply.json_at("items.{i}.{field}"))
+    "{reply.text_at("items.{i}.name")} {reply.text_at("items.{i}.status")} {amounts.join(" ")}"
+  })
 }
 
-// Their status on that day, and the start of their standing if they have one.
-pub fn Guild.status(self, member: Int, on: Str) -> Text {
-  shown = @secretary.get("/members/{member}/standing?on={on}")
-  status = shown.text_at("status")
-  if shown.json_at("since") == "null" { status } else { "{status} since {shown.text_at("since")}" }
+// ## A guild that has rates
+
+// From 2024 on, under bylaws 1, class 1 is full and pays 30.00, and class 2 is honorary and pays
+// nothing. Office 1 is the chair.
+pub fn guild_with_rates() -> Guild {
+  guild = Guild()
+  _ = (guild.add_class("full"), guild.add_class("honorary"), guild.add_office("chair"))
+  _ = guild.add_bylaws("2024-01-01", charging(30.00))
+  guild
 }
 
-pub fn Guild.add_meeting(self, cutoff_on: Str, held_on: Str) -> Int {
-  body =
-    json.object().put("title", "Üldkoosolek").put("held_on", held_on).put("cutoff_on", cutoff_on)
-  created(@secretary.post("/meetings", body.finish()))
+// Adds a full member, whose standing begins on 1 January 2025.
+pub fn Guild.join_and_pay_for_2025(self, name: Str) -> Int {
+  id = @add_member(name, 1, "2025-01-01")
+  _ = created(@pay(id, 2025, "2025-01-01", 30.00))
+  id
 }
+
+// ## A guild that has none
 
 // Adds a member who joined on 1 January 2026, and has paid for 2026 and 2027 in time.
 pub fn Guild.add_paid_member(self, name: Str, class_id: Int) -> Int {
@@ -111,16 +186,20 @@ pub fn Guild.add_paid_member(self, name: Str, class_id: Int) -> Int {
   id
 }
 
-// The names in a list of people, such as "roll.voters".
-pub fn names(reply: Reply, list: Str) -> List<Text> {
-  List.filled_by(reply.int_at("{list}.size"), i => reply.text_at("{list}.{i}.name"))
-}
+// `ehas_dues` is her payment for 2027, so voiding it takes her off a roll that isn't certified.
+pub data MeetingIds { id: Int, ehas_dues: Int }
 
-pub fn Guild.add_office(self, name: Str) -> Int {
-  created(@secretary.post("/offices", json.object().put("name", name).finish()))
-}
+// Fills an empty guild for a meeting whose cutoff is today. Anu (1) and Eha (2) may vote, and Anu
+// has had two terms in the chair.
+pub fn Guild.set_up_meeting(self) -> MeetingIds {
+  (full, chair) = (@add_class("full"), @add_office("chair"))
+  _ = @add_bylaws("2020-01-01", Rules { ..usual_rules(), offices: [two_terms()] })
+  (anu, eha) = (@add_paid_member("Anu", full), @add_member("Eha", full, "2026-01-01"))
+  _ = created(@pay(eha, 2026, "2026-01-01"))
+  ehas_dues = created(@pay(eha, 2027, "2027-01-01"))
+  for year in [2025, 2026] {
+    _ = created(@add_term(anu, chair, "{year}-01-01", "{year}-12-31"))
+  }
 
-pub fn Guild.add_term(self, member: Int, office: Int, starts_on: Str, ends_on: Str) -> Reply {
-  holder = json.object().put("member_id", member).put("office_id", office)
-  @secretary.post("/terms", holder.put("starts_on", starts_on).put("ends_on", ends_on).finish())
+  MeetingIds { id: @add_meeting("2027-03-01", "2027-03-15"), ehas_dues }
 }
