@@ -14,7 +14,8 @@ import ./fields { Euros }
 import ./rules { Charge, OfficeRules, Qualification, Quorum, Rate, Rules, TermLimit }
 import ./samples { charging, rules_with_rates, two_terms, usual_rules }
 import ./scene {
-  Guild, MeetingIds, add_officer, admin, bylaws_body, created, guild_with_rates, names, with_token,
+  Guild, MeetingIds, race, race_with_two, add_officer, admin, bylaws_body, created,
+  guild_with_rates, names, with_token,
 }
 
 with scenarios
@@ -264,15 +265,9 @@ test "when a year is paid and waived at once, only one is recorded" {
   with_server(() => {
     guild = Guild()
     anu = guild.add_member("Anu", guild.add_class("full"), "2026-01-01")
-    statuses = tasks.map_index(2, i => {
-      if i == 0 {
-        guild.pay(anu, 2026, "2026-01-05").status()
-      } else {
-        guild.waive(anu, 2026, "2026-01-05").status()
-      }
-    })
-
-    expect statuses.sorted() == [201, 409]
+    (payment, waiver) =
+      race(() => guild.pay(anu, 2026, "2026-01-05"), () => guild.waive(anu, 2026, "2026-01-05"))
+    expect [payment.status(), waiver.status()].sorted() == [201, 409]
   })
 }
 
@@ -329,15 +324,16 @@ test "of two entries at once that would each settle the year, just one is saved"
     guild = guild_with_rates()
     anu = guild.join_and_pay_for_2025("Anu")
     _ = created(guild.pay(anu, 2026, "2026-01-10", 20.00))
-    replies = simulate(only: [], () => tasks.map_index(2, i => {
-      if i == 0 and is_waived {
+    (first, second) = race(
+      () => if is_waived {
         guild.waive(anu, 2026, "2026-01-20")
       } else {
         guild.pay(anu, 2026, "2026-01-20", 10.00)
-      }
-    }))
+      },
+      () => guild.pay(anu, 2026, "2026-01-20", 10.00),
+    )
 
-    by_status = replies.sorted_by(reply => reply.status())
+    by_status = [first, second].sorted_by(reply => reply.status())
     expect by_status[0].status() == 201 and by_status[1].text_at("code") == "already_settled"
     expect guild.treasurer.get("/members/{anu}/dues").int_at("items.size") == 3
   })
@@ -347,16 +343,13 @@ test "first instalments that race a change of rates are both saved, toward one c
   with_server(() => {
     guild = guild_with_rates()
     anu = guild.join_and_pay_for_2025("Anu")
-    replies = simulate(only: [], () => tasks.map_index(3, i => {
-      if i == 1 {
-        guild.try_add_bylaws("2026-01-01", rules_with_rates([40.00]))
-      } else {
-        guild.pay(anu, 2026, "2026-01-10", 10.00)
-      }
-    }))
+    (change, payments) = race_with_two(
+      () => guild.try_add_bylaws("2026-01-01", rules_with_rates([40.00])),
+      () => guild.pay(anu, 2026, "2026-01-10", 10.00),
+    )
 
-    expect replies.all(reply => reply.status() == 201)
-    owing = [replies[0].json_at("owing"), replies[2].json_at("owing")].sorted().join(" ")
+    expect change.status() == 201 and payments.all(payment => payment.status() == 201)
+    owing = payments.map(payment => payment.json_at("owing")).sorted().join(" ")
     expect owing is "10.00 20.00" | "20.00 30.00"
   })
 }
@@ -667,20 +660,17 @@ test "a part payment that races a return or a leaving is refused, or counts towa
     mari = guild.add_member("Mari", 1, "2026-02-01")
     if is_returning { guild.set_class(mari, "2026-02-01", none) }
     class_id = if is_returning { some(1) } else { none }
-    replies = simulate(only: [], () => tasks.map_index(2, i => {
-      if i == 0 {
-        guild.pay(mari, 2026, "2026-02-01", 10.00)
-      } else {
-        guild.try_set_class(mari, "2026-02-01", class_id)
-      }
-    }))
+    (payment, change) = race(
+      () => guild.pay(mari, 2026, "2026-02-01", 10.00),
+      () => guild.try_set_class(mari, "2026-02-01", class_id),
+    )
 
-    expect replies[1].status() == 204
+    expect change.status() == 204
     guild.set_class(mari, "2026-02-01", 1)
-    if replies[0].status() == 201 {
+    if payment.status() == 201 {
       expect guild.owing_on("2026-03-01") == ["Mari unpaid 30.00 10.00 20.00"]
     } else {
-      expect replies[0].text_at("code") == "not_a_member"
+      expect payment.text_at("code") == "not_a_member"
       expect guild.owing_on("2026-03-01") == ["Mari unpaid 30.00 0.00 30.00"]
     }
   })
@@ -776,21 +766,18 @@ test "a part payment that races a correction to 0 is refused, or is kept and fix
   with_server(() => {
     guild = guild_with_rates()
     piret = guild.join_and_pay_for_2025("Piret")
-    replies = simulate(only: [], () => tasks.map_index(2, i => {
-      if i == 0 {
-        guild.pay(piret, 2026, "2026-01-10", 10.00)
-      } else {
-        guild.correct_rates(1, charging(0).dues)
-      }
-    }))
+    (payment, correction) = race(
+      () => guild.pay(piret, 2026, "2026-01-10", 10.00),
+      () => guild.correct_rates(1, charging(0).dues),
+    )
 
-    expect replies[1].status() == 204
+    expect correction.status() == 204
       and guild.status(piret, "2026-03-01") == "good since 2025-01-01"
     expect guild.correct_rates(1, charging(40.00).dues).status() == 204
-    if replies[0].status() == 201 {
+    if payment.status() == 201 {
       expect guild.owing_on("2026-03-01") == ["Piret lapsed 30.00 10.00 20.00"]
     } else {
-      expect replies[0].text_at("code") == "already_settled"
+      expect payment.text_at("code") == "already_settled"
       expect guild.owing_on("2026-03-01") == ["Piret lapsed 40.00 0.00 40.00"]
     }
   })
@@ -932,9 +919,11 @@ test "when overlapping terms are sent at once, only one is recorded" {
     guild = Guild()
     (anu, board) =
       (guild.add_member("Anu", guild.add_class("full"), "2020-01-01"), guild.add_office("board"))
-    statuses =
-      tasks.map_index(2, i => guild.add_term(anu, board, "{2022 + i}-01-01", "2023-12-31").status())
-    expect statuses.sorted() == [201, 409]
+    (longer, shorter) = race(
+      () => guild.add_term(anu, board, "2022-01-01", "2023-12-31"),
+      () => guild.add_term(anu, board, "2023-01-01", "2023-12-31"),
+    )
+    expect [longer.status(), shorter.status()].sorted() == [201, 409]
   })
 }
 
@@ -1036,14 +1025,11 @@ test "certifying twice at once, while a payment is voided, gives one whole roll"
   with_server(() => {
     guild = Guild()
     MeetingIds { id, ehas_dues } = guild.set_up_meeting()
-    replies = simulate(only: [], () => tasks.map_index(3, i => {
-      if i == 0 { guild.try_void(ehas_dues) } else { guild.certify(id) }
-    }))
-
-    expect replies.map(reply => reply.status()) == [204, 200, 200]
+    (voiding, certifying) = race_with_two(() => guild.try_void(ehas_dues), () => guild.certify(id))
+    expect voiding.status() == 204 and certifying.map(reply => reply.status()) == [200, 200]
 
     shown = guild.secretary.get("/meetings/{id}")
-    expect replies[1].body == shown.body and replies[2].body == shown.body
+    expect certifying.all(reply => reply.body == shown.body)
     outcome = (names(shown, "roll.voters").join(" "), shown.int_at("roll.required_attendance"))
     expect outcome is ("Anu Eha", 2) | ("Anu", 1)
   })
@@ -1054,16 +1040,13 @@ test "a roll that's certified during a correction goes by the old rates or the n
     guild = guild_with_rates()
     for name in ["Leida", "Mall"] { _ = guild.add_member(name, 2, "2024-05-01") }
     id = guild.add_meeting("2026-01-15", "2026-02-01")
-    replies = simulate(only: [], () => tasks.map_index(2, i => {
-      if i == 0 {
-        guild.correct_rates(1, rules_with_rates([30.00, 5.00]).dues)
-      } else {
-        guild.certify(id)
-      }
-    }))
+    (correction, certified) = race(
+      () => guild.correct_rates(1, rules_with_rates([30.00, 5.00]).dues),
+      () => guild.certify(id),
+    )
 
     shown = guild.secretary.get("/meetings/{id}")
-    expect replies[0].status() == 204 and replies[1].body == shown.body
+    expect correction.status() == 204 and certified.body == shown.body
     outcome = (names(shown, "roll.voters").join(" "), shown.int_at("roll.required_attendance"))
     expect outcome is ("Leida Mall", 2) | ("", 1)
   })
@@ -1074,11 +1057,7 @@ test "when a meeting is certified while it or its bylaws are deleted, just one o
   with_server(() => {
     guild = Guild()
     id = guild.set_up_meeting().id
-    replies = simulate(only: [], () => tasks.map_index(2, i => {
-      if i == 0 { guild.certify(id) } else { guild.secretary.delete(path) }
-    }))
-
-    (certifying, deleting) = (replies[0], replies[1])
+    (certifying, deleting) = race(() => guild.certify(id), () => guild.secretary.delete(path))
     if certifying.status() == 200 {
       expect deleting.text_at("code") == "certified"
       expect guild.secretary.get("/meetings/{id}").body == certifying.body
@@ -1131,15 +1110,6 @@ fn records_of(guild: Guild, id: Int) -> List<Text> {
     "/terms?member_id={id}",
   ]
   paths.map(path => guild.treasurer.get(path).body)
-}
-
-// Sends the removal and the other request at once, in many orders. Returns their replies.
-fn remove_during(guild: Guild, id: Int, other: concurrent fn() -> Reply) -> (Reply, Reply) {
-  replies = simulate(only: [], () => tasks.map_index(2, i => {
-    if i == 0 { guild.remove(id) } else { other() }
-  }))
-
-  (replies[0], replies[1])
 }
 
 test "knitters who were entered by mistake are removed, unless they've paid or served" {
@@ -1219,7 +1189,8 @@ test "knitters who were entered by mistake are removed, unless they've paid or s
     expect names(secretary.get("/members"), "items") == ["Anu", "Helve", "Leida", "Piret"]
 
     // Of a removal and a payment at once, just one is done.
-    (removal, payment) = remove_during(guild, piret, () => guild.pay(piret, 2026, "2026-01-05", 30))
+    (removal, payment) =
+      race(() => guild.remove(piret), () => guild.pay(piret, 2026, "2026-01-05", 30))
     if payment.status() == 201 {
       expect is_in_use(removal) and guild.status(piret, "2026-01-05") == "good since 2026-01-05"
     } else {
@@ -1278,11 +1249,14 @@ test "of a removal and a payment, a waiver or a term at once, just one is done" 
   with_server(() => {
     guild = guild_with_rates()
     id = guild.add_member("Piret", 1, "2026-01-05")
-    (removal, added) = remove_during(guild, id, () => match kind {
-      "payment" => guild.pay(id, 2026, "2026-01-05", 10.00)
-      "waiver" => guild.waive(id, 2026, "2026-01-05")
-      else => guild.add_term(id, 1, "2026-04-01", "2027-03-31")
-    })
+    (removal, added) = race(
+      () => guild.remove(id),
+      () => match kind {
+        "payment" => guild.pay(id, 2026, "2026-01-05", 10.00)
+        "waiver" => guild.waive(id, 2026, "2026-01-05")
+        else => guild.add_term(id, 1, "2026-04-01", "2027-03-31")
+      },
+    )
 
     kept = test_db.rows("select id from settlement union all select id from term")
     if added.status() == 201 {
@@ -1299,7 +1273,7 @@ test "a change of class that races a removal leaves nothing behind" {
   with_server(() => {
     guild = guild_with_rates()
     id = guild.add_member("Piret", 1, "2026-01-05")
-    (removal, change) = remove_during(guild, id, () => guild.try_set_class(id, "2026-07-01", 2))
+    (removal, change) = race(() => guild.remove(id), () => guild.try_set_class(id, "2026-07-01", 2))
     expect removal.status() == 204 and change.status() is 204 | 404
     expect test_db.rows("select id from member union all select member_id from class_change")
       .is_empty()
@@ -1312,7 +1286,7 @@ test "a roll that's certified during a removal counts the knitter throughout, or
     (_, duplicate) =
       (guild.add_member("Leida", 2, "2024-05-01"), guild.add_member("Leeda", 2, "2024-05-01"))
     id = guild.add_meeting("2026-01-15", "2026-02-01")
-    (removal, certified) = remove_during(guild, duplicate, () => guild.certify(id))
+    (removal, certified) = race(() => guild.remove(duplicate), () => guild.certify(id))
     expect removal.status() == 204 and guild.secretary.get("/meetings/{id}").body == certified.body
     voters = names(certified, "roll.voters").join(" ")
     expect (voters, certified.int_at("roll.required_attendance")) is ("Leida Leeda", 2)

@@ -5,6 +5,7 @@
 // work.
 import json { Json }
 import keys { FakeKeys }
+import tasks
 import server/scenarios { Reply, TestClient, as_user }
 import ./fields { Euros }
 import ./rules { Rate, Rules }
@@ -61,6 +62,27 @@ pub fn created(reply: Reply) -> Int {
 // The names in a list of people, such as "roll.voters".
 pub fn names(reply: Reply, list: Str) -> List<Text> {
   List.filled_by(reply.int_at("{list}.size"), i => reply.text_at("{list}.{i}.name"))
+}
+
+// ## Races
+// These send their requests at once, in many orders, and return the replies.
+
+pub fn race(first: concurrent fn() -> Reply, second: concurrent fn() -> Reply) -> (Reply, Reply) {
+  replies = at_once(2, i => if i == 0 { first() } else { second() })
+  (replies[0], replies[1])
+}
+
+// The second request is sent twice.
+pub fn race_with_two(
+  once: concurrent fn() -> Reply,
+  twice: concurrent fn() -> Reply,
+) -> (Reply, List<Reply>) {
+  replies = at_once(3, i => if i == 0 { once() } else { twice() })
+  (replies[0], replies[1..])
+}
+
+fn at_once(count: Size, send: concurrent fn(Int) -> Reply) -> List<Reply> {
+  simulate(only: [], () => tasks.map_index(count, i => send(i)))
 }
 
 // ## The secretary's requests
