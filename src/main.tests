@@ -14,7 +14,7 @@ import ./fields { Euros }
 import ./rules { Charge, OfficeRules, Qualification, Quorum, Rate, Rules, TermLimit }
 import ./samples { charging, rules_with_rates, two_terms, usual_rules }
 import ./scene {
-  Guild, MeetingIds, race, race_with_two, add_officer, admin, bylaws_body, created,
+  Guild, MeetingIds, any_amount, race, race_with_two, add_officer, admin, bylaws_body, created,
   guild_with_rates, names, with_token,
 }
 
@@ -22,6 +22,15 @@ with scenarios
 with Keys, KeyChecks = scene.fake_keys()
 
 fn with_server(steps: fn()) { test_db.run(main, database.Migrations.steps, steps) }
+
+// Starts on a database that an older build left with these rows. That build had only the migrations
+// before the first one whose SQL has `next_migration` in it.
+fn with_upgraded_server(next_migration: Str, rows: [Sql], steps: fn()) {
+  migrations = database.Migrations.steps
+  had = migrations.find_where(step => step.statement().with_placeholders().contains(next_migration))
+    else panic("no migration says that")
+  test_db.run(main, migrations[..had], inserts: rows, steps)
+}
 
 // ## Accounts
 
@@ -47,9 +56,8 @@ test "the first admin has no token but ADMIN_TOKEN, so changing that ends their 
 }
 
 test "a token that an earlier version stored for the first admin is ended" {
-  first_release = database.Migrations.steps[..15]
   stored: Sql = "update account set token_hash = sha256('stored') where id = 1"
-  test_db.run(main, first_release, inserts: [stored], () => {
+  with_upgraded_server("update account set token_hash = null", [stored], () => {
     expect with_token("admin", "stored").get("/accounts").status() == 401
     expect test_db.rows("select id from account where token_hash is not null").is_empty()
     expect admin().get("/accounts").status() == 200
@@ -234,14 +242,14 @@ test "a year is settled once, unless its entry is voided, and the ledger keeps b
   with_server(() => {
     guild = Guild()
     anu = guild.add_member("Anu", guild.add_class("full"), "2026-01-01")
-    mistake = created(guild.pay(anu, 2026, "2026-01-05"))
+    mistake = created(guild.pay(anu, 2026, "2026-01-05", any_amount))
     expect guild.waive(anu, 2026, "2026-01-06").text_at("code") == "already_settled"
     guild.void(mistake)
     expect guild.waive(anu, 2026, "2026-01-06").status() == 201
-    expect guild.pay(9, 2026, "2026-01-05").status() == 404
+    expect guild.pay(9, 2026, "2026-01-05", any_amount).status() == 404
 
     ledger = guild.treasurer.get("/members/{anu}/dues")
-    expect ledger.json_at("items.0.amount") == "25.00"
+    expect ledger.json_at("items.0.amount") == any_amount.text()
     expect ledger.is_time_near("items.0.voided_at", 0s)
     expect ledger.text_at("items.1.reason") == "house fire"
     for other in [guild.secretary, admin()] {
@@ -254,10 +262,10 @@ test "nothing is paid or waived on a day that hasn't come in Estonia" {
   with_server(() => {
     guild = Guild()
     anu = guild.add_member("Anu", guild.add_class("full"), "2026-01-01")
-    expect guild.pay(anu, 2027, "2027-03-02").text_at("code") == "future_date"
+    expect guild.pay(anu, 2027, "2027-03-02", any_amount).text_at("code") == "future_date"
     expect guild.waive(anu, 2027, "2027-03-02").text_at("code") == "future_date"
     wait(13h + 5m)  // It's now past midnight in Tallinn, but not in UTC.
-    expect guild.pay(anu, 2027, "2027-03-02").status() == 201
+    expect guild.pay(anu, 2027, "2027-03-02", any_amount).status() == 201
   })
 }
 
@@ -265,8 +273,10 @@ test "when a year is paid and waived at once, only one is recorded" {
   with_server(() => {
     guild = Guild()
     anu = guild.add_member("Anu", guild.add_class("full"), "2026-01-01")
-    (payment, waiver) =
-      race(() => guild.pay(anu, 2026, "2026-01-05"), () => guild.waive(anu, 2026, "2026-01-05"))
+    (payment, waiver) = race(
+      () => guild.pay(anu, 2026, "2026-01-05", any_amount),
+      () => guild.waive(anu, 2026, "2026-01-05"),
+    )
     expect [payment.status(), waiver.status()].sorted() == [201, 409]
   })
 }
@@ -276,8 +286,8 @@ test "a payment that's sent again after a lost reply is recorded once" {
     guild = Guild()
     anu = guild.add_member("Anu", guild.add_class("full"), "2026-01-01")
     retrying = guild.with_key()
-    _ = simulate(only: [:lost_reply], () => retrying.pay(anu, 2026, "2026-01-05"))
-    expect retrying.pay(anu, 2026, "2026-01-05").status() == 201
+    _ = simulate(only: [:lost_reply], () => retrying.pay(anu, 2026, "2026-01-05", any_amount))
+    expect retrying.pay(anu, 2026, "2026-01-05", any_amount).status() == 201
     expect guild.treasurer.get("/members/{anu}/dues").int_at("items.size") == 1
   })
 }
@@ -314,7 +324,7 @@ test "a waiver still covers the year if an instalment is voided" {
     guild.void(instalment)
     expect guild.status(anu, "2026-01-19") == "in_grace since 2025-01-01"
     expect guild.status(anu, "2026-01-20") == "good since 2025-01-01"
-    expect guild.pay(anu, 2026, "2026-01-05").text_at("code") == "already_settled"
+    expect guild.pay(anu, 2026, "2026-01-05", any_amount).text_at("code") == "already_settled"
   })
 }
 
@@ -404,7 +414,6 @@ test "the database itself refuses an entry for a year in which the knitter is ne
 }
 
 test "entries and bylaws from before there were rates give the same standing" {
-  before_rates = database.Migrations.steps[..16]
   stored: List<Sql> = [
     "insert into class (name) values ('full')",
     "insert into member (name) values ('Anu')",
@@ -417,7 +426,7 @@ test "entries and bylaws from before there were rates give the same standing" {
         (1, 2027, 'payment', '2027-01-05', 0.01, null, now())
       """,
   ]
-  test_db.run(main, before_rates, inserts: stored, () => {
+  with_upgraded_server("alter table settlement add charge", stored, () => {
     guild = Guild()
     expect guild.status(1, "2026-01-20") == "good since 2025-03-02"
     for (effective_on, rate) in [("2025-01-01", Euros(30)), ("2026-01-01", 5), ("2027-01-01", 30)] {
@@ -426,8 +435,8 @@ test "entries and bylaws from before there were rates give the same standing" {
 
     expect guild.status(1, "2026-01-19") == "in_grace since 2025-03-02"
     expect guild.status(1, "2026-01-20") == "good since 2025-03-02"
-    expect guild.pay(1, 2025, "2025-04-01").text_at("code") == "already_settled"
-    expect guild.pay(1, 2027, "2027-01-05").json_at("owing") == "5.00"
+    expect guild.pay(1, 2025, "2025-04-01", any_amount).text_at("code") == "already_settled"
+    expect guild.pay(1, 2027, "2027-01-05", 25.00).json_at("owing") == "5.00"
 
     // A charge of 0 counts for these too.
     expect guild.correct_rates(3, rules_with_rates([0]).dues).status() == 204
@@ -488,7 +497,10 @@ test "five knitters pay by class and in instalments, through corrections and a c
     expect anus_ten.json_at("owing") == "0.00"
     expect guild.status(anu, "2026-01-30") == "in_grace since 2025-03-01"
     expect guild.status(anu, "2026-01-31") == "good since 2025-03-01"
-    for refused in [guild.pay(anu, 2026, "2026-02-01"), guild.waive(anu, 2026, "2026-02-01")] {
+    for refused in [
+      guild.pay(anu, 2026, "2026-02-01", any_amount),
+      guild.waive(anu, 2026, "2026-02-01"),
+    ] {
       expect refused.status() == 409 and refused.text_at("code") == "already_settled"
     }
 
@@ -507,7 +519,7 @@ test "five knitters pay by class and in instalments, through corrections and a c
     leida = guild.add_member("Leida", honorary, "2024-05-01")
     expect guild.status(leida, "2026-06-01") == "good since 2024-05-01"
     expect admin().get("/members/{leida}/standing?on=2026-06-01").int_at("continuous_years") == 2
-    expect guild.pay(leida, 2026, "2026-06-01").status() == 409
+    expect guild.pay(leida, 2026, "2026-06-01", any_amount).status() == 409
     guild.set_class(leida, "2026-07-01", full)
     expect guild.status(leida, "2026-12-31") == "good since 2024-05-01"
     expect guild.owing_on("2027-01-05").has("Leida in_grace 30.00 0.00 30.00")
@@ -643,13 +655,16 @@ test "`not_a_member` comes before `already_settled`, and saved entries stay" {
     anu = guild.join_and_pay_for_2025("Anu")
     ledger = guild.treasurer.get("/members/{anu}/dues").body
     guild.set_class(anu, "2025-01-01", none)
-    for refused in [guild.pay(anu, 2025, "2025-02-01"), guild.waive(anu, 2025, "2025-02-01")] {
+    for refused in [
+      guild.pay(anu, 2025, "2025-02-01", any_amount),
+      guild.waive(anu, 2025, "2025-02-01"),
+    ] {
       expect refused.text_at("code") == "not_a_member"
     }
 
     expect guild.treasurer.get("/members/{anu}/dues").body == ledger
     guild.set_class(anu, "2025-12-31", 1)
-    expect guild.pay(anu, 2025, "2025-02-01").text_at("code") == "already_settled"
+    expect guild.pay(anu, 2025, "2025-02-01", any_amount).text_at("code") == "already_settled"
   })
 }
 
@@ -730,7 +745,7 @@ fn drop_a_charge_to_nothing(guild: Guild, bylaws_of_2026: Int, anu: Int) {
   expect guild.correct_rates(bylaws_of_2026, charging(0).dues).status() == 204
   for id in [anu, piret, salme] {
     expect guild.status(id, "2026-03-01") == "good since 2025-01-01"
-    refused = guild.pay(id, 2026, "2026-03-01")
+    refused = guild.pay(id, 2026, "2026-03-01", any_amount)
     expect refused.status() == 409 and refused.text_at("code") == "already_settled"
   }
 
@@ -790,10 +805,10 @@ test "standing follows payments, a waiver, a lapse and a reinstatement" {
     guild = Guild()
     anu = guild.add_member("Anu", guild.add_class("full"), "2022-05-01")
     _ = guild.add_bylaws("2020-01-01", usual_rules())
-    _ = created(guild.pay(anu, 2022, "2022-05-03"))
+    _ = created(guild.pay(anu, 2022, "2022-05-03", any_amount))
     _ = created(guild.waive(anu, 2023, "2023-01-31"))
-    _ = created(guild.pay(anu, 2024, "2024-04-10"))
-    _ = created(guild.pay(anu, 2025, "2024-12-20"))
+    _ = created(guild.pay(anu, 2024, "2024-04-10", any_amount))
+    _ = created(guild.pay(anu, 2025, "2024-12-20", any_amount))
 
     in_grace = guild.secretary.get("/members/{anu}/standing?on=2024-01-31")
     expect in_grace.text_at("status") == "in_grace" and in_grace.int_at("continuous_years") == 1
@@ -818,8 +833,8 @@ test "each knitter's standing is their own, and a voided payment counts for noth
     full = guild.add_class("full")
     (anu, eha) =
       (guild.add_member("Anu", full, "2027-01-01"), guild.add_member("Eha", full, "2027-01-01"))
-    mistake = created(guild.pay(anu, 2027, "2027-01-10"))
-    _ = created(guild.pay(eha, 2027, "2027-01-10"))
+    mistake = created(guild.pay(anu, 2027, "2027-01-10", any_amount))
+    _ = created(guild.pay(eha, 2027, "2027-01-10", any_amount))
     guild.void(mistake)
 
     first = guild.treasurer.get("/standings?limit=1")
@@ -857,7 +872,9 @@ test "a meeting goes by the bylaws and the standing of its cutoff date, and not 
     (full, apprentice) = (guild.add_class("full"), guild.add_class("apprentice"))
     _ = guild.add_paid_member("Anu", full)
     _ = guild.add_paid_member("Eha", apprentice)
-    _ = created(guild.pay(guild.add_member("Liis", full, "2026-01-01"), 2027, "2027-02-11"))
+    _ = created(
+      guild.pay(guild.add_member("Liis", full, "2026-01-01"), 2027, "2027-02-11", any_amount)
+    )
     (early, late) =
       (guild.add_meeting("2027-02-10", "2027-02-20"), guild.add_meeting("2027-02-11", "2027-02-20"))
     expect guild.secretary.get("/meetings/{early}").text_at("code") == "no_bylaws"
@@ -1317,7 +1334,7 @@ test "the database itself refuses to delete a knitter who has a ledger entry or 
     [paid, waived, served, unused] = ["Anu", "Eha", "Mari", "Piret"].map(
       name => guild.add_member(name, 1, "2026-01-05")
     ) else panic("there are four")
-    guild.void(created(guild.pay(paid, 2026, "2026-01-05")))
+    guild.void(created(guild.pay(paid, 2026, "2026-01-05", 25.00)))
     _ = created(guild.waive(waived, 2026, "2026-01-05"))
     _ = created(guild.add_term(served, 1, "2026-04-01", "2027-03-31"))
     with db.Pool = db.new_pool(), db.Db = test_db.of_scene() {
@@ -1373,14 +1390,16 @@ test "only the treasurer can tell a waiver from a payment on the same day" {
     guild = Guild()
     certified = guild.set_up_meeting().id
     three = ["Liis", "Mall", "Õie"].map(name => guild.add_member(name, 1, "2026-01-01"))
-    for id in three { _ = created(guild.pay(id, 2026, "2026-01-01")) }
+    for id in three { _ = created(guild.pay(id, 2026, "2026-01-01", any_amount)) }
 
-    // Their class has no rate. Hers has, and she has paid part of it.
+    // Their class has no rate, so any amount settles their year. Hers has, and she has paid part of
+    // it.
     student = guild.add_class("student")
     dues: List<Rate> = [Rate { class_id: student, amount: 30.00 }]
     _ = guild.add_bylaws("2026-06-01", Rules { ..usual_rules(), offices: [two_terms()], dues })
     mari = guild.add_member("Mari", student, "2027-01-01")
     _ = created(guild.pay(mari, 2027, "2027-01-10", 5.00))
+    rest: Euros = 25.00
 
     outsiders = [guild.secretary, admin(), anonymous()]
     entry = created(
@@ -1388,7 +1407,7 @@ test "only the treasurer can tell a waiver from a payment on the same day" {
         owner: guild.treasurer,
         outsiders: outsiders,
         () => settle_four(guild, three, mari, (by, id, on) => by.waive(id, 2027, on)),
-        () => settle_four(guild, three, mari, (by, id, on) => by.pay(id, 2027, on)),
+        () => settle_four(guild, three, mari, (by, id, on) => by.pay(id, 2027, on, rest)),
       )
     )
 
@@ -1396,7 +1415,7 @@ test "only the treasurer can tell a waiver from a payment on the same day" {
     for other in outsiders {
       posing = Guild { ..guild, treasurer: other }
       _ = posing.with_key().waive(three[0], 2027, "2027-01-20")
-      _ = posing.with_key().pay(three[0], 2027, "2027-01-20")
+      _ = posing.with_key().pay(three[0], 2027, "2027-01-20", rest)
       _ = posing.try_void(entry)
     }
 
@@ -1573,7 +1592,7 @@ test "dues, waivers and bylaws aren't taken from the wrong officer" {
     anu = guild.add_member("Anu", guild.add_class("full"), "2026-01-01")
     for other in [guild.secretary, admin()] {
       posing = Guild { ..guild, treasurer: other }
-      expect posing.pay(anu, 2026, "2026-01-01").status() == 403
+      expect posing.pay(anu, 2026, "2026-01-01", any_amount).status() == 403
       expect posing.waive(anu, 2026, "2026-01-01").status() == 403
     }
 

@@ -159,7 +159,11 @@ pub fn Guild.status(self, member: Int, on: Str) -> Text {
 
 // ## The treasurer's requests
 
-pub fn Guild.pay(self, member: Int, year: Int, paid_on: Str, amount: Euros = 25) -> Reply {
+// This is for a payment whose amount doesn't matter: one that's refused, or one for a year with no
+// rate, which any amount settles. Toward a rate, write the amount out.
+pub const any_amount: Euros = 25.00
+
+pub fn Guild.pay(self, member: Int, year: Int, paid_on: Str, amount: Euros) -> Reply {
   body = json.object().put("year", year).put("paid_on", paid_on).put("amount", amount)
   @treasurer.post("/members/{member}/payments", body.finish())
 }
@@ -204,7 +208,7 @@ pub fn Guild.join_and_pay_for_2025(self, name: Str) -> Int {
 // Adds a member who joined on 1 January 2026, and has paid for 2026 and 2027 in time.
 pub fn Guild.add_paid_member(self, name: Str, class_id: Int) -> Int {
   id = @add_member(name, class_id, "2026-01-01")
-  for year in [2026, 2027] { _ = created(@pay(id, year, "{year}-01-01")) }
+  for year in [2026, 2027] { _ = created(@pay(id, year, "{year}-01-01", any_amount)) }
   id
 }
 
@@ -217,8 +221,8 @@ pub fn Guild.set_up_meeting(self) -> MeetingIds {
   (full, chair) = (@add_class("full"), @add_office("chair"))
   _ = @add_bylaws("2020-01-01", Rules { ..usual_rules(), offices: [two_terms()] })
   (anu, eha) = (@add_paid_member("Anu", full), @add_member("Eha", full, "2026-01-01"))
-  _ = created(@pay(eha, 2026, "2026-01-01"))
-  ehas_dues = created(@pay(eha, 2027, "2027-01-01"))
+  _ = created(@pay(eha, 2026, "2026-01-01", any_amount))
+  ehas_dues = created(@pay(eha, 2027, "2027-01-01", any_amount))
   for year in [2025, 2026] {
     _ = created(@add_term(anu, chair, "{year}-01-01", "{year}-12-31"))
   }
