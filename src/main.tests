@@ -14,8 +14,8 @@ import ./fields { Euros }
 import ./rules { Charge, OfficeRules, Qualification, Quorum, Rate, Rules, TermLimit }
 import ./samples { charging, rules_with_rates, two_terms, usual_rules }
 import ./scene {
-  Guild, MeetingIds, any_amount, race, race_with_two, add_officer, admin, bylaws_body, created,
-  guild_with_rates, names, with_token,
+  Guild, MeetingIds, chair_id, full_id, honorary_id, any_amount, race, race_with_two, add_officer,
+  admin, bylaws_body, created, guild_with_rates, names, with_token,
 }
 
 with scenarios
@@ -480,53 +480,94 @@ test "the pages of who owes are full, however many between them don't, and each 
   })
 }
 
-test "five knitters pay by class and in instalments, through corrections and a change of rates" {
+test "instalments count by their dates, and not by the order in which they're recorded" {
   with_server(() => {
-    guild = Guild()
-    [full, student, honorary, friend] = ["full", "student", "honorary", "friend"].map(
-      name => guild.add_class(name)
-    ) else panic("there are four")
-    voting = Qualification { class_ids: [full, honorary], min_years: 1 }
-    _ = guild.add_bylaws("2024-01-01", Rules { ..rules_with_rates([30.00, 12.50, 0]), voting })
-
-    // Instalments count by their dates, and not by the order in which they're recorded.
-    anu = guild.add_member("Anu", full, "2025-03-01")
-    _ = created(guild.pay(anu, 2025, "2025-03-01", 30.00))
+    guild = guild_with_rates()
+    anu = guild.join_and_pay_for_2025("Anu")
     expect guild.pay(anu, 2026, "2026-01-31", 20.00).body == `{"id":2,"owing":10.00}`
-    anus_ten = guild.pay(anu, 2026, "2026-01-10", 10.00)
-    expect anus_ten.json_at("owing") == "0.00"
-    expect guild.status(anu, "2026-01-30") == "in_grace since 2025-03-01"
-    expect guild.status(anu, "2026-01-31") == "good since 2025-03-01"
+    expect guild.pay(anu, 2026, "2026-01-10", 10.00).json_at("owing") == "0.00"
+    expect guild.status(anu, "2026-01-30") == "in_grace since 2025-01-01"
+    expect guild.status(anu, "2026-01-31") == "good since 2025-01-01"
+  })
+}
+
+test "a year that instalments have settled takes no more payments or waivers" {
+  with_server(() => {
+    guild = guild_with_rates()
+    anu = guild.join_and_pay_for_2025("Anu")
+    _ = created(guild.pay(anu, 2026, "2026-01-31", 20.00))
+    _ = created(guild.pay(anu, 2026, "2026-01-10", 10.00))
     for refused in [
       guild.pay(anu, 2026, "2026-02-01", any_amount),
       guild.waive(anu, 2026, "2026-02-01"),
     ] {
       expect refused.status() == 409 and refused.text_at("code") == "already_settled"
     }
+  })
+}
 
-    // A cent short is a lapse, and an excess isn't carried forward.
-    helve = guild.add_member("Helve", full, "2025-03-01")
-    _ = created(guild.pay(helve, 2025, "2025-03-01", 30.00))
+test "a cent short at the end of the grace period is a lapse" {
+  with_server(() => {
+    guild = guild_with_rates()
+    helve = guild.join_and_pay_for_2025("Helve")
     expect guild.pay(helve, 2026, "2026-01-31", 29.99).json_at("owing") == "0.01"
     expect guild.pay(helve, 2026, "2026-02-10", 5.00).json_at("owing") == "0.00"
     shown = guild.secretary.get("/members/{helve}/standing?on=2026-03-01")
     expect shown.json_at("history.2") == `{"on":"2026-02-01","event":"lapsed"}`
     expect shown.json_at("history.3") == `{"on":"2026-02-10","event":"reinstated"}`
-    expect guild.treasurer.get("/owing?on=2027-01-01").json_at("items.1")
-      == `{"member_id":2,"name":"Helve","class_id":1,"status":"in_grace","grace_ends_on":"2027-01-31","charge":30.00,"paid":0.00,"owing":30.00}`
+  })
+}
 
-    // An honorary member needs no entries, until a year begins with her in another class.
-    leida = guild.add_member("Leida", honorary, "2024-05-01")
+test "an excess isn't carried forward to the next year" {
+  with_server(() => {
+    guild = guild_with_rates()
+    helve = guild.join_and_pay_for_2025("Helve")
+    _ = created(guild.pay(helve, 2026, "2026-01-31", 29.99))
+    _ = created(guild.pay(helve, 2026, "2026-02-10", 5.00))
+    expect guild.treasurer.get("/owing?on=2027-01-01").json_at("items")
+      == `[{"member_id":1,"name":"Helve","class_id":1,"status":"in_grace","grace_ends_on":"2027-01-31","charge":30.00,"paid":0.00,"owing":30.00}]`
+  })
+}
+
+test "an honorary member needs no entries, until a year begins with her in another class" {
+  with_server(() => {
+    guild = guild_with_rates()
+    leida = guild.add_member("Leida", honorary_id, "2024-05-01")
     expect guild.status(leida, "2026-06-01") == "good since 2024-05-01"
     expect admin().get("/members/{leida}/standing?on=2026-06-01").int_at("continuous_years") == 2
     expect guild.pay(leida, 2026, "2026-06-01", any_amount).status() == 409
-    guild.set_class(leida, "2026-07-01", full)
+    guild.set_class(leida, "2026-07-01", full_id)
     expect guild.status(leida, "2026-12-31") == "good since 2024-05-01"
-    expect guild.owing_on("2027-01-05").has("Leida in_grace 30.00 0.00 30.00")
+    expect guild.owing_on("2027-01-05") == ["Leida in_grace 30.00 0.00 30.00"]
+  })
+}
 
-    mari = guild.add_member("Mari", student, "2026-02-01")
-    maris_five = created(guild.pay(mari, 2026, "2026-02-01", 5.00))
-    piret = guild.add_member("Piret", friend, "2026-01-05")
+test "in a class with no rate, a cent settles the year" {
+  with_server(() => {
+    guild = guild_with_rates()
+    piret = guild.add_member("Piret", guild.add_class("friend"), "2026-01-05")
+    expect guild.pay(piret, 2026, "2026-03-01", 0.01).json_at("owing") == "0.00"
+    expect guild.status(piret, "2026-03-01") == "good since 2026-03-01"
+  })
+}
+
+test "voiding an instalment reopens the year, and a waiver settles it again from its own day" {
+  with_server(() => {
+    guild = guild_with_rates()
+    anu = guild.join_and_pay_for_2025("Anu")
+    _ = created(guild.pay(anu, 2026, "2026-01-31", 20.00))
+    guild.void(created(guild.pay(anu, 2026, "2026-01-10", 10.00)))
+    expect guild.owing_on("2026-03-01") == ["Anu lapsed 30.00 20.00 10.00"]
+    _ = created(guild.waive(anu, 2026, "2026-01-20"))
+    expect guild.status(anu, "2026-01-19") == "in_grace since 2025-01-01"
+    expect guild.status(anu, "2026-01-20") == "good since 2025-01-01"
+  })
+}
+
+test "who owes has each knitter's charge, what they had paid by that day, and the total" {
+  with_server(() => {
+    guild = guild_with_rates()
+    _ = guild.add_five_knitters()
     expect guild.owing_on("2026-02-05") == [
       "Helve lapsed 30.00 29.99 0.01",
       "Mari unpaid 12.50 5.00 7.50",
@@ -536,33 +577,46 @@ test "five knitters pay by class and in instalments, through corrections and a c
     page = guild.treasurer.get("/owing?on=2026-02-05&limit=1")
     expect names(page, "items") == ["Helve"] and page.contains(`"next"`)
     expect page.json_at("total_owing") == "7.51"
-    for other in [guild.secretary, admin()] { expect other.get("/owing").status() == 403 }
+  })
+}
 
-    // With no rate, a cent will do.
-    expect guild.pay(piret, 2026, "2026-03-01", 0.01).json_at("owing") == "0.00"
-    expect guild.status(piret, "2026-03-01") == "good since 2026-03-01"
+test "only the treasurer sees who owes" {
+  with_server(() => {
+    guild = guild_with_rates()
+    _ = guild.add_member("Anu", full_id, "2026-01-01")
+    for other in [guild.secretary, admin()] { expect other.get("/owing").status() == 403 }
+  })
+}
+
+test "a roll has those whose instalments were in time, and voiding one leaves the certificate" {
+  with_server(() => {
+    guild = guild_with_rates()
+    five = guild.add_five_knitters()
     meeting = guild.add_meeting("2026-03-01", "2026-03-15")
     certified = guild.certify(meeting)
     expect names(certified, "roll.voters") == ["Anu", "Leida"]
 
-    // Voiding an instalment reopens the year, but not the certificate.
-    guild.void(created(anus_ten))
-    expect guild.owing_on("2026-03-01").has("Anu lapsed 30.00 20.00 10.00")
+    guild.void(five.anus_ten)
+    expect guild.status(five.anu, "2026-03-01") == "lapsed"
     expect guild.secretary.get("/meetings/{meeting}").body == certified.body
-    _ = created(guild.waive(anu, 2026, "2026-01-20"))
-    expect guild.status(anu, "2026-01-19") == "in_grace since 2025-03-01"
-    expect guild.status(anu, "2026-01-20") == "good since 2025-03-01"
+  })
+}
 
-    // Backdated classes and rates only move a charge that has no entries.
-    guild.set_class(mari, "2026-02-01", full)
-    _ = guild.add_bylaws("2026-01-01", Rules {
-      ..rules_with_rates([40.00, 12.50, 0, 10.00]),
-      voting,
-    })
+test "backdated classes and rates only move a charge that has no entries" {
+  with_server(() => {
+    guild = guild_with_rates()
+    five = guild.add_five_knitters()
+    guild.void(five.anus_ten)
+    _ = created(guild.waive(five.anu, 2026, "2026-01-20"))
 
-    for id in [anu, helve, piret] { expect guild.status(id, "2026-03-01").starts_with("good") }
+    guild.set_class(five.mari, "2026-02-01", full_id)
+    _ = guild.add_bylaws("2026-01-01", rules_with_rates([40.00, 0, 12.50, 10.00]))
+    for id in [five.anu, five.helve, five.piret] {
+      expect guild.status(id, "2026-03-01").starts_with("good")
+    }
+
     expect guild.owing_on("2026-03-01") == ["Mari unpaid 12.50 5.00 7.50"]
-    guild.void(maris_five)
+    guild.void(five.maris_five)
     expect guild.owing_on("2026-03-01") == ["Mari unpaid 40.00 0.00 40.00"]
   })
 }
@@ -629,7 +683,7 @@ test "the secretary can correct a mistyped rate, even if a certified meeting wen
 }
 
 fn pay_before_a_return_is_recorded(guild: Guild) {
-  mari = guild.add_member("Mari", 1, "2024-01-01")
+  mari = guild.add_member("Mari", full_id, "2024-01-01")
   guild.set_class(mari, "2025-01-01", none)
   payments = [2026, 2025, 2016].map(year => guild.pay(mari, year, "2026-02-01", 10.00))
   for refused in payments + [guild.waive(mari, 2026, "2026-02-01")] {
@@ -637,7 +691,7 @@ fn pay_before_a_return_is_recorded(guild: Guild) {
   }
 
   expect guild.treasurer.get("/members/{mari}/dues").json_at("items") == "[]"
-  guild.set_class(mari, "2026-02-01", 1)
+  guild.set_class(mari, "2026-02-01", full_id)
   expect guild.pay(mari, 2026, "2026-02-01", 10.00).json_at("owing") == "20.00"
   expect guild.status(mari, "2026-02-10") == "unpaid"
   _ = created(guild.pay(mari, 2026, "2026-02-20", 20.00))
@@ -663,7 +717,7 @@ test "`not_a_member` comes before `already_settled`, and saved entries stay" {
     }
 
     expect guild.treasurer.get("/members/{anu}/dues").body == ledger
-    guild.set_class(anu, "2025-12-31", 1)
+    guild.set_class(anu, "2025-12-31", full_id)
     expect guild.pay(anu, 2025, "2025-02-01", any_amount).text_at("code") == "already_settled"
   })
 }
@@ -672,16 +726,16 @@ test "a part payment that races a return or a leaving is refused, or counts towa
   is_returning = each(false, true)
   with_server(() => {
     guild = guild_with_rates()
-    mari = guild.add_member("Mari", 1, "2026-02-01")
+    mari = guild.add_member("Mari", full_id, "2026-02-01")
     if is_returning { guild.set_class(mari, "2026-02-01", none) }
-    class_id = if is_returning { some(1) } else { none }
+    class_id = if is_returning { some(full_id) } else { none }
     (payment, change) = race(
       () => guild.pay(mari, 2026, "2026-02-01", 10.00),
       () => guild.try_set_class(mari, "2026-02-01", class_id),
     )
 
     expect change.status() == 204
-    guild.set_class(mari, "2026-02-01", 1)
+    guild.set_class(mari, "2026-02-01", full_id)
     if payment.status() == 201 {
       expect guild.owing_on("2026-03-01") == ["Mari unpaid 30.00 10.00 20.00"]
     } else {
@@ -692,7 +746,7 @@ test "a part payment that races a return or a leaving is refused, or counts towa
 }
 
 fn forget_the_rates(guild: Guild) {
-  leida = guild.add_member("Leida", 2, "2024-05-01")
+  leida = guild.add_member("Leida", honorary_id, "2024-05-01")
   before = guild.secretary.get("/bylaws").body
   refused = guild.forget_rates("2026-06-01", charging(30.00))
   expect refused.status() == 422 and refused.text_at("code") == "dues_missing"
@@ -759,7 +813,7 @@ fn drop_a_charge_to_nothing(guild: Guild, bylaws_of_2026: Int, anu: Int) {
     == ["Piret lapsed 30.00 10.00 20.00", "Salme lapsed 40.00 0.00 40.00"]
   expect guild.status(anu, "2026-03-01") == "good since 2025-01-01"
 
-  guild.set_class(piret, "2026-01-01", 2)
+  guild.set_class(piret, "2026-01-01", honorary_id)
   expect guild.status(piret, "2026-03-01") == "good since 2025-01-01"
   expect guild.owing_on("2026-03-01") == ["Salme lapsed 40.00 0.00 40.00"]
   expect guild.treasurer.get("/members/{piret}/dues").body == ledger.body
@@ -1055,7 +1109,7 @@ test "certifying twice at once, while a payment is voided, gives one whole roll"
 test "a roll that's certified during a correction goes by the old rates or the new, for good" {
   with_server(() => {
     guild = guild_with_rates()
-    for name in ["Leida", "Mall"] { _ = guild.add_member(name, 2, "2024-05-01") }
+    for name in ["Leida", "Mall"] { _ = guild.add_member(name, honorary_id, "2024-05-01") }
     id = guild.add_meeting("2026-01-15", "2026-02-01")
     (correction, certified) = race(
       () => guild.correct_rates(1, rules_with_rates([30.00, 5.00]).dues),
@@ -1222,7 +1276,7 @@ test "a knitter with only a waiver isn't removed, and the refusal is the same as
     var refusals = Set<Text>()
     for is_voided in [false, true] {
       for amount in [none, some(Euros(30)), some(Euros(5))] {
-        id = guild.add_member("Anu", 1, "2026-01-05")
+        id = guild.add_member("Anu", full_id, "2026-01-05")
         entry = match amount {
           some(paid) => created(guild.pay(id, 2026, "2026-01-05", paid))
           none => created(guild.waive(id, 2026, "2026-01-05"))
@@ -1245,8 +1299,10 @@ test "a removed knitter stays on a roll that was certified, and leaves any other
     guild = guild_with_rates()
     said = Rules { ..rules_with_rates([0]), offices: [two_terms()] }
     _ = guild.add_bylaws("2026-01-01", said)
-    (_, duplicate) =
-      (guild.add_member("Leida", 1, "2026-01-01"), guild.add_member("Leeda", 1, "2026-01-01"))
+    (_, duplicate) = (
+      guild.add_member("Leida", full_id, "2026-01-01"),
+      guild.add_member("Leeda", full_id, "2026-01-01"),
+    )
     (id, twin) =
       (guild.add_meeting("2027-03-01", "2027-03-15"), guild.add_meeting("2027-03-01", "2027-03-15"))
     certified = guild.certify(id)
@@ -1265,13 +1321,13 @@ test "of a removal and a payment, a waiver or a term at once, just one is done" 
   kind = each("payment", "waiver", "term")
   with_server(() => {
     guild = guild_with_rates()
-    id = guild.add_member("Piret", 1, "2026-01-05")
+    id = guild.add_member("Piret", full_id, "2026-01-05")
     (removal, added) = race(
       () => guild.remove(id),
       () => match kind {
         "payment" => guild.pay(id, 2026, "2026-01-05", 10.00)
         "waiver" => guild.waive(id, 2026, "2026-01-05")
-        else => guild.add_term(id, 1, "2026-04-01", "2027-03-31")
+        else => guild.add_term(id, chair_id, "2026-04-01", "2027-03-31")
       },
     )
 
@@ -1289,8 +1345,9 @@ test "of a removal and a payment, a waiver or a term at once, just one is done" 
 test "a change of class that races a removal leaves nothing behind" {
   with_server(() => {
     guild = guild_with_rates()
-    id = guild.add_member("Piret", 1, "2026-01-05")
-    (removal, change) = race(() => guild.remove(id), () => guild.try_set_class(id, "2026-07-01", 2))
+    id = guild.add_member("Piret", full_id, "2026-01-05")
+    (removal, change) =
+      race(() => guild.remove(id), () => guild.try_set_class(id, "2026-07-01", honorary_id))
     expect removal.status() == 204 and change.status() is 204 | 404
     expect test_db.rows("select id from member union all select member_id from class_change")
       .is_empty()
@@ -1300,8 +1357,10 @@ test "a change of class that races a removal leaves nothing behind" {
 test "a roll that's certified during a removal counts the knitter throughout, or not at all" {
   with_server(() => {
     guild = guild_with_rates()
-    (_, duplicate) =
-      (guild.add_member("Leida", 2, "2024-05-01"), guild.add_member("Leeda", 2, "2024-05-01"))
+    (_, duplicate) = (
+      guild.add_member("Leida", honorary_id, "2024-05-01"),
+      guild.add_member("Leeda", honorary_id, "2024-05-01"),
+    )
     id = guild.add_meeting("2026-01-15", "2026-02-01")
     (removal, certified) = race(() => guild.remove(duplicate), () => guild.certify(id))
     expect removal.status() == 204 and guild.secretary.get("/meetings/{id}").body == certified.body
@@ -1314,7 +1373,7 @@ test "a roll that's certified during a removal counts the knitter throughout, or
 test "whatever fails, a knitter is removed with their classes or not at all, and a retry is safe" {
   with_server(() => {
     guild = guild_with_rates()
-    id = guild.add_member("Piret", 1, "2026-01-05")
+    id = guild.add_member("Piret", full_id, "2026-01-05")
     retrying = guild.with_key()
     first = simulate(() => retrying.remove(id))
     left = test_db.rows("select id from member union all select member_id from class_change").size
@@ -1324,7 +1383,7 @@ test "whatever fails, a knitter is removed with their classes or not at all, and
     expect retrying.remove(id).status() == 204
     expect guild.secretary.get("/members/{id}").status() == 404
     start([])
-    expect guild.add_member("Helve", 1, "2026-01-05") != id
+    expect guild.add_member("Helve", full_id, "2026-01-05") != id
   })
 }
 
@@ -1332,11 +1391,11 @@ test "the database itself refuses to delete a knitter who has a ledger entry or 
   with_server(() => {
     guild = guild_with_rates()
     [paid, waived, served, unused] = ["Anu", "Eha", "Mari", "Piret"].map(
-      name => guild.add_member(name, 1, "2026-01-05")
+      name => guild.add_member(name, full_id, "2026-01-05")
     ) else panic("there are four")
     guild.void(created(guild.pay(paid, 2026, "2026-01-05", 25.00)))
     _ = created(guild.waive(waived, 2026, "2026-01-05"))
-    _ = created(guild.add_term(served, 1, "2026-04-01", "2027-03-31"))
+    _ = created(guild.add_term(served, chair_id, "2026-04-01", "2027-03-31"))
     with db.Pool = db.new_pool(), db.Db = test_db.of_scene() {
       _ = db.execute("delete from class_change")
       for id in [paid, waived, served] {
@@ -1354,7 +1413,7 @@ test "a removal spoils no page that follows, and a repeated request doesn't brin
     retrying = guild.with_key().secretary
     body = `{"name":"Anu","class_id":1,"joined_on":"2026-01-05"}`
     anu = created(retrying.post("/members", body))
-    _ = guild.add_member("Eha", 1, "2026-01-05")
+    _ = guild.add_member("Eha", full_id, "2026-01-05")
     second_pages = ["members", "standings", "owing"].map(
       list => "/{list}?after={guild.treasurer.get("/{list}?limit=1").text_at("next")}"
     )
@@ -1477,7 +1536,7 @@ test "under a rate that was raised beforehand, a waiver looks like paying the re
     guild = guild_with_rates()
     raised = guild.add_bylaws("2026-01-01", rules_with_rates([30.01]))
     [waived, paid, short] = ["Anu", "Eha", "Mari"].map(
-      name => guild.add_member(name, 1, "2026-01-01")
+      name => guild.add_member(name, full_id, "2026-01-01")
     ) else panic("there are three")
     _ = created(guild.waive(waived, 2026, "2026-01-10"))
     _ = created(guild.pay(paid, 2026, "2026-01-10", 30.01))

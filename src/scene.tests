@@ -9,7 +9,7 @@ import tasks
 import server/scenarios { Reply, TestClient, as_user }
 import ./fields { Euros }
 import ./rules { Rate, Rules }
-import ./samples { charging, two_terms, usual_rules }
+import ./samples { charging, rules_with_rates, two_terms, usual_rules }
 
 // ## Callers
 
@@ -187,20 +187,60 @@ pub fn Guild.owing_on(self, on: Str) -> List<Text> {
 
 // ## A guild that has rates
 
-// From 2024 on, under bylaws 1, class 1 is full and pays 30.00, and class 2 is honorary and pays
-// nothing. Office 1 is the chair.
+// The ids that `guild_with_rates` gives its classes and its office.
+pub const full_id = 1
+pub const honorary_id = 2
+pub const chair_id = 1
+
+// From 2024 on, under bylaws 1, a full member pays 30.00 and an honorary one pays nothing.
 pub fn guild_with_rates() -> Guild {
   guild = Guild()
-  _ = (guild.add_class("full"), guild.add_class("honorary"), guild.add_office("chair"))
+  added = (guild.add_class("full"), guild.add_class("honorary"), guild.add_office("chair"))
+  expect added == (full_id, honorary_id, chair_id)
   _ = guild.add_bylaws("2024-01-01", charging(30.00))
   guild
 }
 
 // Adds a full member, whose standing begins on 1 January 2025.
 pub fn Guild.join_and_pay_for_2025(self, name: Str) -> Int {
-  id = @add_member(name, 1, "2025-01-01")
+  id = @add_member(name, full_id, "2025-01-01")
   _ = created(@pay(id, 2025, "2025-01-01", 30.00))
   id
+}
+
+// The last two are the ids of payments.
+pub data FiveKnitters {
+  anu: Int,
+  helve: Int,
+  mari: Int,
+  piret: Int,
+  anus_ten: Int,
+  maris_five: Int,
+}
+
+// Adds a knitter for each way in which 2026 can go, and two more classes: student (3), which pays
+// 12.50, and friend (4), which has no rate.
+pub fn Guild.add_five_knitters(self) -> FiveKnitters {
+  (student, friend) = (@add_class("student"), @add_class("friend"))
+  expect @correct_rates(1, rules_with_rates([30.00, 0, 12.50]).dues).status() == 204
+
+  // Anu pays in time, in two instalments.
+  anu = @join_and_pay_for_2025("Anu")
+  _ = created(@pay(anu, 2026, "2026-01-31", 20.00))
+  anus_ten = created(@pay(anu, 2026, "2026-01-10", 10.00))
+
+  // Helve is a cent short until 10 February.
+  helve = @join_and_pay_for_2025("Helve")
+  _ = created(@pay(helve, 2026, "2026-01-31", 29.99))
+  _ = created(@pay(helve, 2026, "2026-02-10", 5.00))
+
+  // Leida has nothing to pay, and Mari pays a part. Piret has no charge, and pays on 1 March.
+  @set_class(@add_member("Leida", honorary_id, "2024-05-01"), "2026-07-01", full_id)
+  mari = @add_member("Mari", student, "2026-02-01")
+  maris_five = created(@pay(mari, 2026, "2026-02-01", 5.00))
+  piret = @add_member("Piret", friend, "2026-01-05")
+  _ = created(@pay(piret, 2026, "2026-03-01", 0.01))
+  FiveKnitters { anu, helve, mari, piret, anus_ten, maris_five }
 }
 
 // ## A guild that has none
