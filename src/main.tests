@@ -1183,85 +1183,127 @@ fn records_of(guild: Guild, id: Int) -> List<Text> {
   paths.map(path => guild.treasurer.get(path).body)
 }
 
-test "knitters who were entered by mistake are removed, unless they've paid or served" {
+// Anu is entered twice, and has paid under her first id. Returns that and the duplicate's.
+fn enter_anu_twice(guild: Guild) -> (Int, Int) {
+  [anu, duplicate] =
+    [1, 2].map(_ => guild.add_member("Anu", full_id, "2025-03-01")) else panic("there are two")
+  _ = created(guild.pay(anu, 2025, "2025-03-01", 30.00))
+  (anu, duplicate)
+}
+
+test "a removed duplicate leaves every list and the total, and the other record is as it was" {
   with_server(() => {
     guild = guild_with_rates()
-    (secretary, treasurer, full, honorary, chair) = (guild.secretary, guild.treasurer, 1, 2, 1)
-
-    // A duplicate leaves every list, and the total.
-    for id in [1, 2] { expect guild.add_member("Anu", full, "2025-03-01") == id }
-    _ = created(guild.pay(1, 2025, "2025-03-01", 30.00))
-    both = treasurer.get("/owing?on=2026-01-15")
+    (anu, duplicate) = enter_anu_twice(guild)
+    both = guild.treasurer.get("/owing?on=2026-01-15")
     expect names(both, "items") == ["Anu", "Anu"] and both.json_at("total_owing") == "60.00"
-    anus = records_of(guild, 1)
-    expect guild.remove(2).status() == 204
-    expect guild.owing_on("2026-01-15") == ["Anu in_grace 30.00 0.00 30.00"]
-    one = treasurer.get("/owing?on=2026-01-15")
-    expect one.int_at("items.0.member_id") == 1 and one.json_at("total_owing") == "30.00"
-    expect secretary.get("/members").json_at("items") == `[{"id":1,"name":"Anu"}]`
-    standings = secretary.get("/standings")
-    expect standings.int_at("items.size") == 1 and standings.int_at("items.0.member_id") == 1
+    anus = records_of(guild, anu)
 
-    // Her id is unknown from then on.
+    expect guild.remove(duplicate).status() == 204
+    expect guild.owing_on("2026-01-15") == ["Anu in_grace 30.00 0.00 30.00"]
+    one = guild.treasurer.get("/owing?on=2026-01-15")
+    expect one.int_at("items.0.member_id") == anu and one.json_at("total_owing") == "30.00"
+    expect guild.secretary.get("/members").json_at("items") == `[{"id":1,"name":"Anu"}]`
+    standings = guild.secretary.get("/standings")
+    expect standings.int_at("items.size") == 1 and standings.int_at("items.0.member_id") == anu
+    expect records_of(guild, anu) == anus
+  })
+}
+
+test "a removed knitter's id is unknown to every route, and is never given again" {
+  with_server(() => {
+    guild = guild_with_rates()
+    (_, gone) = enter_anu_twice(guild)
+    expect guild.remove(gone).status() == 204
     for reply in [
-      secretary.get("/members/2"),
-      secretary.get("/members/2/standing"),
-      treasurer.get("/members/2/dues"),
-      secretary.patch("/members/2", `{"name":"Anu Õun"}`),
-      secretary.put("/members/2/classes/2026-01-01", `{"class_id":1}`),
-      secretary.delete("/members/2/classes/2025-03-01"),
-      guild.pay(2, 2025, "2025-03-01", 30.00),
-      guild.waive(2, 2025, "2025-03-01"),
-      guild.remove(2),
+      guild.secretary.get("/members/{gone}"),
+      guild.secretary.get("/members/{gone}/standing"),
+      guild.treasurer.get("/members/{gone}/dues"),
+      guild.secretary.patch("/members/{gone}", `{"name":"Anu Õun"}`),
+      guild.try_set_class(gone, "2026-01-01", full_id),
+      guild.secretary.delete("/members/{gone}/classes/2025-03-01"),
+      guild.pay(gone, 2025, "2025-03-01", 30.00),
+      guild.waive(gone, 2025, "2025-03-01"),
+      guild.remove(gone),
       guild.remove(99),
     ] {
       expect reply.status() == 404
     }
 
-    term = guild.add_term(2, chair, "2025-04-01", "2026-03-31")
+    term = guild.add_term(gone, chair_id, "2025-04-01", "2026-03-31")
     expect term.status() == 422 and term.text_at("code") == "unknown_member"
-    helve = guild.add_member("Helve", full, "2026-01-05")
-    expect helve != 2
+    expect guild.add_member("Helve", full_id, "2026-01-05") != gone
+  })
+}
 
-    // A payment keeps its knitter, even once it's voided.
-    expect is_in_use(guild.remove(1)) and records_of(guild, 1) == anus
+test "a payment keeps its knitter from being removed, even once it's voided" {
+  with_server(() => {
+    guild = guild_with_rates()
+    anu = guild.join_and_pay_for_2025("Anu")
+    anus = records_of(guild, anu)
+    expect is_in_use(guild.remove(anu)) and records_of(guild, anu) == anus
+
+    helve = guild.add_member("Helve", full_id, "2026-01-05")
     guild.void(created(guild.pay(helve, 2026, "2026-01-05", 30.00)))
     expect is_in_use(guild.remove(helve))
-    ledger = treasurer.get("/members/{helve}/dues")
+    ledger = guild.treasurer.get("/members/{helve}/dues")
     expect ledger.json_at("items.0.amount") == "30.00"
     expect ledger.is_time_near("items.0.voided_at", 0s)
+    expect names(guild.secretary.get("/members"), "items") == ["Anu", "Helve"]
+  })
+}
 
-    // A duplicate no longer counts toward the attendance.
-    leida = guild.add_member("Leida", honorary, "2024-05-01")
-    duplicate = guild.add_member("Leida", honorary, "2024-05-01")
-    guild.set_class(duplicate, "2026-07-01", full)
-    meeting = guild.add_meeting("2026-01-15", "2026-02-01")
-    before = secretary.get("/meetings/{meeting}")
-    expect names(before, "roll.voters") == ["Leida", "Leida"]
-    expect before.int_at("roll.required_attendance") == 2
-    expect guild.remove(duplicate).status() == 204
-    after = secretary.get("/meetings/{meeting}")
-    expect after.int_at("roll.voters.size") == 1
-      and after.int_at("roll.voters.0.member_id") == leida
-    expect after.int_at("roll.required_attendance") == 1
-
-    // A term keeps its holder, until it's deleted.
-    mari = guild.add_member("Mari", full, "2025-01-01")
-    served = created(guild.add_term(mari, chair, "2025-04-01", "2026-03-31"))
+test "a term keeps its holder from being removed, until it's deleted" {
+  with_server(() => {
+    guild = guild_with_rates()
+    mari = guild.add_member("Mari", full_id, "2025-01-01")
+    served = created(guild.add_term(mari, chair_id, "2025-04-01", "2026-03-31"))
     maris = records_of(guild, mari)
     expect is_in_use(guild.remove(mari)) and records_of(guild, mari) == maris
-    expect secretary.delete("/terms/{served}").status() == 204
+    expect guild.secretary.delete("/terms/{served}").status() == 204
     expect guild.remove(mari).status() == 204
+    expect names(guild.secretary.get("/members"), "items") == []
+  })
+}
 
-    // Only the secretary may.
-    piret = guild.add_member("Piret", full, "2026-01-05")
-    for other in [treasurer, admin()] { expect other.delete("/members/{piret}").status() == 403 }
-    expect anonymous().delete("/members/{piret}").status() == 401
-    expect names(secretary.get("/members"), "items") == ["Anu", "Helve", "Leida", "Piret"]
+test "a removed duplicate no longer counts toward the attendance" {
+  with_server(() => {
+    guild = guild_with_rates()
+    leida = guild.add_member("Leida", honorary_id, "2024-05-01")
+    duplicate = guild.add_member("Leida", honorary_id, "2024-05-01")
+    guild.set_class(duplicate, "2026-07-01", full_id)
+    meeting = guild.add_meeting("2026-01-15", "2026-02-01")
+    before = guild.secretary.get("/meetings/{meeting}")
+    expect names(before, "roll.voters") == ["Leida", "Leida"]
+    expect before.int_at("roll.required_attendance") == 2
 
-    // Of a removal and a payment at once, just one is done.
+    expect guild.remove(duplicate).status() == 204
+    after = guild.secretary.get("/meetings/{meeting}")
+    expect after.int_at("roll.voters.size") == 1
+    expect after.int_at("roll.voters.0.member_id") == leida
+    expect after.int_at("roll.required_attendance") == 1
+    expect names(guild.secretary.get("/members"), "items") == ["Leida"]
+  })
+}
+
+test "only the secretary removes a knitter" {
+  with_server(() => {
+    guild = guild_with_rates()
+    piret = guild.add_member("Piret", full_id, "2026-01-05")
+    for (other, status) in [(guild.treasurer, 403), (admin(), 403), (anonymous(), 401)] {
+      expect Guild { ..guild, secretary: other }.remove(piret).status() == status
+    }
+
+    expect names(guild.secretary.get("/members"), "items") == ["Piret"]
+  })
+}
+
+test "a payment in full that wins a race with a removal gives its knitter standing" {
+  with_server(() => {
+    guild = guild_with_rates()
+    piret = guild.add_member("Piret", full_id, "2026-01-05")
     (removal, payment) =
-      race(() => guild.remove(piret), () => guild.pay(piret, 2026, "2026-01-05", 30))
+      race(() => guild.remove(piret), () => guild.pay(piret, 2026, "2026-01-05", 30.00))
     if payment.status() == 201 {
       expect is_in_use(removal) and guild.status(piret, "2026-01-05") == "good since 2026-01-05"
     } else {
