@@ -622,85 +622,100 @@ test "backdated classes and rates only move a charge that has no entries" {
 }
 
 // ## Putting a charge right
-// Each of these stories is played in `guild_with_rates`.
-
-// Returns the id of the bylaws of 2026, and Anu's.
-fn correct_a_mistyped_rate(guild: Guild) -> (Int, Int) {
-  (anu, helve) = (guild.join_and_pay_for_2025("Anu"), guild.join_and_pay_for_2025("Helve"))
-  mistyped = guild.add_bylaws("2026-01-01", charging(300.00))
-  meeting = guild.add_meeting("2026-01-05", "2026-01-15")
-  certified = guild.certify(meeting)
-  expect names(certified, "roll.voters") == ["Anu", "Helve"]
-  expect certified.int_at("roll.required_attendance") == 2
-  helves = guild.pay(helve, 2026, "2026-01-06", 30.00)
-  expect helves.json_at("owing") == "270.00"
-
-  before = guild.secretary.get("/bylaws").body
-  expect guild.correct_rates(mistyped, charging(30.00).dues).status() == 204
-  expect guild.secretary.get("/bylaws").body == before.replace("300.00", "30.00")
-  expect guild.secretary.get("/meetings/{meeting}").body == certified.body
-  expect guild.pay(anu, 2026, "2026-01-20", 30.00).json_at("owing") == "0.00"
-  expect guild.status(anu, "2026-03-01") == "good since 2025-01-01"
-
-  // A charge that an entry has fixed stays until that's voided.
-  expect guild.owing_on("2026-03-01") == ["Helve lapsed 300.00 30.00 270.00"]
-  guild.void(created(helves))
-  _ = created(guild.pay(helve, 2026, "2026-01-06", 30.00))
-  expect guild.status(helve, "2026-03-01") == "good since 2025-01-01"
-  (mistyped, anu)
-}
-
-fn refuse_bad_corrections(guild: Guild, certified_under: Int) {
-  before = guild.secretary.get("/bylaws").body
-  path = "/bylaws/{certified_under}/dues"
-  body = `{"dues":[{"class_id":1,"amount":45.00},{"class_id":2,"amount":0}]}`
-  for other in [guild.treasurer, admin()] { expect other.put(path, body).status() == 403 }
-  expect guild.secretary.put("/bylaws/99/dues", body).status() == 404
-  for (bad, status) in [
-    (Text(`{}`), 400),
-    (Text(`{"dues":null}`), 400),
-    (body.replace(`"class_id":2`, `"class_id":1`), 400),
-    (body.replace(`"class_id":2`, `"class_id":9`), 422),
-    (body.replace("45.00", "1.005"), 400),
-    (body.replace("45.00", "-1"), 400),
-    (body.replace("45.00", "1000000.01"), 400),
-    (body.replace(`"dues"`, `"grace_days":60,"dues"`), 400),
-  ] {
-    expect guild.secretary.put(path, bad).status() == status
-  }
-
-  deleting = guild.secretary.delete("/bylaws/{certified_under}")
-  expect deleting.status() == 409 and deleting.text_at("code") == "certified"
-  expect guild.secretary.get("/bylaws").body == before
-}
 
 test "the secretary can correct a mistyped rate, even if a certified meeting went by its bylaws" {
   with_server(() => {
     guild = guild_with_rates()
-    (corrected, _) = correct_a_mistyped_rate(guild)
-    refuse_bad_corrections(guild, corrected)
+    (anu, _) = (guild.join_and_pay_for_2025("Anu"), guild.join_and_pay_for_2025("Helve"))
+    mistyped = guild.add_bylaws("2026-01-01", charging(300.00))
+    meeting = guild.add_meeting("2026-01-05", "2026-01-15")
+    certified = guild.certify(meeting)
+    expect names(certified, "roll.voters") == ["Anu", "Helve"]
+    expect certified.int_at("roll.required_attendance") == 2
+
+    before = guild.secretary.get("/bylaws").body
+    expect guild.correct_rates(mistyped, charging(30.00).dues).status() == 204
+    expect guild.secretary.get("/bylaws").body == before.replace("300.00", "30.00")
+    expect guild.secretary.get("/meetings/{meeting}").body == certified.body
+    expect guild.pay(anu, 2026, "2026-01-20", 30.00).json_at("owing") == "0.00"
+    expect guild.status(anu, "2026-03-01") == "good since 2025-01-01"
   })
 }
 
-fn pay_before_a_return_is_recorded(guild: Guild) {
-  mari = guild.add_member("Mari", full_id, "2024-01-01")
-  guild.set_class(mari, "2025-01-01", none)
-  payments = [2026, 2025, 2016].map(year => guild.pay(mari, year, "2026-02-01", 10.00))
-  for refused in payments + [guild.waive(mari, 2026, "2026-02-01")] {
-    expect refused.status() == 409 and refused.text_at("code") == "not_a_member"
-  }
+test "a charge that an entry has fixed outlasts a correction, until that entry is voided" {
+  with_server(() => {
+    guild = guild_with_rates()
+    helve = guild.join_and_pay_for_2025("Helve")
+    mistyped = guild.add_bylaws("2026-01-01", charging(300.00))
+    payment = guild.pay(helve, 2026, "2026-01-06", 30.00)
+    expect payment.json_at("owing") == "270.00"
+    expect guild.correct_rates(mistyped, charging(30.00).dues).status() == 204
+    expect guild.owing_on("2026-03-01") == ["Helve lapsed 300.00 30.00 270.00"]
 
-  expect guild.treasurer.get("/members/{mari}/dues").json_at("items") == "[]"
-  guild.set_class(mari, "2026-02-01", full_id)
-  expect guild.pay(mari, 2026, "2026-02-01", 10.00).json_at("owing") == "20.00"
-  expect guild.status(mari, "2026-02-10") == "unpaid"
-  _ = created(guild.pay(mari, 2026, "2026-02-20", 20.00))
-  expect guild.status(mari, "2026-02-20") == "good since 2026-02-20"
-  expect guild.pay(mari, 2027, "2026-12-20", 30.00).json_at("owing") == "0.00"
+    guild.void(created(payment))
+    _ = created(guild.pay(helve, 2026, "2026-01-06", 30.00))
+    expect guild.status(helve, "2026-03-01") == "good since 2025-01-01"
+  })
+}
+
+test "a correction that makes no sense, or isn't the secretary's, changes nothing" {
+  with_server(() => {
+    guild = guild_with_rates()
+    mistyped = guild.add_bylaws("2026-01-01", charging(300.00))
+    expect guild.certify(guild.add_meeting("2026-01-05", "2026-01-15")).status() == 200
+    before = guild.secretary.get("/bylaws").body
+    path = "/bylaws/{mistyped}/dues"
+    body = `{"dues":[{"class_id":1,"amount":45.00},{"class_id":2,"amount":0}]}`
+    for other in [guild.treasurer, admin()] { expect other.put(path, body).status() == 403 }
+    expect guild.secretary.put("/bylaws/99/dues", body).status() == 404
+    for (bad, status) in [
+      (Text(`{}`), 400),
+      (Text(`{"dues":null}`), 400),
+      (body.replace(`"class_id":2`, `"class_id":1`), 400),
+      (body.replace(`"class_id":2`, `"class_id":9`), 422),
+      (body.replace("45.00", "1.005"), 400),
+      (body.replace("45.00", "-1"), 400),
+      (body.replace("45.00", "1000000.01"), 400),
+      (body.replace(`"dues"`, `"grace_days":60,"dues"`), 400),
+    ] {
+      expect guild.secretary.put(path, bad).status() == status
+    }
+
+    expect guild.secretary.get("/bylaws").body == before
+  })
+}
+
+test "bylaws that a certified meeting went by can't be deleted, even once they're corrected" {
+  with_server(() => {
+    guild = guild_with_rates()
+    mistyped = guild.add_bylaws("2026-01-01", charging(300.00))
+    expect guild.certify(guild.add_meeting("2026-01-05", "2026-01-15")).status() == 200
+    expect guild.correct_rates(mistyped, charging(30.00).dues).status() == 204
+    before = guild.secretary.get("/bylaws").body
+    deleting = guild.secretary.delete("/bylaws/{mistyped}")
+    expect deleting.status() == 409 and deleting.text_at("code") == "certified"
+    expect guild.secretary.get("/bylaws").body == before
+  })
 }
 
 test "nothing is paid or waived for a year until the knitter is recorded as a member in it" {
-  with_server(() => pay_before_a_return_is_recorded(guild_with_rates()))
+  with_server(() => {
+    guild = guild_with_rates()
+    mari = guild.add_member("Mari", full_id, "2024-01-01")
+    guild.set_class(mari, "2025-01-01", none)
+    payments = [2026, 2025, 2016].map(year => guild.pay(mari, year, "2026-02-01", 10.00))
+    for refused in payments + [guild.waive(mari, 2026, "2026-02-01")] {
+      expect refused.status() == 409 and refused.text_at("code") == "not_a_member"
+    }
+
+    expect guild.treasurer.get("/members/{mari}/dues").json_at("items") == "[]"
+    guild.set_class(mari, "2026-02-01", full_id)
+    expect guild.pay(mari, 2026, "2026-02-01", 10.00).json_at("owing") == "20.00"
+    expect guild.status(mari, "2026-02-10") == "unpaid"
+    _ = created(guild.pay(mari, 2026, "2026-02-20", 20.00))
+    expect guild.status(mari, "2026-02-20") == "good since 2026-02-20"
+    expect guild.pay(mari, 2027, "2026-12-20", 30.00).json_at("owing") == "0.00"
+  })
 }
 
 test "`not_a_member` comes before `already_settled`, and saved entries stay" {
@@ -745,22 +760,21 @@ test "a part payment that races a return or a leaving is refused, or counts towa
   })
 }
 
-fn forget_the_rates(guild: Guild) {
-  leida = guild.add_member("Leida", honorary_id, "2024-05-01")
-  before = guild.secretary.get("/bylaws").body
-  refused = guild.forget_rates("2026-06-01", charging(30.00))
-  expect refused.status() == 422 and refused.text_at("code") == "dues_missing"
-  expect guild.secretary.get("/bylaws").body == before
-  expect guild.status(leida, "2027-02-01") == "good since 2024-05-01"
-
-  no_rates = guild.add_bylaws("2026-06-01", Rules { ..charging(30.00), dues: [] })
-  expect guild.status(leida, "2027-02-01") == "lapsed"
-  expect guild.secretary.delete("/bylaws/{no_rates}").status() == 204
-  expect guild.forget_rates("2023-01-01", charging(30.00)).status() == 201
-}
-
 test "bylaws that follow any with rates have to give theirs, or say that there are none" {
-  with_server(() => forget_the_rates(guild_with_rates()))
+  with_server(() => {
+    guild = guild_with_rates()
+    leida = guild.add_member("Leida", honorary_id, "2024-05-01")
+    before = guild.secretary.get("/bylaws").body
+    refused = guild.forget_rates("2026-06-01", charging(30.00))
+    expect refused.status() == 422 and refused.text_at("code") == "dues_missing"
+    expect guild.secretary.get("/bylaws").body == before
+    expect guild.status(leida, "2027-02-01") == "good since 2024-05-01"
+
+    no_rates = guild.add_bylaws("2026-06-01", Rules { ..charging(30.00), dues: [] })
+    expect guild.status(leida, "2027-02-01") == "lapsed"
+    expect guild.secretary.delete("/bylaws/{no_rates}").status() == 204
+    expect guild.forget_rates("2023-01-01", charging(30.00)).status() == 201
+  })
 }
 
 test "only the rates of the day before make `dues` needed, even if they're all 0" {
@@ -790,44 +804,60 @@ test "a term limit may be null, but `dues` may not" {
   })
 }
 
-fn drop_a_charge_to_nothing(guild: Guild, bylaws_of_2026: Int, anu: Int) {
-  (piret, salme) = (guild.join_and_pay_for_2025("Piret"), guild.join_and_pay_for_2025("Salme"))
+// In 2026 Anu pays all of her 30.00, Piret pays 10.00 and Salme pays nothing. Returns their ids.
+fn pay_all_part_and_nothing(guild: Guild) -> (Int, Int, Int) {
+  [anu, piret, salme] = ["Anu", "Piret", "Salme"].map(name => guild.join_and_pay_for_2025(name))
+    else panic("there are three")
+  _ = created(guild.pay(anu, 2026, "2026-01-20", 30.00))
   _ = created(guild.pay(piret, 2026, "2026-01-10", 10.00))
-  ledger = guild.treasurer.get("/members/{piret}/dues")
   expect guild.status(anu, "2026-03-01") == "good since 2025-01-01"
-
-  expect guild.correct_rates(bylaws_of_2026, charging(0).dues).status() == 204
-  for id in [anu, piret, salme] {
-    expect guild.status(id, "2026-03-01") == "good since 2025-01-01"
-    refused = guild.pay(id, 2026, "2026-03-01", any_amount)
-    expect refused.status() == 409 and refused.text_at("code") == "already_settled"
-  }
-
-  shown = [piret, salme].map(id => guild.secretary.get("/members/{id}/standing?on=2026-03-01"))
-  expect shown[0].json_at("history") == shown[1].json_at("history")
-  expect guild.owing_on("2026-03-01") == []
-
-  // Once there's a charge again, it's the one that her payment fixed.
-  expect guild.correct_rates(bylaws_of_2026, charging(40.00).dues).status() == 204
-  expect guild.owing_on("2026-03-01")
-    == ["Piret lapsed 30.00 10.00 20.00", "Salme lapsed 40.00 0.00 40.00"]
-  expect guild.status(anu, "2026-03-01") == "good since 2025-01-01"
-
-  guild.set_class(piret, "2026-01-01", honorary_id)
-  expect guild.status(piret, "2026-03-01") == "good since 2025-01-01"
-  expect guild.owing_on("2026-03-01") == ["Salme lapsed 40.00 0.00 40.00"]
-  expect guild.treasurer.get("/members/{piret}/dues").body == ledger.body
-  expect ledger.json_at("items.1.amount") == "10.00"
+  (anu, piret, salme)
 }
 
-test "after other corrections, a charge of 0 settles a year whether or not part of it was paid" {
+test "a charge of 0 settles a year whether or not part of it was paid" {
   with_server(() => {
     guild = guild_with_rates()
-    (bylaws_of_2026, anu) = correct_a_mistyped_rate(guild)
-    refuse_bad_corrections(guild, bylaws_of_2026)
-    pay_before_a_return_is_recorded(guild)
-    forget_the_rates(guild)
-    drop_a_charge_to_nothing(guild, bylaws_of_2026, anu)
+    bylaws_of_2026 = guild.add_bylaws("2026-01-01", charging(30.00))
+    (anu, piret, salme) = pay_all_part_and_nothing(guild)
+    expect guild.correct_rates(bylaws_of_2026, charging(0).dues).status() == 204
+    for id in [anu, piret, salme] {
+      expect guild.status(id, "2026-03-01") == "good since 2025-01-01"
+      refused = guild.pay(id, 2026, "2026-03-01", any_amount)
+      expect refused.status() == 409 and refused.text_at("code") == "already_settled"
+    }
+
+    shown = [piret, salme].map(id => guild.secretary.get("/members/{id}/standing?on=2026-03-01"))
+    expect shown[0].json_at("history") == shown[1].json_at("history")
+    expect guild.owing_on("2026-03-01") == []
+  })
+}
+
+test "once a rate of 0 is raised again, the charge is the one that a payment fixed" {
+  with_server(() => {
+    guild = guild_with_rates()
+    bylaws_of_2026 = guild.add_bylaws("2026-01-01", charging(30.00))
+    (anu, piret, _) = pay_all_part_and_nothing(guild)
+    ledger = guild.treasurer.get("/members/{piret}/dues").body
+    expect guild.correct_rates(bylaws_of_2026, charging(0).dues).status() == 204
+    expect guild.correct_rates(bylaws_of_2026, charging(40.00).dues).status() == 204
+    expect guild.owing_on("2026-03-01")
+      == ["Piret lapsed 30.00 10.00 20.00", "Salme lapsed 40.00 0.00 40.00"]
+    expect guild.status(anu, "2026-03-01") == "good since 2025-01-01"
+    expect guild.treasurer.get("/members/{piret}/dues").body == ledger
+  })
+}
+
+test "a move to a class that pays 0 settles a year that was partly paid, and keeps the payment" {
+  with_server(() => {
+    guild = guild_with_rates()
+    (_, piret, _) = pay_all_part_and_nothing(guild)
+    _ = guild.add_bylaws("2026-01-01", charging(40.00))
+    ledger = guild.treasurer.get("/members/{piret}/dues")
+    guild.set_class(piret, "2026-01-01", honorary_id)
+    expect guild.status(piret, "2026-03-01") == "good since 2025-01-01"
+    expect guild.owing_on("2026-03-01") == ["Salme lapsed 40.00 0.00 40.00"]
+    expect guild.treasurer.get("/members/{piret}/dues").body == ledger.body
+    expect ledger.json_at("items.1.amount") == "10.00"
   })
 }
 
