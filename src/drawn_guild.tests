@@ -9,7 +9,7 @@ import ./paper_records { Dues, Meeting, Records, Tenure }
 import ./roll { Roll }
 import ./rules { Bylaws, Charge, OfficeRules, Qualification, Quorum, Rate, Rules, TermLimit }
 import ./samples { Grace, Offset, date, day_at }
-import ./scene { Guild, created }
+import ./scenes/helpers { Guild, created }
 
 // The weights leave most years settled, so that standing often lasts long enough to matter.
 table Step       | weight: F64 {

@@ -1,239 +1,34 @@
+// Runs the server for a test, and has the tests that span all of its routes. Those for one subject
+// are in scenes/.
 import error
 import sql
-import tasks
 import server/access_test { Customer }
 import server/db { Schema }
 import server/request_search
-import server/scenarios {
-  Reply, TestClient, anonymous, checkpoint, day, kill, set_peer, start, wait,
-}
+import server/scenarios { Reply, anonymous, checkpoint, day, kill, set_peer, start, wait }
 import server/test_db
 import server/two_worlds
 import ./drawn_guild { DrawnGuild }
 import ./fields { Euros }
-import ./rules { Charge, OfficeRules, Qualification, Quorum, Rate, Rules, TermLimit }
+import ./rules { Charge, Qualification, Quorum, Rate, Rules }
 import ./samples { charging, rules_with_rates, two_terms, usual_rules }
-import ./scene {
-  Guild, MeetingIds, chair_id, full_id, honorary_id, any_amount, race, race_with_two, add_officer,
-  admin, bylaws_body, created, guild_with_rates, names, with_token,
+import ./scenes/helpers {
+  Guild, MeetingIds, add_officer, admin, any_amount, bylaws_body, chair_id, created, full_id,
+  guild_with_rates, honorary_id, names, race, race_with_two,
 }
 
 with scenarios
-with Keys, KeyChecks = scene.fake_keys()
+with Keys, KeyChecks = helpers.fake_keys()
 
-fn with_server(steps: fn()) { test_db.run(main, database.Migrations.steps, steps) }
+pub fn with_server(steps: fn()) { test_db.run(main, database.Migrations.steps, steps) }
 
 // Starts on a database that an older build left with these rows. That build had only the migrations
 // before the first one whose SQL has `next_migration` in it.
-fn with_upgraded_server(next_migration: Str, rows: [Sql], steps: fn()) {
+pub fn with_upgraded_server(next_migration: Str, rows: [Sql], steps: fn()) {
   migrations = database.Migrations.steps
   had = migrations.find_where(step => step.statement().with_placeholders().contains(next_migration))
     else panic("no migration says that")
   test_db.run(main, migrations[..had], inserts: rows, steps)
-}
-
-// ## Accounts
-
-test "only the admin hands out tokens, and a new token ends the last one" {
-  with_server(() => {
-    guild = Guild()
-    expect guild.secretary.get("/classes").status() == 200
-    expect anonymous().get("/classes").status() == 401
-    expect guild.secretary.post("/accounts/3/token", "").status() == 403
-    expect admin().get("/accounts").json_at("items.1")
-      == `{"id":2,"name":"sirje","role":"secretary"}`
-    expect admin().post("/accounts/2/token", "").status() == 201
-    expect guild.secretary.get("/classes").status() == 401
-  })
-}
-
-test "the first admin has no token but ADMIN_TOKEN, so changing that ends their access" {
-  with_server(() => {
-    refused = admin().post("/accounts/1/token", "")
-    expect refused.status() == 409 and refused.text_at("code") == "token_is_setting"
-    expect admin().get("/accounts").status() == 200
-  })
-}
-
-test "a token that an earlier version stored for the first admin is ended" {
-  stored: Sql = "update account set token_hash = sha256('stored') where id = 1"
-  with_upgraded_server("update account set token_hash = null", [stored], () => {
-    expect with_token("admin", "stored").get("/accounts").status() == 401
-    expect test_db.rows("select id from account where token_hash is not null").is_empty()
-    expect admin().get("/accounts").status() == 200
-  })
-}
-
-// Replaces an account's token while its holder is still sending a request. Returns the reply to
-// that request, and the account's new holder.
-fn while_replaced(
-  account: Int,
-  holder: TestClient,
-  send: concurrent fn(TestClient) -> Reply,
-) -> (Reply, TestClient) {
-  replies = tasks.map_index(2, i => {
-    if i == 0 { return send(holder.with_slow_body(800ms)) }
-    wait(400ms)
-    admin().post("/accounts/{account}/token", "")
-  })
-
-  (replies[0], with_token("successor", replies[1].text_at("token")))
-}
-
-test "an admin whose token has been replaced can't take the account back" {
-  with_server(() => {
-    thief = add_officer("aino", "admin")
-    (reply, successor) = while_replaced(2, thief, slow => slow.post("/accounts/2/token", "\{}"))
-    expect reply.status() == 401
-    expect successor.get("/accounts").status() == 200
-  })
-}
-
-type AccountId = Int where 1 <= it <= 3
-type TokenStep = ask_for_token(AccountId) | change_admin_token
-
-test "an account's newest token is the only one that works" (steps: [TokenStep; 6]) {
-  with_server(() => {
-    var newest = [admin(), add_officer("sirje", "secretary"), add_officer("aino", "admin")]
-    var ended = List<TestClient>()
-    for number, step in steps {
-      match step {
-        :ask_for_token(id) => {
-          reply = newest[2].post("/accounts/{id}/token", "")
-          if id != 1 { expect reply.status() == 201 }
-          if reply.status() == 201 {
-            ended.push(replace(edit newest[id - 1], with_token("holder", reply.text_at("token"))))
-          }
-        }
-        :change_admin_token => {
-          setting = "the admin's token after step {number}"
-          Keys.put("ADMIN_TOKEN", setting.bytes)
-          start([])
-          ended.push(replace(edit newest[0], with_token("admin", setting)))
-        }
-      }
-
-      for holder in newest { expect holder.get("/classes").status() == 200 }
-      for holder in ended { expect holder.get("/classes").status() == 401 }
-    }
-  })
-}
-
-// ## Classes and members
-
-test "only the secretary adds a class, and each has its own name" {
-  with_server(() => {
-    guild = Guild()
-    _ = guild.add_class("täisliige")
-    expect guild.secretary.post("/classes", `{"name":"täisliige"}`).status() == 409
-    expect guild.secretary.post("/classes", `{"name":" "}`).status() == 400
-    for other in [guild.treasurer, admin()] {
-      expect other.post("/classes", `{"name":"friend"}`).status() == 403
-    }
-
-    expect guild.treasurer.get("/classes").json_at("items") == `[{"id":1,"name":"täisliige"}]`
-  })
-}
-
-test "a member's classes are kept by date, and can be corrected" {
-  with_server(() => {
-    guild = Guild()
-    (apprentice, full) = (guild.add_class("apprentice"), guild.add_class("full"))
-    anu = guild.add_member("Anu", apprentice, "2020-05-01")
-    guild.set_class(anu, "2026-01-01", none)
-    guild.set_class(anu, "2022-01-01", apprentice)
-    guild.set_class(anu, "2022-01-01", full)
-    guild.set_class(anu, "2023-01-01", apprentice)
-    expect guild.secretary.delete("/members/{anu}/classes/2023-01-01").status() == 204
-    expect guild.secretary.delete("/members/{anu}/classes/2023-01-01").status() == 404
-    expect guild.secretary.patch("/members/{anu}", `{"name":"Anu Õun"}`).status() == 200
-
-    shown = guild.treasurer.get("/members/{anu}")
-    expect shown.text_at("name") == "Anu Õun" and shown.int_at("classes.size") == 3
-    expect shown.json_at("classes.0") == `{"effective_on":"2020-05-01","class_id":1}`
-    expect shown.json_at("classes.1") == `{"effective_on":"2022-01-01","class_id":2}`
-    expect shown.json_at("classes.2") == `{"effective_on":"2026-01-01","class_id":null}`
-  })
-}
-
-test "a class is refused if it's unknown, left out, or has an impossible date" {
-  with_server(() => {
-    guild = Guild()
-    anu = guild.add_member("Anu", guild.add_class("full"), "2020-05-01")
-    secretary = guild.secretary
-    expect secretary.put("/members/{anu}/classes/2021-01-01", `{"class_id":9}`).status() == 422
-    expect secretary.put("/members/{anu}/classes/2021-01-01", `{}`).status() == 400
-    expect secretary.put("/members/{anu}/classes/0000-01-01", `{"class_id":1}`).status() == 404
-    expect secretary.put("/members/9/classes/2021-01-01", `{"class_id":1}`).status() == 404
-
-    unknown = `{"name":"Eha","class_id":9,"joined_on":"2020-01-01"}`
-    expect secretary.post("/members", unknown).status() == 422
-    mistyped = `{"name":"Eha","class_id":1,"joined_on":"0220-01-01"}`
-    expect secretary.post("/members", mistyped).status() == 400
-    expect secretary.get("/members").int_at("items.size") == 1
-  })
-}
-
-// ## Bylaws
-
-test "bylaws are in force from their own date until the next, whatever order they're entered in" {
-  with_server(() => {
-    guild = Guild()
-    _ = guild.add_class("full")
-    newer = guild.add_bylaws("2025-06-01", Rules { ..usual_rules(), grace_days: 60 })
-    older = guild.add_bylaws("2020-01-01", usual_rules())
-    reader = guild.treasurer
-    expect reader.get("/bylaws/in-force/2019-12-31").status() == 404
-    expect reader.get("/bylaws/in-force/2025-05-31").int_at("id") == older
-    expect reader.get("/bylaws/in-force/2025-06-01").int_at("rules.grace_days") == 60
-
-    expect guild.secretary.delete("/bylaws/{newer}").status() == 204
-    expect reader.get("/bylaws/in-force/2025-06-01").int_at("id") == older
-    expect reader.get("/bylaws").int_at("items.size") == 1
-  })
-}
-
-test "bylaws that make no sense are refused" {
-  with_server(() => {
-    guild = Guild()
-    _ = guild.add_class("full")
-    body = bylaws_body("2020-01-01", usual_rules())
-    for (good, bad, status) in [
-      (`"class_ids":[1]`, `"class_ids":[1,2]`, 422),
-      (`"grace_days":30`, `"grace_days":364`, 400),
-      (`"denominator":2`, `"denominator":0`, 400),
-      (`"denominator":2`, `"denominator":1`, 400),
-    ] {
-      expect guild.secretary.post("/bylaws", body.replace(good, bad)).status() == status
-    }
-
-    expect guild.secretary.post("/bylaws", body).status() == 201
-    expect guild.secretary.post("/bylaws", body).status() == 409
-  })
-}
-
-test "bylaws give a class at most one rate, which is shown to the cent" {
-  with_server(() => {
-    guild = Guild()
-    _ = (guild.add_class("full"), guild.add_class("student"), guild.add_class("honorary"))
-    dues = `[{"class_id":1,"amount":1000000.00},{"class_id":2,"amount":12.50},{"class_id":3,"amount":0.00}]`
-    body = bylaws_body("2020-01-01", usual_rules()).replace(`"dues":[]`, "\"dues\":{dues}")
-    for (good, bad, status) in [
-      (`"class_id":2`, `"class_id":1`, 400),
-      (`"class_id":2`, `"class_id":9`, 422),
-      ("12.50", "-1", 400),
-      ("12.50", "1.005", 400),
-      ("12.50", "1000000.01", 400),
-      ("12.50", "null", 400),
-    ] {
-      expect guild.secretary.post("/bylaws", body.replace(good, bad)).status() == status
-    }
-
-    expect guild.treasurer.get("/bylaws").int_at("items.size") == 0
-    expect guild.secretary.post("/bylaws", body).status() == 201
-    expect guild.treasurer.get("/bylaws").json_at("items.0.rules.dues") == dues
-    expect admin().get("/bylaws/in-force/2020-01-01").json_at("rules.dues") == dues
-  })
 }
 
 // ## Dues
@@ -623,25 +418,6 @@ test "backdated classes and rates only move a charge that has no entries" {
 
 // ## Putting a charge right
 
-test "the secretary can correct a mistyped rate, even if a certified meeting went by its bylaws" {
-  with_server(() => {
-    guild = guild_with_rates()
-    (anu, _) = (guild.join_and_pay_for_2025("Anu"), guild.join_and_pay_for_2025("Helve"))
-    mistyped = guild.add_bylaws("2026-01-01", charging(300.00))
-    meeting = guild.add_meeting("2026-01-05", "2026-01-15")
-    certified = guild.certify(meeting)
-    expect names(certified, "roll.voters") == ["Anu", "Helve"]
-    expect certified.int_at("roll.required_attendance") == 2
-
-    before = guild.secretary.get("/bylaws").body
-    expect guild.correct_rates(mistyped, charging(30.00).dues).status() == 204
-    expect guild.secretary.get("/bylaws").body == before.replace("300.00", "30.00")
-    expect guild.secretary.get("/meetings/{meeting}").body == certified.body
-    expect guild.pay(anu, 2026, "2026-01-20", 30.00).json_at("owing") == "0.00"
-    expect guild.status(anu, "2026-03-01") == "good since 2025-01-01"
-  })
-}
-
 test "a charge that an entry has fixed outlasts a correction, until that entry is voided" {
   with_server(() => {
     guild = guild_with_rates()
@@ -655,46 +431,6 @@ test "a charge that an entry has fixed outlasts a correction, until that entry i
     guild.void(created(payment))
     _ = created(guild.pay(helve, 2026, "2026-01-06", 30.00))
     expect guild.status(helve, "2026-03-01") == "good since 2025-01-01"
-  })
-}
-
-test "a correction that makes no sense, or isn't the secretary's, changes nothing" {
-  with_server(() => {
-    guild = guild_with_rates()
-    mistyped = guild.add_bylaws("2026-01-01", charging(300.00))
-    expect guild.certify(guild.add_meeting("2026-01-05", "2026-01-15")).status() == 200
-    before = guild.secretary.get("/bylaws").body
-    path = "/bylaws/{mistyped}/dues"
-    body = `{"dues":[{"class_id":1,"amount":45.00},{"class_id":2,"amount":0}]}`
-    for other in [guild.treasurer, admin()] { expect other.put(path, body).status() == 403 }
-    expect guild.secretary.put("/bylaws/99/dues", body).status() == 404
-    for (bad, status) in [
-      (Text(`{}`), 400),
-      (Text(`{"dues":null}`), 400),
-      (body.replace(`"class_id":2`, `"class_id":1`), 400),
-      (body.replace(`"class_id":2`, `"class_id":9`), 422),
-      (body.replace("45.00", "1.005"), 400),
-      (body.replace("45.00", "-1"), 400),
-      (body.replace("45.00", "1000000.01"), 400),
-      (body.replace(`"dues"`, `"grace_days":60,"dues"`), 400),
-    ] {
-      expect guild.secretary.put(path, bad).status() == status
-    }
-
-    expect guild.secretary.get("/bylaws").body == before
-  })
-}
-
-test "bylaws that a certified meeting went by can't be deleted, even once they're corrected" {
-  with_server(() => {
-    guild = guild_with_rates()
-    mistyped = guild.add_bylaws("2026-01-01", charging(300.00))
-    expect guild.certify(guild.add_meeting("2026-01-05", "2026-01-15")).status() == 200
-    expect guild.correct_rates(mistyped, charging(30.00).dues).status() == 204
-    before = guild.secretary.get("/bylaws").body
-    deleting = guild.secretary.delete("/bylaws/{mistyped}")
-    expect deleting.status() == 409 and deleting.text_at("code") == "certified"
-    expect guild.secretary.get("/bylaws").body == before
   })
 }
 
@@ -757,50 +493,6 @@ test "a part payment that races a return or a leaving is refused, or counts towa
       expect payment.text_at("code") == "not_a_member"
       expect guild.owing_on("2026-03-01") == ["Mari unpaid 30.00 0.00 30.00"]
     }
-  })
-}
-
-test "bylaws that follow any with rates have to give theirs, or say that there are none" {
-  with_server(() => {
-    guild = guild_with_rates()
-    leida = guild.add_member("Leida", honorary_id, "2024-05-01")
-    before = guild.secretary.get("/bylaws").body
-    refused = guild.forget_rates("2026-06-01", charging(30.00))
-    expect refused.status() == 422 and refused.text_at("code") == "dues_missing"
-    expect guild.secretary.get("/bylaws").body == before
-    expect guild.status(leida, "2027-02-01") == "good since 2024-05-01"
-
-    no_rates = guild.add_bylaws("2026-06-01", Rules { ..charging(30.00), dues: [] })
-    expect guild.status(leida, "2027-02-01") == "lapsed"
-    expect guild.secretary.delete("/bylaws/{no_rates}").status() == 204
-    expect guild.forget_rates("2023-01-01", charging(30.00)).status() == 201
-  })
-}
-
-test "only the rates of the day before make `dues` needed, even if they're all 0" {
-  with_server(() => {
-    guild = Guild()
-    _ = guild.add_class("honorary")
-    first = guild.add_bylaws("2024-01-01", rules_with_rates([0]))
-    expect guild.forget_rates("2024-01-01", usual_rules()).text_at("code") == "date_taken"
-    expect guild.forget_rates("2024-01-02", usual_rules()).text_at("code") == "dues_missing"
-
-    _ = guild.add_bylaws("2025-01-01", usual_rules())
-    expect guild.forget_rates("2025-01-01", usual_rules()).text_at("code") == "dues_missing"
-    expect guild.forget_rates("2025-01-02", usual_rules()).status() == 201
-    expect guild.correct_rates(first, []).status() == 204
-    expect guild.forget_rates("2024-01-02", usual_rules()).status() == 201
-  })
-}
-
-test "a term limit may be null, but `dues` may not" {
-  with_server(() => {
-    guild = guild_with_rates()
-    unlimited = OfficeRules { ..two_terms(), term_limit: none }
-    body = bylaws_body("2020-01-01", Rules { ..usual_rules(), offices: [unlimited] })
-    expect guild.secretary.post("/bylaws", body.replace(`"dues":[]`, `"dues":null`)).status() == 400
-    with_null = body.replace(`"holders"`, `"term_limit":null,"holders"`)
-    expect guild.secretary.post("/bylaws", with_null).status() == 201
   })
 }
 
@@ -1047,27 +739,6 @@ test "a meeting names those who are barred, and counts a break up to the day tha
     expect names(from_april, "roll.offices.0.barred") == []
     expect names(from_april, "roll.offices.0.eligible") == ["Anu", "Eha"]
     expect guild.secretary.post("/meetings", body.replace("04-01", "03-14")).status() == 400
-  })
-}
-
-test "bylaws list an office once, and only with classes and offices that exist" {
-  with_server(() => {
-    guild = Guild()
-    _ = (guild.add_class("full"), guild.add_office("chair"))
-    unknown_class = OfficeRules {
-      ..two_terms(),
-      holders: Qualification { class_ids: [2], min_years: 0 },
-    }
-
-    cases: List<(List<OfficeRules>, Int)> = [
-      ([two_terms(), two_terms()], 400),
-      ([OfficeRules { ..two_terms(), office_id: 2 }], 422),
-      ([unknown_class], 422),
-    ]
-    for (listed, status) in cases {
-      said = Rules { ..usual_rules(), offices: listed }
-      expect guild.try_add_bylaws("2020-01-01", said).status() == status
-    }
   })
 }
 
@@ -1768,60 +1439,6 @@ test "while the database is down nobody is told that their token is wrong" {
     set_peer("sql", :ok)
     wait(1m)
     expect guild.secretary.get("/meetings/{id}").json_at("certified_at") == "null"
-  })
-}
-
-// Each is then sent again with the new token, to show that only the token was wrong with it.
-test "no write is saved once its sender's token has been replaced" {
-  with_server(() => {
-    guild = Guild()
-    _ = guild.set_up_meeting()
-    _ = (
-      guild.add_meeting("2027-03-01", "2027-03-15"),
-      guild.add_bylaws("2030-01-01", usual_rules()),
-    )
-    var holders =
-      Map.of_pairs([(2, guild.secretary), (3, guild.treasurer), (4, add_officer("aino", "admin"))])
-    writes: List<(Int, Text, Text, Text)> = [
-      (2, "POST", "/classes", `{"name":"friend"}`),
-      (2, "POST", "/offices", `{"name":"board"}`),
-      (2, "POST", "/members", `{"name":"Liis","class_id":1,"joined_on":"2026-01-01"}`),
-      (2, "PATCH", "/members/1", `{"name":"Anu Õun"}`),
-      (2, "PUT", "/members/1/classes/2027-06-01", `{"class_id":null}`),
-      (2, "DELETE", "/members/1/classes/2027-06-01", `{}`),
-      (2, "DELETE", "/members/3", `{}`),
-      (
-        2,
-        "POST",
-        "/terms",
-        `{"member_id":2,"office_id":1,"starts_on":"2027-01-01","ends_on":"2027-12-31"}`,
-      ),
-      (2, "PATCH", "/terms/1", `{"ends_on":"2025-06-30"}`),
-      (2, "DELETE", "/terms/1", `{}`),
-      (2, "POST", "/bylaws", bylaws_body("2031-01-01", usual_rules())),
-      (2, "PUT", "/bylaws/2/dues", `{"dues":[{"class_id":1,"amount":25}]}`),
-      (2, "DELETE", "/bylaws/2", `{}`),
-      (
-        2,
-        "POST",
-        "/meetings",
-        `{"title":"Autumn","cutoff_on":"2027-09-01","held_on":"2027-09-15"}`,
-      ),
-      (2, "DELETE", "/meetings/2", `{}`),
-      (2, "POST", "/meetings/1/certify", `{}`),
-      (3, "POST", "/members/1/payments", `{"year":2028,"paid_on":"2027-03-01","amount":25}`),
-      (3, "POST", "/members/2/waivers", `{"year":2028,"granted_on":"2027-03-01","reason":"flood"}`),
-      (3, "POST", "/dues/1/void", `{}`),
-      (4, "POST", "/accounts", `{"name":"Mall","role":"admin"}`),
-      (4, "POST", "/accounts/3/token", `{}`),
-    ]
-    for (account, method, path, body) in writes {
-      (late, successor) =
-        while_replaced(account, holders[account], slow => slow.call(method, path, body))
-      expect late.status() == 401
-      expect successor.call(method, path, body).status() is 200 | 201 | 204
-      holders[account] = successor
-    }
   })
 }
 

@@ -7,9 +7,9 @@ import json { Json }
 import keys { FakeKeys }
 import tasks
 import server/scenarios { Reply, TestClient, as_user }
-import ./fields { Euros }
-import ./rules { Rate, Rules }
-import ./samples { charging, rules_with_rates, two_terms, usual_rules }
+import ../fields { Euros }
+import ../rules { Rate, Rules }
+import ../samples { charging, rules_with_rates, two_terms, usual_rules }
 
 // ## Callers
 
