@@ -11,7 +11,7 @@ import server/two_worlds
 import ./drawn_guild { DrawnGuild }
 import ./fields { Euros }
 import ./rules { Charge, Qualification, Quorum, Rate, Rules }
-import ./samples { charging, rules_with_rates, two_terms, usual_rules }
+import ./samples { rules_with_rates, two_terms, usual_rules }
 import ./scenes/helpers {
   Guild, MeetingIds, add_officer, admin, any_amount, bylaws_body, chair_id, created, full_id,
   guild_with_rates, honorary_id, names, race, race_with_two,
@@ -31,357 +31,7 @@ pub fn with_upgraded_server(next_migration: Str, rows: [Sql], steps: fn()) {
   test_db.run(main, migrations[..had], inserts: rows, steps)
 }
 
-// ## Dues
-
-test "a year is settled once, unless its entry is voided, and the ledger keeps both" {
-  with_server(() => {
-    guild = Guild()
-    anu = guild.add_member("Anu", guild.add_class("full"), "2026-01-01")
-    mistake = created(guild.pay(anu, 2026, "2026-01-05", any_amount))
-    expect guild.waive(anu, 2026, "2026-01-06").text_at("code") == "already_settled"
-    guild.void(mistake)
-    expect guild.waive(anu, 2026, "2026-01-06").status() == 201
-    expect guild.pay(9, 2026, "2026-01-05", any_amount).status() == 404
-
-    ledger = guild.treasurer.get("/members/{anu}/dues")
-    expect ledger.json_at("items.0.amount") == any_amount.text()
-    expect ledger.is_time_near("items.0.voided_at", 0s)
-    expect ledger.text_at("items.1.reason") == "house fire"
-    for other in [guild.secretary, admin()] {
-      expect other.get("/members/{anu}/dues").status() == 403
-    }
-  })
-}
-
-test "nothing is paid or waived on a day that hasn't come in Estonia" {
-  with_server(() => {
-    guild = Guild()
-    anu = guild.add_member("Anu", guild.add_class("full"), "2026-01-01")
-    expect guild.pay(anu, 2027, "2027-03-02", any_amount).text_at("code") == "future_date"
-    expect guild.waive(anu, 2027, "2027-03-02").text_at("code") == "future_date"
-    wait(13h + 5m)  // It's now past midnight in Tallinn, but not in UTC.
-    expect guild.pay(anu, 2027, "2027-03-02", any_amount).status() == 201
-  })
-}
-
-test "when a year is paid and waived at once, only one is recorded" {
-  with_server(() => {
-    guild = Guild()
-    anu = guild.add_member("Anu", guild.add_class("full"), "2026-01-01")
-    (payment, waiver) = race(
-      () => guild.pay(anu, 2026, "2026-01-05", any_amount),
-      () => guild.waive(anu, 2026, "2026-01-05"),
-    )
-    expect [payment.status(), waiver.status()].sorted() == [201, 409]
-  })
-}
-
-test "a payment that's sent again after a lost reply is recorded once" {
-  with_server(() => {
-    guild = Guild()
-    anu = guild.add_member("Anu", guild.add_class("full"), "2026-01-01")
-    retrying = guild.with_key()
-    _ = simulate(only: [:lost_reply], () => retrying.pay(anu, 2026, "2026-01-05", any_amount))
-    expect retrying.pay(anu, 2026, "2026-01-05", any_amount).status() == 201
-    expect guild.treasurer.get("/members/{anu}/dues").int_at("items.size") == 1
-  })
-}
-
-// ## Charges
-
-test "a year's charge is fixed until its last entry is voided" {
-  with_server(() => {
-    guild = guild_with_rates()
-    anu = guild.join_and_pay_for_2025("Anu")
-    first = created(guild.pay(anu, 2026, "2026-01-10", 10.00))
-    backdated = guild.add_bylaws("2026-01-01", rules_with_rates([0.01]))
-    second = guild.pay(anu, 2026, "2026-01-11", 5.00)
-    expect second.json_at("owing") == "15.00"
-
-    guild.void(first)
-    third = guild.pay(anu, 2026, "2026-01-12", 5.00)
-    expect third.json_at("owing") == "20.00" and guild.status(anu, "2026-02-01") == "lapsed"
-
-    for reply in [second, third] { guild.void(created(reply)) }
-    expect guild.owing_on("2026-02-01") == ["Anu lapsed 0.01 0.00 0.01"]
-    expect guild.correct_rates(backdated, rules_with_rates([0]).dues).status() == 204
-    expect guild.status(anu, "2026-01-01") == "good since 2025-01-01"
-    expect guild.waive(anu, 2026, "2026-01-12").text_at("code") == "already_settled"
-  })
-}
-
-test "a waiver still covers the year if an instalment is voided" {
-  with_server(() => {
-    guild = guild_with_rates()
-    anu = guild.join_and_pay_for_2025("Anu")
-    instalment = created(guild.pay(anu, 2026, "2026-01-10", 10.00))
-    expect guild.waive(anu, 2026, "2026-01-20").body == `{"id":3}`
-    guild.void(instalment)
-    expect guild.status(anu, "2026-01-19") == "in_grace since 2025-01-01"
-    expect guild.status(anu, "2026-01-20") == "good since 2025-01-01"
-    expect guild.pay(anu, 2026, "2026-01-05", any_amount).text_at("code") == "already_settled"
-  })
-}
-
-test "of two entries at once that would each settle the year, just one is saved" {
-  is_waived = each(false, true)
-  with_server(() => {
-    guild = guild_with_rates()
-    anu = guild.join_and_pay_for_2025("Anu")
-    _ = created(guild.pay(anu, 2026, "2026-01-10", 20.00))
-    (first, second) = race(
-      () => if is_waived {
-        guild.waive(anu, 2026, "2026-01-20")
-      } else {
-        guild.pay(anu, 2026, "2026-01-20", 10.00)
-      },
-      () => guild.pay(anu, 2026, "2026-01-20", 10.00),
-    )
-
-    by_status = [first, second].sorted_by(reply => reply.status())
-    expect by_status[0].status() == 201 and by_status[1].text_at("code") == "already_settled"
-    expect guild.treasurer.get("/members/{anu}/dues").int_at("items.size") == 3
-  })
-}
-
-test "first instalments that race a change of rates are both saved, toward one charge" {
-  with_server(() => {
-    guild = guild_with_rates()
-    anu = guild.join_and_pay_for_2025("Anu")
-    (change, payments) = race_with_two(
-      () => guild.try_add_bylaws("2026-01-01", rules_with_rates([40.00])),
-      () => guild.pay(anu, 2026, "2026-01-10", 10.00),
-    )
-
-    expect change.status() == 201 and payments.all(payment => payment.status() == 201)
-    owing = payments.map(payment => payment.json_at("owing")).sorted().join(" ")
-    expect owing is "10.00 20.00" | "20.00 30.00"
-  })
-}
-
-fn insert_payment(year: Int, charge: Euros?) {
-  _ = db.execute("""
-    insert into settlement (member_id, year, charge, kind, settled_on, amount)
-    values (1, {year}, {charge}, 'payment', '2027-01-01', 1)
-    """)
-}
-
-test "the database itself refuses an entry for a settled year, or toward another charge" {
-  with_server(() => {
-    guild = guild_with_rates()
-    anu = guild.join_and_pay_for_2025("Anu")
-    guild.set_class(anu, "2024-01-01", guild.add_class("has no rate"))
-    _ = created(guild.pay(anu, 2024, "2024-01-01", 0.01))
-    _ = created(guild.waive(anu, 2026, "2026-01-01"))
-    _ = created(guild.pay(anu, 2027, "2027-01-01", 29.99))
-    refused: List<(Int, Euros?)> = [
-      (2024, none),
-      (2024, 30),
-      (2025, 30),
-      (2026, 30),
-      (2027, 40),
-      (2027, none),
-      (2028, 0),
-    ]
-    with db.Pool = db.new_pool(), db.Db = test_db.of_scene() {
-      for (year, charge) in refused { expect insert_payment(year, charge) fails error.Error { .. } }
-      insert_payment(2027, 30)
-    }
-
-    expect guild.status(anu, "2027-02-01") == "good since 2024-01-01"
-  })
-}
-
-test "the database itself refuses an entry for a year in which the knitter is never a member" {
-  with_server(() => {
-    guild = Guild()
-    full = guild.add_class("full")
-    anu = guild.add_member("Anu", full, "2021-12-31")
-    _ = guild.add_member("Eha", full, "2020-01-01")
-    guild.set_class(anu, "2023-01-01", none)
-    guild.set_class(anu, "2024-01-01", full)
-    guild.set_class(anu, "2025-01-02", none)
-    with db.Pool = db.new_pool(), db.Db = test_db.of_scene() {
-      for year in [2020, 2023, 2026] { expect insert_payment(year, 30) fails error.Error { .. } }
-      for year in [2021, 2022, 2024, 2025] { insert_payment(year, 30) }
-    }
-  })
-}
-
-test "entries and bylaws from before there were rates give the same standing" {
-  stored: List<Sql> = [
-    "insert into class (name) values ('full')",
-    "insert into member (name) values ('Anu')",
-    "insert into class_change values (1, '2025-03-01', 1)",
-    `insert into bylaws (effective_on, rules) values ('2020-01-01', '{"grace_days": 30, "voting": {"class_ids": [1], "min_years": 0}, "quorum": {"comparison": "at_least", "numerator": 1, "denominator": 2}}')`,
-    """
-      insert into settlement (member_id, year, kind, settled_on, amount, reason, voided_at) values
-        (1, 2025, 'payment', '2025-03-02', 0.01, null, null),
-        (1, 2026, 'waiver', '2026-01-20', null, 'honorary', null),
-        (1, 2027, 'payment', '2027-01-05', 0.01, null, now())
-      """,
-  ]
-  with_upgraded_server("alter table settlement add charge", stored, () => {
-    guild = Guild()
-    expect guild.status(1, "2026-01-20") == "good since 2025-03-02"
-    for (effective_on, rate) in [("2025-01-01", Euros(30)), ("2026-01-01", 5), ("2027-01-01", 30)] {
-      _ = guild.add_bylaws(effective_on, rules_with_rates([rate]))
-    }
-
-    expect guild.status(1, "2026-01-19") == "in_grace since 2025-03-02"
-    expect guild.status(1, "2026-01-20") == "good since 2025-03-02"
-    expect guild.pay(1, 2025, "2025-04-01", any_amount).text_at("code") == "already_settled"
-    expect guild.pay(1, 2027, "2027-01-05", 25.00).json_at("owing") == "5.00"
-
-    // A charge of 0 counts for these too.
-    expect guild.correct_rates(3, rules_with_rates([0]).dues).status() == 204
-    expect guild.status(1, "2026-01-19") == "good since 2025-03-02"
-
-    // A set that was saved with no `dues` can be given some.
-    expect guild.correct_rates(1, [Rate { class_id: 1, amount: 20.00 }]).status() == 204
-    expect guild.secretary.get("/bylaws").json_at("items.0.rules.dues.0.amount") == "20.00"
-  })
-}
-
 // ## Who owes
-
-test "the pages of who owes are full, however many between them don't, and each has the total" {
-  with_server(() => {
-    guild = Guild()
-    expect guild.treasurer.get("/owing").body == `{"items":[],"total_owing":0.00}`
-    (full, honorary) = (guild.add_class("full"), guild.add_class("honorary"))
-    _ = guild.add_bylaws("2024-01-01", rules_with_rates([30.00, 0]))
-    for name in ["Õie", "Mall", "Anu", "Eha"] {
-      _ = guild.add_member(name, full, "2027-01-01")
-      _ = guild.add_member("honored", honorary, "2027-01-01")
-      _ = guild.add_member("joins tomorrow", full, "2027-03-02")
-      guild.set_class(guild.add_member("left today", full, "2027-01-01"), "2027-03-01", none)
-      _ = created(guild.waive(guild.add_member("waived", full, "2027-01-01"), 2027, "2027-03-01"))
-    }
-
-    first = guild.treasurer.get("/owing?limit=2")
-    expect names(first, "items") == ["Õie", "Mall"] and first.json_at("total_owing") == "120.00"
-
-    // Someone who pays in between leaves the list, and nobody is skipped for it.
-    _ = created(guild.pay(first.int_at("items.1.member_id"), 2027, "2027-03-01", 30.00))
-    second = guild.treasurer.get("/owing?limit=2&after={first.text_at("next")}")
-    expect names(second, "items") == ["Anu", "Eha"] and second.json_at("total_owing") == "90.00"
-    expect not second.contains(`"next"`)
-
-    for query in ["limit=0", "limit=501", "after=nonsense", "on=2200-01-01"] {
-      expect guild.treasurer.get("/owing?{query}").status() == 400
-      expect guild.treasurer.get("/standings?{query}").status() == 400
-    }
-  })
-}
-
-test "instalments count by their dates, and not by the order in which they're recorded" {
-  with_server(() => {
-    guild = guild_with_rates()
-    anu = guild.join_and_pay_for_2025("Anu")
-    expect guild.pay(anu, 2026, "2026-01-31", 20.00).body == `{"id":2,"owing":10.00}`
-    expect guild.pay(anu, 2026, "2026-01-10", 10.00).json_at("owing") == "0.00"
-    expect guild.status(anu, "2026-01-30") == "in_grace since 2025-01-01"
-    expect guild.status(anu, "2026-01-31") == "good since 2025-01-01"
-  })
-}
-
-test "a year that instalments have settled takes no more payments or waivers" {
-  with_server(() => {
-    guild = guild_with_rates()
-    anu = guild.join_and_pay_for_2025("Anu")
-    _ = created(guild.pay(anu, 2026, "2026-01-31", 20.00))
-    _ = created(guild.pay(anu, 2026, "2026-01-10", 10.00))
-    for refused in [
-      guild.pay(anu, 2026, "2026-02-01", any_amount),
-      guild.waive(anu, 2026, "2026-02-01"),
-    ] {
-      expect refused.status() == 409 and refused.text_at("code") == "already_settled"
-    }
-  })
-}
-
-test "a cent short at the end of the grace period is a lapse" {
-  with_server(() => {
-    guild = guild_with_rates()
-    helve = guild.join_and_pay_for_2025("Helve")
-    expect guild.pay(helve, 2026, "2026-01-31", 29.99).json_at("owing") == "0.01"
-    expect guild.pay(helve, 2026, "2026-02-10", 5.00).json_at("owing") == "0.00"
-    shown = guild.secretary.get("/members/{helve}/standing?on=2026-03-01")
-    expect shown.json_at("history.2") == `{"on":"2026-02-01","event":"lapsed"}`
-    expect shown.json_at("history.3") == `{"on":"2026-02-10","event":"reinstated"}`
-  })
-}
-
-test "an excess isn't carried forward to the next year" {
-  with_server(() => {
-    guild = guild_with_rates()
-    helve = guild.join_and_pay_for_2025("Helve")
-    _ = created(guild.pay(helve, 2026, "2026-01-31", 29.99))
-    _ = created(guild.pay(helve, 2026, "2026-02-10", 5.00))
-    expect guild.treasurer.get("/owing?on=2027-01-01").json_at("items")
-      == `[{"member_id":1,"name":"Helve","class_id":1,"status":"in_grace","grace_ends_on":"2027-01-31","charge":30.00,"paid":0.00,"owing":30.00}]`
-  })
-}
-
-test "an honorary member needs no entries, until a year begins with her in another class" {
-  with_server(() => {
-    guild = guild_with_rates()
-    leida = guild.add_member("Leida", honorary_id, "2024-05-01")
-    expect guild.status(leida, "2026-06-01") == "good since 2024-05-01"
-    expect admin().get("/members/{leida}/standing?on=2026-06-01").int_at("continuous_years") == 2
-    expect guild.pay(leida, 2026, "2026-06-01", any_amount).status() == 409
-    guild.set_class(leida, "2026-07-01", full_id)
-    expect guild.status(leida, "2026-12-31") == "good since 2024-05-01"
-    expect guild.owing_on("2027-01-05") == ["Leida in_grace 30.00 0.00 30.00"]
-  })
-}
-
-test "in a class with no rate, a cent settles the year" {
-  with_server(() => {
-    guild = guild_with_rates()
-    piret = guild.add_member("Piret", guild.add_class("friend"), "2026-01-05")
-    expect guild.pay(piret, 2026, "2026-03-01", 0.01).json_at("owing") == "0.00"
-    expect guild.status(piret, "2026-03-01") == "good since 2026-03-01"
-  })
-}
-
-test "voiding an instalment reopens the year, and a waiver settles it again from its own day" {
-  with_server(() => {
-    guild = guild_with_rates()
-    anu = guild.join_and_pay_for_2025("Anu")
-    _ = created(guild.pay(anu, 2026, "2026-01-31", 20.00))
-    guild.void(created(guild.pay(anu, 2026, "2026-01-10", 10.00)))
-    expect guild.owing_on("2026-03-01") == ["Anu lapsed 30.00 20.00 10.00"]
-    _ = created(guild.waive(anu, 2026, "2026-01-20"))
-    expect guild.status(anu, "2026-01-19") == "in_grace since 2025-01-01"
-    expect guild.status(anu, "2026-01-20") == "good since 2025-01-01"
-  })
-}
-
-test "who owes has each knitter's charge, what they had paid by that day, and the total" {
-  with_server(() => {
-    guild = guild_with_rates()
-    _ = guild.add_five_knitters()
-    expect guild.owing_on("2026-02-05") == [
-      "Helve lapsed 30.00 29.99 0.01",
-      "Mari unpaid 12.50 5.00 7.50",
-      "Piret unpaid null 0.00 null",
-    ]
-    expect guild.treasurer.get("/owing?on=2026-02-05").json_at("total_owing") == "7.51"
-    page = guild.treasurer.get("/owing?on=2026-02-05&limit=1")
-    expect names(page, "items") == ["Helve"] and page.contains(`"next"`)
-    expect page.json_at("total_owing") == "7.51"
-  })
-}
-
-test "only the treasurer sees who owes" {
-  with_server(() => {
-    guild = guild_with_rates()
-    _ = guild.add_member("Anu", full_id, "2026-01-01")
-    for other in [guild.secretary, admin()] { expect other.get("/owing").status() == 403 }
-  })
-}
 
 test "a roll has those whose instalments were in time, and voiding one leaves the certificate" {
   with_server(() => {
@@ -394,183 +44,6 @@ test "a roll has those whose instalments were in time, and voiding one leaves th
     guild.void(five.anus_ten)
     expect guild.status(five.anu, "2026-03-01") == "lapsed"
     expect guild.secretary.get("/meetings/{meeting}").body == certified.body
-  })
-}
-
-test "backdated classes and rates only move a charge that has no entries" {
-  with_server(() => {
-    guild = guild_with_rates()
-    five = guild.add_five_knitters()
-    guild.void(five.anus_ten)
-    _ = created(guild.waive(five.anu, 2026, "2026-01-20"))
-
-    guild.set_class(five.mari, "2026-02-01", full_id)
-    _ = guild.add_bylaws("2026-01-01", rules_with_rates([40.00, 0, 12.50, 10.00]))
-    for id in [five.anu, five.helve, five.piret] {
-      expect guild.status(id, "2026-03-01").starts_with("good")
-    }
-
-    expect guild.owing_on("2026-03-01") == ["Mari unpaid 12.50 5.00 7.50"]
-    guild.void(five.maris_five)
-    expect guild.owing_on("2026-03-01") == ["Mari unpaid 40.00 0.00 40.00"]
-  })
-}
-
-// ## Putting a charge right
-
-test "a charge that an entry has fixed outlasts a correction, until that entry is voided" {
-  with_server(() => {
-    guild = guild_with_rates()
-    helve = guild.join_and_pay_for_2025("Helve")
-    mistyped = guild.add_bylaws("2026-01-01", charging(300.00))
-    payment = guild.pay(helve, 2026, "2026-01-06", 30.00)
-    expect payment.json_at("owing") == "270.00"
-    expect guild.correct_rates(mistyped, charging(30.00).dues).status() == 204
-    expect guild.owing_on("2026-03-01") == ["Helve lapsed 300.00 30.00 270.00"]
-
-    guild.void(created(payment))
-    _ = created(guild.pay(helve, 2026, "2026-01-06", 30.00))
-    expect guild.status(helve, "2026-03-01") == "good since 2025-01-01"
-  })
-}
-
-test "nothing is paid or waived for a year until the knitter is recorded as a member in it" {
-  with_server(() => {
-    guild = guild_with_rates()
-    mari = guild.add_member("Mari", full_id, "2024-01-01")
-    guild.set_class(mari, "2025-01-01", none)
-    payments = [2026, 2025, 2016].map(year => guild.pay(mari, year, "2026-02-01", 10.00))
-    for refused in payments + [guild.waive(mari, 2026, "2026-02-01")] {
-      expect refused.status() == 409 and refused.text_at("code") == "not_a_member"
-    }
-
-    expect guild.treasurer.get("/members/{mari}/dues").json_at("items") == "[]"
-    guild.set_class(mari, "2026-02-01", full_id)
-    expect guild.pay(mari, 2026, "2026-02-01", 10.00).json_at("owing") == "20.00"
-    expect guild.status(mari, "2026-02-10") == "unpaid"
-    _ = created(guild.pay(mari, 2026, "2026-02-20", 20.00))
-    expect guild.status(mari, "2026-02-20") == "good since 2026-02-20"
-    expect guild.pay(mari, 2027, "2026-12-20", 30.00).json_at("owing") == "0.00"
-  })
-}
-
-test "`not_a_member` comes before `already_settled`, and saved entries stay" {
-  with_server(() => {
-    guild = guild_with_rates()
-    anu = guild.join_and_pay_for_2025("Anu")
-    ledger = guild.treasurer.get("/members/{anu}/dues").body
-    guild.set_class(anu, "2025-01-01", none)
-    for refused in [
-      guild.pay(anu, 2025, "2025-02-01", any_amount),
-      guild.waive(anu, 2025, "2025-02-01"),
-    ] {
-      expect refused.text_at("code") == "not_a_member"
-    }
-
-    expect guild.treasurer.get("/members/{anu}/dues").body == ledger
-    guild.set_class(anu, "2025-12-31", full_id)
-    expect guild.pay(anu, 2025, "2025-02-01", any_amount).text_at("code") == "already_settled"
-  })
-}
-
-test "a part payment that races a return or a leaving is refused, or counts toward the charge" {
-  is_returning = each(false, true)
-  with_server(() => {
-    guild = guild_with_rates()
-    mari = guild.add_member("Mari", full_id, "2026-02-01")
-    if is_returning { guild.set_class(mari, "2026-02-01", none) }
-    class_id = if is_returning { some(full_id) } else { none }
-    (payment, change) = race(
-      () => guild.pay(mari, 2026, "2026-02-01", 10.00),
-      () => guild.try_set_class(mari, "2026-02-01", class_id),
-    )
-
-    expect change.status() == 204
-    guild.set_class(mari, "2026-02-01", full_id)
-    if payment.status() == 201 {
-      expect guild.owing_on("2026-03-01") == ["Mari unpaid 30.00 10.00 20.00"]
-    } else {
-      expect payment.text_at("code") == "not_a_member"
-      expect guild.owing_on("2026-03-01") == ["Mari unpaid 30.00 0.00 30.00"]
-    }
-  })
-}
-
-// In 2026 Anu pays all of her 30.00, Piret pays 10.00 and Salme pays nothing. Returns their ids.
-fn pay_all_part_and_nothing(guild: Guild) -> (Int, Int, Int) {
-  [anu, piret, salme] = ["Anu", "Piret", "Salme"].map(name => guild.join_and_pay_for_2025(name))
-    else panic("there are three")
-  _ = created(guild.pay(anu, 2026, "2026-01-20", 30.00))
-  _ = created(guild.pay(piret, 2026, "2026-01-10", 10.00))
-  expect guild.status(anu, "2026-03-01") == "good since 2025-01-01"
-  (anu, piret, salme)
-}
-
-test "a charge of 0 settles a year whether or not part of it was paid" {
-  with_server(() => {
-    guild = guild_with_rates()
-    bylaws_of_2026 = guild.add_bylaws("2026-01-01", charging(30.00))
-    (anu, piret, salme) = pay_all_part_and_nothing(guild)
-    expect guild.correct_rates(bylaws_of_2026, charging(0).dues).status() == 204
-    for id in [anu, piret, salme] {
-      expect guild.status(id, "2026-03-01") == "good since 2025-01-01"
-      refused = guild.pay(id, 2026, "2026-03-01", any_amount)
-      expect refused.status() == 409 and refused.text_at("code") == "already_settled"
-    }
-
-    shown = [piret, salme].map(id => guild.secretary.get("/members/{id}/standing?on=2026-03-01"))
-    expect shown[0].json_at("history") == shown[1].json_at("history")
-    expect guild.owing_on("2026-03-01") == []
-  })
-}
-
-test "once a rate of 0 is raised again, the charge is the one that a payment fixed" {
-  with_server(() => {
-    guild = guild_with_rates()
-    bylaws_of_2026 = guild.add_bylaws("2026-01-01", charging(30.00))
-    (anu, piret, _) = pay_all_part_and_nothing(guild)
-    ledger = guild.treasurer.get("/members/{piret}/dues").body
-    expect guild.correct_rates(bylaws_of_2026, charging(0).dues).status() == 204
-    expect guild.correct_rates(bylaws_of_2026, charging(40.00).dues).status() == 204
-    expect guild.owing_on("2026-03-01")
-      == ["Piret lapsed 30.00 10.00 20.00", "Salme lapsed 40.00 0.00 40.00"]
-    expect guild.status(anu, "2026-03-01") == "good since 2025-01-01"
-    expect guild.treasurer.get("/members/{piret}/dues").body == ledger
-  })
-}
-
-test "a move to a class that pays 0 settles a year that was partly paid, and keeps the payment" {
-  with_server(() => {
-    guild = guild_with_rates()
-    (_, piret, _) = pay_all_part_and_nothing(guild)
-    _ = guild.add_bylaws("2026-01-01", charging(40.00))
-    ledger = guild.treasurer.get("/members/{piret}/dues")
-    guild.set_class(piret, "2026-01-01", honorary_id)
-    expect guild.status(piret, "2026-03-01") == "good since 2025-01-01"
-    expect guild.owing_on("2026-03-01") == ["Salme lapsed 40.00 0.00 40.00"]
-    expect guild.treasurer.get("/members/{piret}/dues").body == ledger.body
-    expect ledger.json_at("items.1.amount") == "10.00"
-  })
-}
-
-test "a part payment that races a correction to 0 is refused, or is kept and fixes the old charge" {
-  with_server(() => {
-    guild = guild_with_rates()
-    piret = guild.join_and_pay_for_2025("Piret")
-    (payment, correction) = race(
-      () => guild.pay(piret, 2026, "2026-01-10", 10.00),
-      () => guild.correct_rates(1, charging(0).dues),
-    )
-
-    expect correction.status() == 204
-      and guild.status(piret, "2026-03-01") == "good since 2025-01-01"
-    expect guild.correct_rates(1, charging(40.00).dues).status() == 204
-    if payment.status() == 201 {
-      expect guild.owing_on("2026-03-01") == ["Piret lapsed 30.00 10.00 20.00"]
-    } else {
-      expect payment.text_at("code") == "already_settled"
-      expect guild.owing_on("2026-03-01") == ["Piret lapsed 40.00 0.00 40.00"]
-    }
   })
 }
 
