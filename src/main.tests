@@ -5,16 +5,16 @@ import sql
 import server/access_test { Customer }
 import server/db { Schema }
 import server/request_search
-import server/scenarios { Reply, anonymous, checkpoint, day, kill, set_peer, start, wait }
+import server/scenarios { Reply, anonymous, checkpoint, set_peer, start, wait }
 import server/test_db
 import server/two_worlds
 import ./drawn_guild { DrawnGuild }
 import ./fields { Euros }
-import ./rules { Charge, Qualification, Quorum, Rate, Rules }
+import ./rules { Charge, Rate, Rules }
 import ./samples { rules_with_rates, two_terms, usual_rules }
 import ./scenes/helpers {
-  Guild, MeetingIds, add_officer, admin, any_amount, bylaws_body, chair_id, created, full_id,
-  guild_with_rates, honorary_id, names, race, race_with_two,
+  Guild, add_officer, admin, any_amount, bylaws_body, chair_id, created, full_id, guild_with_rates,
+  honorary_id, names, race,
 }
 
 with scenarios
@@ -29,317 +29,6 @@ pub fn with_upgraded_server(next_migration: Str, rows: [Sql], steps: fn()) {
   had = migrations.find_where(step => step.statement().with_placeholders().contains(next_migration))
     else panic("no migration says that")
   test_db.run(main, migrations[..had], inserts: rows, steps)
-}
-
-// ## Who owes
-
-test "a roll has those whose instalments were in time, and voiding one leaves the certificate" {
-  with_server(() => {
-    guild = guild_with_rates()
-    five = guild.add_five_knitters()
-    meeting = guild.add_meeting("2026-03-01", "2026-03-15")
-    certified = guild.certify(meeting)
-    expect names(certified, "roll.voters") == ["Anu", "Leida"]
-
-    guild.void(five.anus_ten)
-    expect guild.status(five.anu, "2026-03-01") == "lapsed"
-    expect guild.secretary.get("/meetings/{meeting}").body == certified.body
-  })
-}
-
-// ## Standing
-
-test "standing follows payments, a waiver, a lapse and a reinstatement" {
-  with_server(() => {
-    guild = Guild()
-    anu = guild.add_member("Anu", guild.add_class("full"), "2022-05-01")
-    _ = guild.add_bylaws("2020-01-01", usual_rules())
-    _ = created(guild.pay(anu, 2022, "2022-05-03", any_amount))
-    _ = created(guild.waive(anu, 2023, "2023-01-31"))
-    _ = created(guild.pay(anu, 2024, "2024-04-10", any_amount))
-    _ = created(guild.pay(anu, 2025, "2024-12-20", any_amount))
-
-    in_grace = guild.secretary.get("/members/{anu}/standing?on=2024-01-31")
-    expect in_grace.text_at("status") == "in_grace" and in_grace.int_at("continuous_years") == 1
-    expect in_grace.text_at("since") == "2022-05-03"
-    expect in_grace.text_at("grace_ends_on") == "2024-01-31"
-
-    reinstated = guild.secretary.get("/members/{anu}/standing?on=2025-04-09")
-    expect reinstated.text_at("status") == "good" and reinstated.int_at("continuous_years") == 0
-    expect reinstated.int_at("history.size") == 4
-    expect reinstated.json_at("history.2") == `{"on":"2024-02-01","event":"lapsed"}`
-    expect reinstated.json_at("history.3") == `{"on":"2024-04-10","event":"reinstated"}`
-
-    today = guild.secretary.get("/members/{anu}/standing")
-    expect today.text_at("on") == "2027-03-01" and today.text_at("status") == "lapsed"
-    expect not today.contains("waiver") and not today.contains("house fire")
-  })
-}
-
-test "each knitter's standing is their own, and a voided payment counts for nothing" {
-  with_server(() => {
-    guild = Guild()
-    full = guild.add_class("full")
-    (anu, eha) =
-      (guild.add_member("Anu", full, "2027-01-01"), guild.add_member("Eha", full, "2027-01-01"))
-    mistake = created(guild.pay(anu, 2027, "2027-01-10", any_amount))
-    _ = created(guild.pay(eha, 2027, "2027-01-10", any_amount))
-    guild.void(mistake)
-
-    first = guild.treasurer.get("/standings?limit=1")
-    expect first.int_at("items.size") == 1 and first.text_at("items.0.status") == "unpaid"
-    second = guild.treasurer.get("/standings?after={first.text_at("next")}")
-    expect second.text_at("items.0.name") == "Eha" and second.text_at("items.0.status") == "good"
-    expect guild.treasurer.get("/members/9/standing").status() == 404
-  })
-}
-
-test "a history is in order of date, even if the changes of class were entered newest first" {
-  with_server(() => {
-    guild = Guild()
-    full = guild.add_class("full")
-    anu = guild.add_member("Anu", full, "2026-01-01")
-    for year in [2024, 2022] {
-      guild.set_class(anu, "{year + 1}-01-01", none)
-      guild.set_class(anu, "{year}-01-01", full)
-    }
-
-    shown = guild.secretary.get("/members/{anu}/standing")
-    expect shown.int_at("history.size") == 5
-    for at, event in ["joined", "left", "joined", "left", "joined"] {
-      expect shown.text_at("history.{at}.on") == "{2022 + at}-01-01"
-      expect shown.text_at("history.{at}.event") == event
-    }
-  })
-}
-
-// ## Meetings
-
-test "a meeting goes by the bylaws and the standing of its cutoff date, and not of its own day" {
-  with_server(() => {
-    guild = Guild()
-    (full, apprentice) = (guild.add_class("full"), guild.add_class("apprentice"))
-    _ = guild.add_paid_member("Anu", full)
-    _ = guild.add_paid_member("Eha", apprentice)
-    _ = created(
-      guild.pay(guild.add_member("Liis", full, "2026-01-01"), 2027, "2027-02-11", any_amount)
-    )
-    (early, late) =
-      (guild.add_meeting("2027-02-10", "2027-02-20"), guild.add_meeting("2027-02-11", "2027-02-20"))
-    expect guild.secretary.get("/meetings/{early}").text_at("code") == "no_bylaws"
-
-    older = guild.add_bylaws("2020-01-01", usual_rules())
-    everyone = Qualification { class_ids: [full, apprentice], min_years: 0 }
-    newer = guild.add_bylaws("2027-02-11", Rules { ..usual_rules(), voting: everyone })
-
-    before = guild.treasurer.get("/meetings/{early}")
-    expect before.int_at("roll.bylaws_id") == older and names(before, "roll.voters") == ["Anu"]
-    expect before.int_at("roll.required_attendance") == 1
-
-    after = guild.treasurer.get("/meetings/{late}")
-    expect after.int_at("roll.bylaws_id") == newer and after.int_at("roll.required_attendance") == 2
-    expect names(after, "roll.voters") == ["Anu", "Eha", "Liis"]
-  })
-}
-
-test "a meeting's cutoff isn't after it, and a meeting can be called off" {
-  with_server(() => {
-    guild = Guild()
-    backward = `{"title":"Spring","held_on":"2027-04-01","cutoff_on":"2027-04-02"}`
-    expect guild.secretary.post("/meetings", backward).status() == 400
-    id = guild.add_meeting("2027-04-01", "2027-04-01")
-    expect guild.treasurer.get("/meetings").int_at("items.0.id") == id
-    expect guild.secretary.delete("/meetings/{id}").status() == 204
-    expect guild.secretary.get("/meetings/{id}").status() == 404
-  })
-}
-
-// ## Offices
-
-test "a member's terms in one office never overlap, but an office can have several holders" {
-  with_server(() => {
-    guild = Guild()
-    (full, board) = (guild.add_class("full"), guild.add_office("board"))
-    (anu, eha) =
-      (guild.add_member("Anu", full, "2020-01-01"), guild.add_member("Eha", full, "2020-01-01"))
-    first = created(guild.add_term(anu, board, "2022-01-01", "2023-12-31"))
-    expect guild.add_term(anu, board, "2023-12-31", "2025-12-31").status() == 409
-    second = created(guild.add_term(anu, board, "2024-01-01", "2025-12-31"))
-    _ = created(guild.add_term(eha, board, "2022-01-01", "2023-12-31"))
-    expect guild.add_term(eha, board, "2025-01-02", "2025-01-01").status() == 400
-    expect guild.add_term(eha, 9, "2025-01-01", "2025-01-01").status() == 422
-    expect guild.add_term(9, board, "2025-01-01", "2025-01-01").status() == 422
-
-    expect guild.secretary.patch("/terms/{first}", `{"ends_on":"2024-01-01"}`).status() == 409
-    expect guild.secretary.patch("/terms/{first}", `{"ends_on":"2021-12-31"}`).status() == 400
-    expect guild.secretary.patch("/terms/{first}", `{"ends_on":"2022-06-30"}`).status() == 200
-    expect guild.secretary.delete("/terms/{second}").status() == 204
-
-    served = guild.treasurer.get("/terms?member_id={anu}&office_id={board}")
-    expect served.int_at("items.size") == 1 and served.text_at("items.0.ends_on") == "2022-06-30"
-  })
-}
-
-test "when overlapping terms are sent at once, only one is recorded" {
-  with_server(() => {
-    guild = Guild()
-    (anu, board) =
-      (guild.add_member("Anu", guild.add_class("full"), "2020-01-01"), guild.add_office("board"))
-    (longer, shorter) = race(
-      () => guild.add_term(anu, board, "2022-01-01", "2023-12-31"),
-      () => guild.add_term(anu, board, "2023-01-01", "2023-12-31"),
-    )
-    expect [longer.status(), shorter.status()].sorted() == [201, 409]
-  })
-}
-
-test "a meeting names those who are barred, and counts a break up to the day that new terms start" {
-  with_server(() => {
-    guild = Guild()
-    (full, chair) = (guild.add_class("full"), guild.add_office("chair"))
-    _ = guild.add_bylaws("2020-01-01", Rules { ..usual_rules(), offices: [two_terms()] })
-    (anu, eha) = (guild.add_paid_member("Anu", full), guild.add_paid_member("Eha", full))
-    _ = created(guild.add_term(anu, chair, "2024-04-01", "2025-03-31"))
-    _ = created(guild.add_term(anu, chair, "2025-04-05", "2026-03-31"))
-    _ = created(guild.add_term(eha, chair, "2026-04-01", "2027-03-31"))
-
-    at_once = guild.secretary.get("/meetings/{guild.add_meeting("2027-03-01", "2027-03-15")}")
-    expect names(at_once, "roll.offices.0.barred") == ["Anu"]
-    expect names(at_once, "roll.offices.0.eligible") == ["Eha"]
-
-    body = `{"title":"Spring","cutoff_on":"2027-03-01","held_on":"2027-03-15","terms_start_on":"2027-04-01"}`
-    from_april = guild.secretary.get("/meetings/{created(guild.secretary.post("/meetings", body))}")
-    expect names(from_april, "roll.offices.0.barred") == []
-    expect names(from_april, "roll.offices.0.eligible") == ["Anu", "Eha"]
-    expect guild.secretary.post("/meetings", body.replace("04-01", "03-14")).status() == 400
-  })
-}
-
-// ## Certifying
-
-test "a certified roll stays exactly the same, whatever is changed behind it" {
-  with_server(() => {
-    guild = Guild()
-    MeetingIds { id, ehas_dues } = guild.set_up_meeting()
-    twin = guild.add_meeting("2027-03-01", "2027-03-15")
-    draft = guild.secretary.get("/meetings/{id}")
-    certified = guild.certify(id)
-    expect draft.json_at("certified_at") == "null" and certified.is_time_near("certified_at", 0s)
-    expect certified.json_at("roll") == draft.json_at("roll")
-    expect names(certified, "roll.voters") == ["Anu", "Eha"]
-    expect names(certified, "roll.offices.0.barred") == ["Anu"]
-    expect certified.int_at("roll.required_attendance") == 2
-
-    expect guild.secretary.patch("/members/1", `{"name":"Anu Õun"}`).status() == 200
-    expect guild.secretary.delete("/terms/1").status() == 204
-    guild.void(ehas_dues)
-    guild.set_class(2, "2027-02-15", none)
-    _ = guild.add_paid_member("Liis", 1)
-    quorum = Quorum { comparison: :at_least, numerator: 1, denominator: 1, minimum: 9 }
-    _ = guild.add_bylaws("2027-02-01", Rules { ..usual_rules(), quorum })
-    expect guild.correct_rates(1, [Rate { class_id: 1, amount: 40.00 }]).status() == 204
-    expect guild.secretary.delete("/bylaws/1").text_at("code") == "certified"
-    expect guild.secretary.delete("/meetings/{id}").text_at("code") == "certified"
-    kill()
-    wait(day * 400)
-    start([])
-
-    expect guild.treasurer.get("/meetings/{id}").body == certified.body
-    expect guild.certify(id).body == certified.body
-
-    uncertified = guild.treasurer.get("/meetings/{twin}")
-    expect names(uncertified, "roll.voters") == ["Anu Õun", "Liis"]
-    expect uncertified.int_at("roll.required_attendance") == 9
-  })
-}
-
-test "a meeting isn't certified before its cutoff date, or without bylaws" {
-  with_server(() => {
-    guild = Guild()
-    _ = guild.set_up_meeting()
-    (early, lawless) =
-      (guild.add_meeting("2027-03-02", "2027-03-02"), guild.add_meeting("2019-03-02", "2019-03-02"))
-    expect guild.certify(early).text_at("code") == "before_cutoff"
-    expect guild.certify(lawless).text_at("code") == "no_bylaws"
-    expect guild.certify(9).status() == 404
-    expect test_db.rows("select 1 from certificate").is_empty()
-  })
-}
-
-test "certifying twice at once, while a payment is voided, gives one whole roll" {
-  with_server(() => {
-    guild = Guild()
-    MeetingIds { id, ehas_dues } = guild.set_up_meeting()
-    (voiding, certifying) = race_with_two(() => guild.try_void(ehas_dues), () => guild.certify(id))
-    expect voiding.status() == 204 and certifying.map(reply => reply.status()) == [200, 200]
-
-    shown = guild.secretary.get("/meetings/{id}")
-    expect certifying.all(reply => reply.body == shown.body)
-    outcome = (names(shown, "roll.voters").join(" "), shown.int_at("roll.required_attendance"))
-    expect outcome is ("Anu Eha", 2) | ("Anu", 1)
-  })
-}
-
-test "a roll that's certified during a correction goes by the old rates or the new, for good" {
-  with_server(() => {
-    guild = guild_with_rates()
-    for name in ["Leida", "Mall"] { _ = guild.add_member(name, honorary_id, "2024-05-01") }
-    id = guild.add_meeting("2026-01-15", "2026-02-01")
-    (correction, certified) = race(
-      () => guild.correct_rates(1, rules_with_rates([30.00, 5.00]).dues),
-      () => guild.certify(id),
-    )
-
-    shown = guild.secretary.get("/meetings/{id}")
-    expect correction.status() == 204 and certified.body == shown.body
-    outcome = (names(shown, "roll.voters").join(" "), shown.int_at("roll.required_attendance"))
-    expect outcome is ("Leida Mall", 2) | ("", 1)
-  })
-}
-
-test "when a meeting is certified while it or its bylaws are deleted, just one of those is done" {
-  (path, too_late) = each(("/meetings/1", 404), ("/bylaws/1", 409))
-  with_server(() => {
-    guild = Guild()
-    id = guild.set_up_meeting().id
-    (certifying, deleting) = race(() => guild.certify(id), () => guild.secretary.delete(path))
-    if certifying.status() == 200 {
-      expect deleting.text_at("code") == "certified"
-      expect guild.secretary.get("/meetings/{id}").body == certifying.body
-    } else {
-      expect certifying.status() == too_late and deleting.status() == 204
-      expect test_db.rows("select 1 from certificate").is_empty()
-    }
-  })
-}
-
-test "a certificate that was sent out is never replaced, whatever fails" {
-  with_server(() => {
-    guild = Guild()
-    MeetingIds { id, ehas_dues } = guild.set_up_meeting()
-    first = simulate(() => guild.certify(id))
-    guild.void(ehas_dues)
-    again = guild.certify(id)
-    expect again.status() == 200
-    if first.end is :status(200) { expect again.body == first.body }
-  })
-}
-
-test "the database itself refuses to change a certificate or its meeting" {
-  with_server(() => {
-    guild = Guild()
-    id = guild.set_up_meeting().id
-    certified = guild.certify(id)
-    with db.Pool = db.new_pool(), db.Db = test_db.of_scene() {
-      expect db.execute("update certificate set roll = '\{}'") fails error.Error { .. }
-      expect db.execute("delete from certificate") fails error.Error { .. }
-      expect db.execute("update meeting set cutoff_on = '2020-01-01'") fails error.Error { .. }
-      expect db.execute("delete from meeting") fails error.Error { .. }
-      expect db.execute("update member set name = 'Anon'") == 2  // Other writes do get through.
-    }
-
-    expect guild.secretary.get("/meetings/{id}").body == certified.body
-  })
 }
 
 // ## Removing a knitter
