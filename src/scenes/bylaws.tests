@@ -4,7 +4,9 @@ import server/scenarios
 import ../main { with_server }
 import ../rules { OfficeRules, Qualification, Rules }
 import ../samples { charging, rules_with_rates, two_terms, usual_rules }
-import ./helpers { Guild, admin, bylaws_body, guild_with_rates, honorary_id, names }
+import ./helpers {
+  Guild, admin, bylaws_body, guild_with_rates, honorary_id, names, full_id, refusal,
+}
 
 with scenarios
 with Keys, keys.KeyChecks = helpers.fake_keys()
@@ -89,6 +91,30 @@ test "bylaws list an office once, and only with classes and offices that exist" 
       said = Rules { ..usual_rules(), offices: listed }
       expect guild.try_add_bylaws("2020-01-01", said).status() == status
     }
+  })
+}
+
+test "bylaws are refused for a repeat, then an office, then a class, and then missing dues" {
+  with_server(() => {
+    guild = guild_with_rates()
+    unknown = OfficeRules { ..two_terms(), office_id: 99 }
+    cases: List<(List<OfficeRules>, Int, Text)> = [
+      ([unknown, unknown], 99, "400: an office is listed twice"),
+      ([unknown], 99, "422 unknown_office: there is no office 99"),
+      ([two_terms()], 99, "422 unknown_class: there is no class 99"),
+      (
+        [two_terms()],
+        full_id,
+        "422 dues_missing: the bylaws before these give rates, so `dues` is needed",
+      ),
+    ]
+    for (offices, voting_class, expected) in cases {
+      voting = Qualification { class_ids: [voting_class], min_years: 0 }
+      said = Rules { ..usual_rules(), voting, offices }
+      expect refusal(guild.forget_rates("2025-01-01", said)) == expected
+    }
+
+    expect guild.secretary.get("/bylaws").int_at("items.size") == 1
   })
 }
 

@@ -59,6 +59,12 @@ pub fn created(reply: Reply) -> Int {
   reply.int_at("id")
 }
 
+// A refusal, as "status code: message", or with no code, "status: message".
+pub fn refusal(reply: Reply) -> Text {
+  code = if reply.body.contains(`"code"`) { " {reply.text_at("code")}" } else { "" }
+  "{reply.status()}{code}: {reply.text_at("error")}"
+}
+
 // The names in a list of people, such as "roll.voters".
 pub fn names(reply: Reply, list: Str) -> List<Text> {
   List.filled_by(reply.int_at("{list}.size"), i => reply.text_at("{list}.{i}.name"))
@@ -168,8 +174,14 @@ pub fn Guild.pay(self, member: Int, year: Int, paid_on: Str, amount: Euros) -> R
   @treasurer.post("/members/{member}/payments", body.finish())
 }
 
-pub fn Guild.waive(self, member: Int, year: Int, granted_on: Str) -> Reply {
-  body = json.object().put("year", year).put("granted_on", granted_on).put("reason", "house fire")
+pub fn Guild.waive(
+  self,
+  member: Int,
+  year: Int,
+  granted_on: Str,
+  reason: Str = "house fire",
+) -> Reply {
+  body = json.object().put("year", year).put("granted_on", granted_on).put("reason", reason)
   @treasurer.post("/members/{member}/waivers", body.finish())
 }
 

@@ -150,7 +150,33 @@ test "a waiver still covers the year if an instalment is voided" {
   })
 }
 
-// ## Dates and membership
+test "voiding an entry again changes nothing, and an unknown one isn't found" {
+  with_server(() => {
+    guild = guild_with_rates()
+    helve = guild.add_member("Helve", full_id, "2026-01-01")
+    payment = created(guild.pay(helve, 2026, "2026-01-10", 15.00))
+    guild.void(payment)
+    ledger = guild.treasurer.get("/members/{helve}/dues")
+    expect ledger.is_time_near("items.0.voided_at", 0s)
+
+    wait(1h)
+    guild.void(payment)
+    expect guild.treasurer.get("/members/{helve}/dues").body == ledger.body
+    expect guild.try_void(99).status() == 404
+  })
+}
+
+// ## Reasons, dates and membership
+
+test "a waiver's reason has 1 to 2,000 characters" {
+  with_server(() => {
+    guild = guild_with_rates()
+    helve = guild.add_member("Helve", full_id, "2026-01-01")
+    for (length, status) in [(0, 400), (2_001, 400), (2_000, 201)] {
+      expect guild.waive(helve, 2026, "2026-01-20", "õ".repeat(length)).status() == status
+    }
+  })
+}
 
 test "nothing is paid or waived on a day that hasn't come in Estonia" {
   with_server(() => {
@@ -235,6 +261,47 @@ test "a payment that's sent again after a lost reply is recorded once" {
     _ = simulate(only: [:lost_reply], () => retrying.pay(anu, 2026, "2026-01-05", any_amount))
     expect retrying.pay(anu, 2026, "2026-01-05", any_amount).status() == 201
     expect guild.treasurer.get("/members/{anu}/dues").int_at("items.size") == 1
+  })
+}
+
+test "a payment that's sent twice with no key counts twice" {
+  with_server(() => {
+    guild = guild_with_rates()
+    anu = guild.add_member("Anu", full_id, "2026-01-01")
+    first = guild.pay(anu, 2026, "2026-01-10", 15.00)
+    second = guild.pay(anu, 2026, "2026-01-10", 15.00)
+    expect created(first) != created(second)
+    expect first.json_at("owing") == "15.00" and second.json_at("owing") == "0.00"
+    expect guild.treasurer.get("/members/{anu}/dues").int_at("items.size") == 2
+    expect guild.status(anu, "2026-03-01") == "good since 2026-01-10"
+  })
+}
+
+test "a payment that's sent twice with one key counts once, and the key fits no other" {
+  with_server(() => {
+    guild = guild_with_rates()
+    helve = guild.add_member("Helve", full_id, "2026-01-01")
+    first = guild.with_key().pay(helve, 2026, "2026-01-10", 15.00)
+    second = guild.with_key().pay(helve, 2026, "2026-01-10", 15.00)
+    expect created(first) == created(second)
+    expect first.json_at("owing") == "15.00" and second.json_at("owing") == "15.00"
+
+    other = guild.with_key().pay(helve, 2026, "2026-01-10", 10.00)
+    expect other.status() == 409 and other.text_at("code") == "key_reused"
+    expect guild.treasurer.get("/members/{helve}/dues").int_at("items.size") == 1
+    expect guild.status(helve, "2026-03-01") == "unpaid"
+  })
+}
+
+test "a key lasts 24 hours" {
+  with_server(() => {
+    guild = guild_with_rates()
+    helve = guild.add_member("Helve", full_id, "2026-01-01")
+    first = created(guild.with_key().pay(helve, 2026, "2026-01-10", 15.00))
+    wait(23h + 59m)
+    expect created(guild.with_key().pay(helve, 2026, "2026-01-10", 15.00)) == first
+    wait(2m)
+    expect created(guild.with_key().pay(helve, 2026, "2026-01-10", 15.00)) != first
   })
 }
 

@@ -5,10 +5,11 @@ import server/db
 import server/scenarios { day, kill, start, wait }
 import server/test_db
 import ../main { with_server }
-import ../rules { Qualification, Quorum, Rate, Rules }
+import ../rules { OfficeRules, Qualification, Quorum, Rate, Rules }
 import ../samples { rules_with_rates, two_terms, usual_rules }
 import ./helpers {
   Guild, MeetingIds, any_amount, created, guild_with_rates, honorary_id, names, race, race_with_two,
+  bylaws_body, chair_id, full_id,
 }
 
 with scenarios
@@ -74,6 +75,35 @@ test "a meeting names those who are barred, and counts a break up to the day tha
     expect names(from_april, "roll.offices.0.barred") == []
     expect names(from_april, "roll.offices.0.eligible") == ["Anu", "Eha"]
     expect guild.secretary.post("/meetings", body.replace("04-01", "03-14")).status() == 400
+  })
+}
+
+test "under bylaws that leave out `offices`, a meeting has voters but no candidates" {
+  with_server(() => {
+    guild = guild_with_rates()
+    for name in ["Anu", "Helve"] {
+      _ = created(
+        guild.pay(guild.add_member(name, full_id, "2026-01-01"), 2026, "2026-01-10", 30.00)
+      )
+    }
+
+    said = rules_with_rates([30.00])
+    unlimited = OfficeRules { office_id: chair_id, holders: said.voting }
+    _ = guild.add_bylaws("2025-01-01", Rules { ..said, offices: [unlimited] })
+    without = bylaws_body("2026-03-01", said).replace(`,"offices":[]`, "")
+    expect not without.contains("offices")
+    _ = created(guild.secretary.post("/bylaws", without))
+
+    [before, after] = ["2026-02-28", "2026-03-01"].map(
+      cutoff => guild.secretary.get("/meetings/{guild.add_meeting(cutoff, "2026-03-15")}")
+    ) else panic("there are two")
+    for shown in [before, after] {
+      expect names(shown, "roll.voters") == ["Anu", "Helve"]
+      expect shown.int_at("roll.required_attendance") == 2
+    }
+
+    expect names(before, "roll.offices.0.eligible") == ["Anu", "Helve"]
+    expect after.json_at("roll.offices") == "[]"
   })
 }
 

@@ -1,8 +1,10 @@
-// Classes, and each knitter's changes of class.
+// Classes, and each knitter's changes of class. Offices are named as classes are, so that's here
+// too.
+import json
 import keys
 import server/scenarios
 import ../main { with_server }
-import ./helpers { Guild, admin }
+import ./helpers { Guild, admin, full_id, guild_with_rates, refusal }
 
 with scenarios
 with Keys, keys.KeyChecks = helpers.fake_keys()
@@ -18,6 +20,29 @@ test "only the secretary adds a class, and each has its own name" {
     }
 
     expect guild.treasurer.get("/classes").json_at("items") == `[{"id":1,"name":"täisliige"}]`
+  })
+}
+
+test "two classes or two offices can't share a name, but a class and an office can" {
+  with_server(() => {
+    guild = guild_with_rates()
+    expect refusal(guild.secretary.post("/offices", `{"name":"chair"}`))
+      == "409 name_taken: an office has that name"
+    expect refusal(guild.secretary.post("/classes", `{"name":"full"}`))
+      == "409 name_taken: a class has that name"
+    _ = guild.add_office("full")
+  })
+}
+
+test "the name of a class or an office has at most 200 characters" {
+  with_server(() => {
+    guild = guild_with_rates()
+    for path in ["/classes", "/offices"] {
+      for (length, status) in [(201, 400), (200, 201)] {
+        body = json.object().put("name", "õ".repeat(length)).finish()
+        expect guild.secretary.post(path, body).status() == status
+      }
+    }
   })
 }
 
@@ -57,5 +82,20 @@ test "a class is refused if it's unknown, left out, or has an impossible date" {
     mistyped = `{"name":"Eha","class_id":1,"joined_on":"0220-01-01"}`
     expect secretary.post("/members", mistyped).status() == 400
     expect secretary.get("/members").int_at("items.size") == 1
+  })
+}
+
+test "a knitter whose only change of class is deleted has never been a member" {
+  with_server(() => {
+    guild = guild_with_rates()
+    mari = guild.add_member("Mari", full_id, "2026-01-01")
+    expect guild.secretary.delete("/members/{mari}/classes/2026-01-01").status() == 204
+    expect guild.secretary.get("/members/{mari}").json_at("classes") == "[]"
+
+    shown = guild.secretary.get("/members/{mari}/standing?on=2026-03-01")
+    expect shown.text_at("status") == "not_a_member" and shown.json_at("history") == "[]"
+    expect guild.treasurer.get("/owing?on=2026-03-01").body == `{"items":[],"total_owing":0.00}`
+    refused = guild.pay(mari, 2026, "2026-01-10", 30.00)
+    expect refused.status() == 409 and refused.text_at("code") == "not_a_member"
   })
 }

@@ -2,7 +2,7 @@
 import keys
 import server/scenarios
 import ../main { with_server }
-import ./helpers { Guild, created, race }
+import ./helpers { Guild, chair_id, created, full_id, guild_with_rates, race }
 
 with scenarios
 with Keys, keys.KeyChecks = helpers.fake_keys()
@@ -41,5 +41,37 @@ test "when overlapping terms are sent at once, only one is recorded" {
       () => guild.add_term(anu, board, "2023-01-01", "2023-12-31"),
     )
     expect [longer.status(), shorter.status()].sorted() == [201, 409]
+  })
+}
+
+test "an office's terms are listed in the order that they start" {
+  with_server(() => {
+    guild = guild_with_rates()
+    other_office = guild.add_office("full")
+    [anu, helve, mari] = ["Anu", "Helve", "Mari"].map(
+      name => guild.add_member(name, full_id, "2026-01-01")
+    ) else panic("there are three")
+    for (holder, office, year) in [
+      (anu, chair_id, 2026),
+      (helve, other_office, 2024),
+      (mari, chair_id, 2025),
+    ] {
+      _ = created(guild.add_term(holder, office, "{year}-04-01", "{year + 1}-03-31"))
+    }
+
+    listed = guild.secretary.get("/terms?office_id={chair_id}")
+    expect listed.int_at("items.size") == 2
+    expect listed.int_at("items.0.member_id") == mari and listed.int_at("items.1.member_id") == anu
+  })
+}
+
+test "a term is recorded for someone who has never been a member, and keeps them from removal" {
+  with_server(() => {
+    guild = guild_with_rates()
+    mari = guild.add_member("Mari", full_id, "2026-01-01")
+    expect guild.secretary.delete("/members/{mari}/classes/2026-01-01").status() == 204
+    _ = created(guild.add_term(mari, chair_id, "2025-04-01", "2026-03-31"))
+    refused = guild.remove(mari)
+    expect refused.status() == 409 and refused.text_at("code") == "in_use"
   })
 }
