@@ -33,6 +33,36 @@ def sql(statements):
     subprocess.run(command, check=True)
 
 
+def bulk_load(statements):
+    """Runs inserts with the database's own check of each entry off, since it would take minutes."""
+    sql(f"""
+        alter table settlement disable trigger user;
+        {statements};
+        analyze member, class_change, settlement, term""")
+    sql("alter table settlement enable trigger user")
+
+
+def all_pages(token, path):
+    """Reads a list whose path already has a query, and times its first page."""
+    pages = [timed(token, "GET", path)]
+    while "next" in pages[-1]:
+        pages.append(call(token, "GET", f"{path}&after={pages[-1]['next']}"))
+    return pages
+
+
+def items_of(pages):
+    return [one for page in pages for one in page["items"]]
+
+
+def draw_and_certify(secretary, cutoff_on, held_on):
+    """Adds a meeting, and checks that it's certified as it was drawn up. Gives its path and roll."""
+    meeting = {"title": "Jubilee", "cutoff_on": cutoff_on, "held_on": held_on}
+    path = f"/meetings/{call(secretary, 'POST', '/meetings', meeting)['id']}"
+    roll = timed(secretary, "GET", path)["roll"]
+    assert timed(secretary, "POST", path + "/certify")["roll"] == roll
+    return path, roll
+
+
 def wait_until_up():
     for _ in range(300):
         try:

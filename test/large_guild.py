@@ -2,7 +2,7 @@
 """Runs the built server on a guild of 10,000 knitters with 50 years of instalments and 20 offices."""
 import urllib.error
 
-from built_server import call, running, sql, timed
+from built_server import all_pages, bulk_load, call, draw_and_certify, items_of, running, sql, timed
 
 MEMBERS, OFFICES, FIRST_YEAR, LAST_YEAR = 10_000, 20, 1976, 2025
 
@@ -32,9 +32,7 @@ def fill(secretary):
 
     # Everyone pays 10 on 1 January and 15 on the last day of grace, but in the last year every
     # tenth is a day late. Member n has held office n in every year.
-    # The database's own check of each entry is off meanwhile, since it would take minutes.
-    sql(f"""
-        alter table settlement disable trigger user;
+    bulk_load(f"""
         insert into member (name) select 'Kuduja ' || n from generate_series(1, {MEMBERS}) n;
         insert into class_change select id, '{FIRST_YEAR}-01-01', 1 from member;
         insert into settlement (member_id, year, charge, kind, settled_on, amount)
@@ -45,9 +43,7 @@ def fill(secretary):
           from member, generate_series({FIRST_YEAR}, {LAST_YEAR}) y;
         insert into term (member_id, office_id, starts_on, ends_on)
           select id, id, make_date(y, 1, 1), make_date(y, 12, 31)
-          from office, generate_series({FIRST_YEAR}, {LAST_YEAR}) y;
-        analyze member, class_change, settlement, term""")
-    sql("alter table settlement enable trigger user")
+          from office, generate_series({FIRST_YEAR}, {LAST_YEAR}) y""")
 
 
 def check_removal(secretary):
@@ -68,21 +64,15 @@ def check_removal(secretary):
 
 
 def check_owing(treasurer, on, ids, status, paid):
-    path = f"/owing?on={on}"
-    pages = [timed(treasurer, "GET", path)]
-    while "next" in pages[-1]:
-        pages.append(call(treasurer, "GET", f"{path}&after={pages[-1]['next']}"))
-
-    items = [one for page in pages for one in page["items"]]
+    pages = all_pages(treasurer, f"/owing?on={on}")
+    items = items_of(pages)
     assert [one["member_id"] for one in items] == list(ids)
     assert {(one["status"], one["paid"], one["owing"]) for one in items} == {(status, paid, 25 - paid)}
     assert {(len(page["items"]), page["total_owing"]) for page in pages} == {(500, len(ids) * (25 - paid))}
 
 
 def check(secretary):
-    meeting = {"title": "Jubilee", "cutoff_on": f"{LAST_YEAR}-06-01", "held_on": f"{LAST_YEAR}-06-15"}
-    path = f"/meetings/{call(secretary, 'POST', '/meetings', meeting)['id']}"
-    roll = timed(secretary, "GET", path)["roll"]
+    path, roll = draw_and_certify(secretary, f"{LAST_YEAR}-06-01", f"{LAST_YEAR}-06-15")
     punctual = [n for n in range(1, MEMBERS + 1) if n % 10 != 0]
     assert [voter["member_id"] for voter in roll["voters"]] == punctual
     assert {voter["continuous_years"] for voter in roll["voters"]} == {LAST_YEAR - FIRST_YEAR}
@@ -93,7 +83,6 @@ def check(secretary):
         assert [one["member_id"] for one in slate["barred"]] == [n for n in punctual if n == holder]
         assert [one["member_id"] for one in slate["eligible"]] == [n for n in punctual if n != holder]
 
-    assert timed(secretary, "POST", path + "/certify")["roll"] == roll
     page = timed(secretary, "GET", "/standings?on=2199-12-31")["items"]
     assert len(page) == 500 and {one["status"] for one in page} == {"lapsed"}
 

@@ -1,6 +1,6 @@
 #!/usr/bin/env python3
 """Runs the built server on 500 knitters who have paid every week for 50 years."""
-from built_server import call, running, sql, timed
+from built_server import bulk_load, call, draw_and_certify, running, timed
 
 MEMBERS, FIRST_YEAR, LAST_YEAR = 500, 1977, 2026
 
@@ -17,17 +17,13 @@ def fill(secretary):
     }
     call(secretary, "POST", "/bylaws", {"effective_on": f"{FIRST_YEAR}-01-01", "rules": rules})
 
-    # The database's own check of each entry is off meanwhile, since it would take minutes.
-    sql(f"""
-        alter table settlement disable trigger user;
+    bulk_load(f"""
         insert into member (name) select 'Kuduja ' || n from generate_series(1, {MEMBERS}) n;
         insert into class_change select id, '{FIRST_YEAR}-01-01', 1 from member;
         insert into settlement (member_id, year, charge, kind, settled_on, amount)
           select id, y, 52, 'payment', make_date(y, 1, 1) + 7 * week, 1
           from generate_series({FIRST_YEAR}, {LAST_YEAR}) y, generate_series(0, 51) week, member
-          order by y, week, id;
-        analyze member, class_change, settlement""")
-    sql("alter table settlement enable trigger user")
+          order by y, week, id""")
 
 
 def check(secretary, treasurer):
@@ -41,12 +37,9 @@ def check(secretary, treasurer):
     assert [(one["member_id"], one["owing"]) for one in page["items"]] == [(n, 1) for n in everyone]
     assert page["total_owing"] == MEMBERS and "next" not in page
 
-    meeting = {"title": "Jubilee", "cutoff_on": "2026-12-31", "held_on": "2027-01-15"}
-    path = f"/meetings/{call(secretary, 'POST', '/meetings', meeting)['id']}"
-    roll = timed(secretary, "GET", path)["roll"]
+    _, roll = draw_and_certify(secretary, "2026-12-31", "2027-01-15")
     assert [voter["member_id"] for voter in roll["voters"]] == everyone
     assert roll["required_attendance"] == 251
-    assert timed(secretary, "POST", path + "/certify")["roll"] == roll
 
 
 with running() as (secretary, treasurer):

@@ -6,7 +6,7 @@ one year, or some fixed number of knitters, at a time.
 """
 import random
 
-from built_server import call, running, sql, timed
+from built_server import all_pages, bulk_load, call, draw_and_certify, items_of, running, timed
 
 CHARGE = 200_000  # in cents
 
@@ -30,8 +30,7 @@ def fill(secretary):
 
     # On 1 December two in three pay the rest, and the others fall a cent short.
     paid = f"unnest(array{counts}) with ordinality as paid (cents, id)"
-    sql(f"""
-        alter table settlement disable trigger user;
+    bulk_load(f"""
         insert into member (name) select 'Kuduja ' || n from generate_series(1, {len(CENTS)}) n;
         insert into class_change select id, '2025-01-01', 1 from member;
         insert into settlement (member_id, year, charge, kind, settled_on, amount)
@@ -39,31 +38,19 @@ def fill(secretary):
           from {paid}, generate_series(1, cents) n;
         insert into settlement (member_id, year, charge, kind, settled_on, amount)
           select id, 2025, {CHARGE // 100}, 'payment', '2025-12-01', ({CHARGE} - cents - (id % 3 = 0)::int) / 100.0
-          from {paid};
-        analyze member, class_change, settlement""")
-    sql("alter table settlement enable trigger user")
-
-
-def all_items(token, path):
-    pages = [timed(token, "GET", path)]
-    while "next" in pages[-1]:
-        pages.append(call(token, "GET", f"{path}&after={pages[-1]['next']}"))
-    return [one for page in pages for one in page["items"]]
+          from {paid}""")
 
 
 def check(secretary, treasurer):
-    owing = all_items(treasurer, "/owing?on=2025-11-30")
+    owing = items_of(all_pages(treasurer, "/owing?on=2025-11-30"))
     assert [(one["member_id"], round(one["paid"] * 100)) for one in owing] == list(CENTS.items())
 
-    standings = all_items(secretary, "/standings?on=2025-12-31")
+    standings = items_of(all_pages(secretary, "/standings?on=2025-12-31"))
     assert [one["member_id"] for one in standings] == list(CENTS)
     assert [one["member_id"] for one in standings if one["since"] == "2025-12-01"] == SETTLED
 
-    meeting = {"title": "Winter", "cutoff_on": "2025-12-31", "held_on": "2026-01-15"}
-    path = f"/meetings/{call(secretary, 'POST', '/meetings', meeting)['id']}"
-    roll = timed(secretary, "GET", path)["roll"]
+    _, roll = draw_and_certify(secretary, "2025-12-31", "2026-01-15")
     assert [voter["member_id"] for voter in roll["voters"]] == SETTLED
-    assert timed(secretary, "POST", path + "/certify")["roll"] == roll
 
     busiest = max(SETTLED, key=CENTS.get)
     assert timed(secretary, "GET", f"/members/{busiest}/standing?on=2025-12-31")["since"] == "2025-12-01"
