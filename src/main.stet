@@ -14,12 +14,12 @@ import ./bylaws
 import ./classes
 import ./database
 import ./dues
-import ./knitters
 import ./meetings
 import ./members
 import ./offices
 import ./owing
 import ./roll
+import ./standings
 
 // A new route can't work out a certified meeting's roll afresh, since only these two draw one up.
 claim never uses roll.draw_up except [meetings.show_meeting, meetings.certify]
@@ -30,7 +30,7 @@ fn add_routes(edit router: http.Router<Holder>) {
   members.add_routes(edit router)
   bylaws.add_routes(edit router)
   dues.add_routes(edit router)
-  knitters.add_routes(edit router)
+  standings.add_routes(edit router)
   owing.add_routes(edit router)
   meetings.add_routes(edit router)
   offices.add_routes(edit router)

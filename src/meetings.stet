@@ -14,9 +14,9 @@ import ./access { Holder, Meetings, Secretary }
 import ./bylaws
 import ./calendar
 import ./fields { Day, Name, Paging }
-import ./knitters
 import ./members { Member }
 import ./roll { Roll }
+import ./standings
 
 pub fn add_routes(edit router: http.Router<Holder>) {
   router.read("GET /meetings", list_meetings)
@@ -176,13 +176,13 @@ fn draft_roll(edit tx: Tx, meeting: Meeting) -> Roll {
     cutoff == meeting.cutoff_on and new_start == meeting.terms_start_on
   }
 
-  claim before knitters.load(_, _, _, day) { day == meeting.cutoff_on }
+  claim before standings.load_knitters(_, _, _, day) { day == meeting.cutoff_on }
   claim if succeeds { last roll.draw_up returned drawn and drawn == result }
 
   everyone = tx.all<Member>("select * from {access.members()} order by id")
   all_bylaws = bylaws.load(edit tx)
   roll.draw_up(
-    knitters.load(edit tx, everyone, all_bylaws, meeting.cutoff_on),
+    standings.load_knitters(edit tx, everyone, all_bylaws, meeting.cutoff_on),
     all_bylaws,
     meeting.cutoff_on,
     meeting.terms_start_on,

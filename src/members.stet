@@ -1,4 +1,4 @@
-// The knitters, and the class that each has been in over time.
+// The routes for knitters, and for the class that each has been in over time.
 import error
 import json { Json }
 import sql { Row }

@@ -7,14 +7,15 @@ import server/verbs { Verbs }
 import ./access { Holder, Treasurer }
 import ./bills { Bill, Debt, Recorded }
 import ./bylaws
+import ./calendar { When }
 import ./continuity
 import ./fields { Euros, Paging }
-import ./knitters { When }
 import ./ledger
 import ./members { Member }
 import ./membership { Timeline }
 import ./rules { Bylaws, Charge }
 import ./standing { Knitter, Report, Status }
+import ./standings
 
 pub fn add_routes(edit router: http.Router<Holder>) {
   // The total takes every knitter's bill for the year.
@@ -58,7 +59,7 @@ fn list_owing(treasurer: Treasurer, edit tx: Tx, when: When, paging: Paging) -> 
   // Only those on this page need their whole history loaded.
   page = tx.page<Member>(access.members().where("id = any({debts.keys()})"), "id", paging.page())
   Debtors {
-    items: knitters.load(edit tx, page.items, all_bylaws, day)
+    items: standings.load_knitters(edit tx, page.items, all_bylaws, day)
       .map(knitter => { Debtor(knitter.report(all_bylaws, day), debts[knitter.id]) }),
     next: page.next,
     total_owing: total_of(debts),

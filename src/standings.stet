@@ -1,4 +1,4 @@
-// Loads what standing is worked out from, and has the routes that show it.
+// The routes that show standing, and the loading of what standing.stet works it out from.
 import sql { Row }
 import time { Date }
 import server/db { Page, Tx }
@@ -6,8 +6,8 @@ import server/http { SignedIn }
 import server/verbs { Verbs }
 import ./access { Holder }
 import ./bylaws
-import ./calendar
-import ./fields { Day, Paging }
+import ./calendar { When }
+import ./fields { Paging }
 import ./ledger
 import ./members { Member }
 import ./rules { Bylaws }
@@ -26,7 +26,12 @@ data MemberTerm is Row { member_id: Int, term: Term }
 
 // Returns a knitter for each of these members, in the same order. They're only good for days up to
 // `day`, since a class that pays nothing would have settled years without end.
-pub fn load(edit tx: Tx, wanted: [Member], all_bylaws: [Bylaws], day: Date) -> List<Knitter> {
+pub fn load_knitters(
+  edit tx: Tx,
+  wanted: [Member],
+  all_bylaws: [Bylaws],
+  day: Date,
+) -> List<Knitter> {
   ids = wanted.map(member => member.id.value)
   timelines = members.timelines(edit tx, ids)
   var found = Map.of(wanted, member => {
@@ -48,22 +53,17 @@ pub fn load(edit tx: Tx, wanted: [Member], all_bylaws: [Bylaws], day: Date) -> L
   knitters
 }
 
-pub data When { on: Day? = none }
-pub When is http.Query
-
-pub fn When.day(self, edit tx: Tx) -> Date { @on else calendar.today(edit tx) }
-
 fn show_standing(_: SignedIn<Holder>, edit tx: Tx, id: Int, when: When) -> Report {
   member = members.find(edit tx, id)
   (all_bylaws, day) = (bylaws.load(edit tx), when.day(edit tx))
-  load(edit tx, [member], all_bylaws, day)[0].report(all_bylaws, day)
+  load_knitters(edit tx, [member], all_bylaws, day)[0].report(all_bylaws, day)
 }
 
 fn list_standings(_: SignedIn<Holder>, edit tx: Tx, when: When, paging: Paging) -> Page<Report> {
   page = tx.page<Member>(access.members(), "id", paging.page())
   (all_bylaws, day) = (bylaws.load(edit tx), when.day(edit tx))
   Page {
-    items: load(edit tx, page.items, all_bylaws, day)
+    items: load_knitters(edit tx, page.items, all_bylaws, day)
       .map(knitter => knitter.report(all_bylaws, day)),
     next: page.next,
   }
