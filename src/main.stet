@@ -20,6 +20,7 @@ import ./offices
 import ./owing
 import ./roll
 import ./standings
+import ./terms
 
 // A new route can't work out a certified meeting's roll afresh, since only these two draw one up.
 claim never uses roll.draw_up except [meetings.show_meeting, meetings.certify]
@@ -34,6 +35,7 @@ fn add_routes(edit router: http.Router<Holder>) {
   owing.add_routes(edit router)
   meetings.add_routes(edit router)
   offices.add_routes(edit router)
+  terms.add_routes(edit router)
   router.health("/healthz", () => true)
 }
 

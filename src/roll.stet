@@ -5,7 +5,7 @@ import ./continuity
 import ./membership
 import ./rules { Bylaws, OfficeRules, Qualification }
 import ./standing { Knitter, Standing }
-import ./terms { Term }
+import ./term_limits { Term }
 
 pub data Voter { member_id: Int, name: Text, class_id: Int, since: Date, continuous_years: Int }
 pub data Candidate { member_id: Int, name: Text }
@@ -69,9 +69,9 @@ spec fn lists(candidates: [Candidate], wanted: [Assessed]) -> Bool {
 }
 
 spec fn is_at_limit(one: Assessed, office: OfficeRules, new_start: Date) -> Bool {
-  served = terms.served_in(one.terms, office.office_id, new_start)
+  served = term_limits.served_in(one.terms, office.office_id, new_start)
   office.term_limit is some(limit)
-    and terms.in_a_row(served, new_start, limit.break_days) >= limit.max_terms
+    and term_limits.in_a_row(served, new_start, limit.break_days) >= limit.max_terms
 }
 
 spec fn is_right_slate(
@@ -175,6 +175,6 @@ fn meets(found: Standing, needed: Qualification) -> Bool {
 
 fn is_barred(one: Assessed, office: OfficeRules, new_start: Date) -> Bool {
   limit = office.term_limit else return false
-  served = terms.served_in(one.terms, office.office_id, new_start)
-  terms.in_a_row(served, new_start, limit.break_days) >= limit.max_terms
+  served = term_limits.served_in(one.terms, office.office_id, new_start)
+  term_limits.in_a_row(served, new_start, limit.break_days) >= limit.max_terms
 }

@@ -70,7 +70,7 @@ test "a candidate is barred at the limit, and only from that office" {
     (2, 1, 2024),
     (0, 2, 2025),
   ] {
-    knitters[at].terms.push(terms.Term {
+    knitters[at].terms.push(term_limits.Term {
       office_id,
       starts_on: date("{year}-01-01"),
       ends_on: date("{year}-12-31"),

@@ -5,7 +5,7 @@ import ./continuity { Settled }
 import ./history { Event }
 import ./membership { Timeline }
 import ./rules { Bylaws }
-import ./terms { Term }
+import ./term_limits { Term }
 
 pub data Knitter {
   id: Int,

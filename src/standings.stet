@@ -12,7 +12,7 @@ import ./ledger
 import ./members { Member }
 import ./rules { Bylaws }
 import ./standing { Knitter, Report }
-import ./terms { Term }
+import ./term_limits { Term }
 
 pub fn add_routes(edit router: http.Router<Holder>) {
   // These read every entry in each knitter's ledger.

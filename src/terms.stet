@@ -1,53 +1,74 @@
-// How many terms in a row someone has served.
+// The routes for terms of office. A term records what happened, so it's accepted even if the bylaws
+// shouldn't have allowed it.
+import error
+import json { Json }
 import sql { Row }
 import time { Date }
+import server/db { Page, Tx }
+import server/http { Created, SignedIn }
+import server/row
+import server/row_ids { Id }
+import server/verbs { Verbs }
+import ./access { Holder, Secretary, Terms }
+import ./fields { Day, Paging }
+import ./members { Member }
+import ./offices
 
-// Both days are part of the term.
-pub data Term { office_id: Int, starts_on: Date, ends_on: Date }
-pub Term is Row
-
-// They were out of office for too few days, between this term and the next, to make a break.
-spec fn runs_into(term: Term, next_start: Date, break_days: Int) -> Bool {
-  time.days_between(term.ends_on, next_start) - 1 < break_days
+pub fn add_routes(edit router: http.Router<Holder>) {
+  router.read("GET /terms", list_terms)
+  router.change("POST /terms", add_term)
+  router.change("PATCH /terms/:id", move_end)
+  router.change("DELETE /terms/:id", remove_term)
 }
 
-spec fn next_start(served: [Term], at: Int, new_start: Date) -> Date {
-  if 0 <= at + 1 < served.size { served[at + 1].starts_on } else { new_start }
+data TermRecord is Json, Row {
+  id: Id<Terms>,
+  member_id: Int,
+  office_id: Int,
+  starts_on: Date,
+  ends_on: Date,
 }
 
-// Returns how many terms would lead up to a new one with no break. `served` has one member's terms
-// in one office, oldest first.
-pub fn in_a_row(served: [Term], new_start: Date, break_days: Int) -> Size {
-  claim result <= served.size
-  claim every at in served.size - result..served.size {
-    runs_into(served[at], next_start(served, at, new_start), break_days)
-  }
+data Filter is http.Query { member_id: Int? = none, office_id: Int? = none }
 
-  claim if result < served.size {
-    before = served.size - result - 1
-    not runs_into(served[before], next_start(served, before, new_start), break_days)
-  }
-
-  var following = new_start
-  for at, term in reverse served {
-    days_out = time.days_between(term.ends_on, following) - 1
-    if days_out >= break_days { return served.size - at - 1 }
-    following = term.starts_on
-  }
-
-  served.size
+fn list_terms(_: SignedIn<Holder>, filter: Filter, paging: Paging) -> Page<TermRecord> {
+  var rows = access.terms()
+  if filter.member_id is some(id) { rows = rows.where("member_id = {id}") }
+  if filter.office_id is some(id) { rows = rows.where("office_id = {id}") }
+  db.page<TermRecord>(rows, "starts_on, id", paging.page())
 }
 
-// Returns those of a member's terms that began in this office before `new_start`, oldest first. One
-// that begins on that day or later is this election's result or a later one's, and doesn't count.
-pub fn served_in(own_terms: [Term], office_id: Int, new_start: Date) -> List<Term> {
-  claim is_permutation(
-    result,
-    own_terms.filter(term => term.office_id == office_id and term.starts_on < new_start),
-  )
-  claim every at in 1..result.size { result[at - 1].starts_on <= result[at].starts_on }
+data NewTerm is Json { member_id: Int, office_id: Int, starts_on: Day, ends_on: Day }
 
-  own_terms
-    .filter(term => term.office_id == office_id and term.starts_on < new_start)
-    .sorted_by(term => term.starts_on)
+// The database refuses a term that overlaps another, with a 409.
+fn add_term(secretary: Secretary, edit tx: Tx, new: NewTerm) -> Created<TermRecord> {
+  check_order(new.starts_on, new.ends_on)
+  offices.check_known(edit tx, [new.office_id])
+  if tx.find<Member>(access.members(), new.member_id) is none {
+    fail error.new(422, "there is no member {new.member_id}", code: "unknown_member")
+  }
+
+  Created(row.required(tx.execute_one<TermRecord>("""
+    insert into {access.edit_terms(secretary)} (member_id, office_id, starts_on, ends_on)
+    values ({new.member_id}, {new.office_id}, {new.starts_on}, {new.ends_on}) returning *
+    """)))
+}
+
+data NewEnd is Json { ends_on: Day }
+
+// This is for a resignation, or a term that ran on until the next election.
+fn move_end(secretary: Secretary, edit tx: Tx, id: Int, new: NewEnd) -> TermRecord {
+  before = error.found(tx.find<TermRecord>(access.terms(), id))
+  check_order(before.starts_on, new.ends_on)
+  after = TermRecord { ..before, ends_on: new.ends_on }
+  tx.save(access.edit_terms(secretary), before, after)
+  after
+}
+
+fn check_order(starts_on: Date, ends_on: Date) {
+  error.check(starts_on <= ends_on, "a term can't end before it starts")
+}
+
+fn remove_term(secretary: Secretary, edit tx: Tx, id: Int) {
+  tx.must_change("delete from {access.edit_terms(secretary)} where id = {id}")
 }
