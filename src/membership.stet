@@ -84,13 +84,18 @@ pub spec fn leaves_on(changes: [ClassChange], on: Date) -> Bool {
     and any change in changes { change.class_id is none and change.effective_on == on }
 }
 
+// A timeline's type only compares neighbors. This says the same of any two of its changes.
+proof fn all_in_order(changes: Timeline) {
+  claim every i in 0..changes.size {
+    every j in 0..i { changes[j].effective_on < changes[i].effective_on }
+  }
+}
+
 // Someone has a class exactly while they hold a membership.
 pub proof fn has_class_while_joined(changes: Timeline, day: Date) {
   claim (class_on(changes, day) is none) == (joined_on(changes, day) is none)
 
-  prove every i in 0..changes.size {
-    every j in 0..i { changes[j].effective_on < changes[i].effective_on }
-  }
+  all_in_order(changes)
 }
 
 // Someone is a member in a year if they begin it as one, or take a class during it.
@@ -101,9 +106,7 @@ pub proof fn is_member_at_start_or_joins(changes: Timeline, year: time.Year) {
       change.effective_on.year == year and change.class_id is not none
     })
 
-  prove every i in 0..changes.size {
-    every j in 0..i { changes[j].effective_on < changes[i].effective_on }
-  }
+  all_in_order(changes)
 }
 
 // Nobody has a class before their first change.
