@@ -8,9 +8,8 @@ import server/db { Tx }
 import server/http { Created, SignedIn }
 import server/verbs { Verbs }
 import ./access { Holder, Secretary }
-import ./classes
 import ./fields { Added, Day }
-import ./offices
+import ./known
 import ./rules { Bylaws, GraceDays, OfficeRules, Qualification, Quorum, Rate, Rules }
 
 pub fn add_routes(edit router: http.Router<Holder>) {
@@ -57,9 +56,9 @@ fn add_bylaws(secretary: Secretary, edit tx: Tx, new: NewBylaws) -> Created<Adde
   office_ids = said.offices.map(office => office.office_id)
   error.check(Set.of(office_ids).size == office_ids.size, "an office is listed twice")
   rated = rated_classes(said.dues)
-  offices.check_known(edit tx, office_ids)
+  known.check_offices(edit tx, office_ids)
   holder_classes = said.offices.flat_map(office => office.holders.class_ids)
-  classes.check_known(edit tx, said.voting.class_ids + holder_classes + rated)
+  known.check_classes(edit tx, said.voting.class_ids + holder_classes + rated)
   if dues is none and rules.has_rates_before(load(edit tx), new.effective_on) {
     fail error.new(
       422,
@@ -92,7 +91,7 @@ fn correct_rates(secretary: Secretary, edit tx: Tx, id: Int, new: NewRates) {
   claim never uses access.ledger
 
   stored = error.found(tx.find<Stored>(access.bylaws(), id))
-  classes.check_known(edit tx, rated_classes(new.dues))
+  known.check_classes(edit tx, rated_classes(new.dues))
   corrected = json.AsText(Rules { ..stored.rules.value, dues: new.dues })
   tx.execute("update {access.edit_bylaws(secretary)} set rules = {corrected} where id = {id}")
 }

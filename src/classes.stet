@@ -28,13 +28,3 @@ fn add_class(secretary: Secretary, edit tx: Tx, new: NewClass) -> Created<Class>
     """)
   Created(added else fail error.conflict("a class has that name", code: "name_taken"))
 }
-
-// Fails with 422 unless each of these is a class's id.
-pub fn check_known(edit tx: Tx, ids: [Int]) {
-  known = Set.of(tx.all<Int>("select id from {access.classes()} where id = any({ids})"))
-  for id in ids {
-    if not known.has(id) {
-      fail error.new(422, "there is no class {id}", code: "unknown_class")
-    }
-  }
-}

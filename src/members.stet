@@ -8,8 +8,8 @@ import server/row
 import server/row_ids { Id }
 import server/verbs { Verbs }
 import ./access { Holder, Members, Secretary }
-import ./classes
 import ./fields { Day, Name, Paging }
+import ./known
 import ./membership { ClassChange, Timeline }
 
 pub fn add_routes(edit router: http.Router<Holder>) {
@@ -50,7 +50,7 @@ fn list_members(_: SignedIn<Holder>, paging: Paging) -> Page<Member> {
 data NewMember is Json { name: Name, class_id: Int, joined_on: Day }
 
 fn add_member(secretary: Secretary, edit tx: Tx, new: NewMember) -> Created<Member> {
-  classes.check_known(edit tx, [new.class_id])
+  known.check_classes(edit tx, [new.class_id])
   member = row.required(
     tx.execute_one<Member>(
       "insert into {access.edit_members(secretary)} (name) values ({new.name}) returning *"
@@ -128,7 +128,7 @@ data NewClass is Json { class_id: Int?? }
 fn set_class(secretary: Secretary, edit tx: Tx, id: Int, effective_on: Day, new: NewClass) {
   class_id = error.check_field("class_id", new.class_id, "is needed, and is null for leaving")
   _ = find(edit tx, id)
-  if class_id is some(known) { classes.check_known(edit tx, [known]) }
+  if class_id is some(joined) { known.check_classes(edit tx, [joined]) }
   tx.execute("""
     insert into {access.edit_class_changes(secretary)} (member_id, effective_on, class_id)
     values ({id}, {effective_on}, {class_id})

@@ -28,13 +28,3 @@ fn add_office(secretary: Secretary, edit tx: Tx, new: NewOffice) -> Created<Offi
     """)
   Created(added else fail error.conflict("an office has that name", code: "name_taken"))
 }
-
-// Fails with 422 unless each of these is an office's id.
-pub fn check_known(edit tx: Tx, ids: [Int]) {
-  known = Set.of(tx.all<Int>("select id from {access.offices()} where id = any({ids})"))
-  for id in ids {
-    if not known.has(id) {
-      fail error.new(422, "there is no office {id}", code: "unknown_office")
-    }
-  }
-}

@@ -11,8 +11,7 @@ import server/row_ids { Id }
 import server/verbs { Verbs }
 import ./access { Holder, Secretary, Terms }
 import ./fields { Day, Paging }
-import ./members { Member }
-import ./offices
+import ./known
 
 pub fn add_routes(edit router: http.Router<Holder>) {
   router.read("GET /terms", list_terms)
@@ -43,10 +42,8 @@ data NewTerm is Json { member_id: Int, office_id: Int, starts_on: Day, ends_on: 
 // The database refuses a term that overlaps another, with a 409.
 fn add_term(secretary: Secretary, edit tx: Tx, new: NewTerm) -> Created<TermRecord> {
   check_order(new.starts_on, new.ends_on)
-  offices.check_known(edit tx, [new.office_id])
-  if tx.find<Member>(access.members(), new.member_id) is none {
-    fail error.new(422, "there is no member {new.member_id}", code: "unknown_member")
-  }
+  known.check_offices(edit tx, [new.office_id])
+  known.check_members(edit tx, [new.member_id])
 
   Created(row.required(tx.execute_one<TermRecord>("""
     insert into {access.edit_terms(secretary)} (member_id, office_id, starts_on, ends_on)
