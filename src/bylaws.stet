@@ -10,7 +10,7 @@ import server/verbs { Verbs }
 import ./access { Holder, Secretary }
 import ./fields { Added, Day }
 import ./known
-import ./rules { Bylaws, GraceDays, OfficeRules, Qualification, Quorum, Rate, Rules }
+import ./rules { Bylaws, Rate, Rules }
 
 pub fn add_routes(edit router: http.Router<Holder>) {
   router.query("GET /bylaws", list_bylaws)
@@ -37,49 +37,55 @@ fn show_in_force(_: SignedIn<Holder>, edit tx: Tx, day: Day) -> Bylaws {
   rules.in_force(all_bylaws, day) else fail error.not_found("no bylaws are in force on that day")
 }
 
-// Unlike a saved set, a new one tells `dues` that are left out from an empty list.
-data NewRules {
-  grace_days: GraceDays,
-  voting: Qualification,
-  quorum: Quorum,
-  offices: List<OfficeRules> = [],
-  dues: List<Rate>?,
+data NewBylaws is Json { effective_on: Day, rules: Rules }
+
+fn add_bylaws(
+  secretary: Secretary,
+  edit tx: Tx,
+  sent: http.Later<json.Doc>,
+  new: NewBylaws,
+) -> Created<Added> {
+  check_no_repeats(new.rules)
+  check_ids(edit tx, new.rules)
+
+  // Rules reads `dues` that are left out as an empty list, so only the body tells the two apart.
+  if new.rules.dues.is_empty() and not sent.read().at("rules").at("dues").has_value() {
+    check_no_rates_before(edit tx, new.effective_on)
+  }
+
+  Created(save_bylaws(secretary, edit tx, new))
 }
 
-NewRules is Json { null_is_none = false }
+fn check_no_repeats(said: Rules) {
+  error.check(are_distinct(said.office_ids()), "an office is listed twice")
+  error.check(are_distinct(said.rated_class_ids()), "a class has two rates")
+}
 
-data NewBylaws is Json { effective_on: Day, rules: NewRules }
+fn are_distinct(ids: [Int]) -> Bool { Set.of(ids).size == ids.size }
 
-fn add_bylaws(secretary: Secretary, edit tx: Tx, new: NewBylaws) -> Created<Added> {
-  NewRules { grace_days, voting, quorum, offices: office_rules, dues } = new.rules
-  said = Rules { grace_days, voting, quorum, offices: office_rules, dues: dues else [] }
-  office_ids = said.offices.map(office => office.office_id)
-  error.check(Set.of(office_ids).size == office_ids.size, "an office is listed twice")
-  rated = rated_classes(said.dues)
-  known.check_offices(edit tx, office_ids)
-  holder_classes = said.offices.flat_map(office => office.holders.class_ids)
-  known.check_classes(edit tx, said.voting.class_ids + holder_classes + rated)
-  if dues is none and rules.has_rates_before(load(edit tx), new.effective_on) {
+fn check_ids(edit tx: Tx, said: Rules) {
+  known.check_offices(edit tx, said.office_ids())
+  known.check_classes(edit tx, said.class_ids())
+}
+
+// A set inherits no rates, so forgetting them would end the last set's without a word.
+fn check_no_rates_before(edit tx: Tx, effective_on: Date) {
+  if rules.has_rates_before(load(edit tx), effective_on) {
     fail error.new(
       422,
       "the bylaws before these give rates, so `dues` is needed",
       code: "dues_missing",
     )
   }
-
-  added = tx.execute_one<Added>("""
-    insert into {access.edit_bylaws(secretary)} (effective_on, rules)
-    values ({new.effective_on}, {json.AsText(said)})
-    on conflict (effective_on) do nothing returning *
-    """)
-  Created(added else fail error.conflict("other bylaws take effect that day", code: "date_taken"))
 }
 
-// Fails with 400 if a class is listed twice.
-fn rated_classes(dues: [Rate]) -> List<Int> {
-  ids = dues.map(rate => rate.class_id)
-  error.check(Set.of(ids).size == ids.size, "a class has two rates")
-  ids
+fn save_bylaws(secretary: Secretary, edit tx: Tx, new: NewBylaws) -> Added {
+  added = tx.execute_one<Added>("""
+    insert into {access.edit_bylaws(secretary)} (effective_on, rules)
+    values ({new.effective_on}, {json.AsText(new.rules)})
+    on conflict (effective_on) do nothing returning *
+    """)
+  added else fail error.conflict("other bylaws take effect that day", code: "date_taken")
 }
 
 data NewRates is Json { dues: List<Rate> }
@@ -91,9 +97,12 @@ fn correct_rates(secretary: Secretary, edit tx: Tx, id: Int, new: NewRates) {
   claim never uses access.ledger
 
   stored = error.found(tx.find<Stored>(access.bylaws(), id))
-  known.check_classes(edit tx, rated_classes(new.dues))
-  corrected = json.AsText(Rules { ..stored.rules.value, dues: new.dues })
-  tx.execute("update {access.edit_bylaws(secretary)} set rules = {corrected} where id = {id}")
+  corrected = Rules { ..stored.rules.value, dues: new.dues }
+  check_no_repeats(corrected)
+  known.check_classes(edit tx, corrected.rated_class_ids())
+  tx.execute(
+    "update {access.edit_bylaws(secretary)} set rules = {json.AsText(corrected)} where id = {id}"
+  )
 }
 
 fn remove_bylaws(secretary: Secretary, edit tx: Tx, id: Int) {

@@ -47,6 +47,14 @@ pub data Quorum {
   where numerator < denominator or (numerator == denominator and comparison == :at_least),
     "can't ask for more than the whole roll"
 
+pub fn Rules.office_ids(self) -> List<Int> { @offices.map(office => office.office_id) }
+pub fn Rules.rated_class_ids(self) -> List<Int> { @dues.map(rate => rate.class_id) }
+
+// Returns every class that's named, as often as it's named.
+pub fn Rules.class_ids(self) -> List<Int> {
+  @voting.class_ids + @offices.flat_map(office => office.holders.class_ids) + @rated_class_ids()
+}
+
 // Returns the bylaws that took effect last, on or before `day`.
 pub fn in_force(all_bylaws: [Bylaws], day: Date) -> read Bylaws? {
   claim (result is none) == every bylaws in all_bylaws { day < bylaws.effective_on }
