@@ -12,7 +12,7 @@ import server/http { SignedIn, Staff }
 import server/row_ids
 import server/tables
 import server/verbs
-import ./bills { Amount }
+import ./bills { Amount, Entry }
 import ./rules { Charge }
 
 // ## Callers
@@ -200,36 +200,34 @@ pub fn edit_certificates(_: Secretary) -> sql.Writable<Certificates, sql.Everyon
 // ## The treasurer's records
 // Hardship is private, so others may learn when a year was settled, but not how or why.
 
-pub type Settlements {}
+pub type Entries {}
 
-Settlements is tables.Shared {
+Entries is tables.Shared {
   name = "settlement"
   fixed = ["member_id", "year", "charge", "kind", "settled_on", "amount", "reason", "recorded_at"]
 }
 
-pub fn ledger(_: Treasurer) -> sql.Writable<Settlements, sql.Everyone> { Settlements.rows() }
+pub fn ledger(_: Treasurer) -> sql.Writable<Entries, sql.Everyone> { Entries.rows() }
 
 // Any entry counts, voided or not. If a waiver didn't, this would tell one from a payment.
 pub fn is_in_ledger(_: Secretary, edit tx: Tx, member_id: Int) -> Bool {
-  tx.one<Int>("select id from {Settlements.rows()} where member_id = {member_id} limit 1")
-    is not none
+  tx.one<Int>("select id from {Entries.rows()} where member_id = {member_id} limit 1") is not none
 }
 
-// A waiver has no amount.
-pub data LiveEntry {
-  member_id: Int,
-  year: time.Year,
-  charge: Charge?,
-  settled_on: Date,
-  amount: Amount?,
+// An entry as the table has it, with whose bill it belongs to. Only a payment has an amount. The
+// column `settled_on` is the entry's own day, even for an instalment that settles nothing.
+pub data EntryRow { member_id: Int, year: time.Year, charge: Charge?, on: Date, amount: Amount? }
+
+pub EntryRow is Row { on as "settled_on" }
+
+pub fn EntryRow.entry(self) -> Entry {
+  Entry { on: @on, kind: if @amount is some(paid) { :payment(paid) } else { :waiver } }
 }
 
-pub LiveEntry is Row
-
-// package.stet keeps this to src/ledger.stet.
-pub fn live_entries() -> sql.Rows<LiveEntry> {
+// The entries that haven't been voided. package.stet keeps this to src/ledger.stet.
+pub fn live_entries() -> sql.Rows<EntryRow> {
   """
-    select member_id, year, charge, settled_on, amount from {Settlements.rows()}
+    select member_id, year, charge, settled_on, amount from {Entries.rows()}
     where voided_at is null
     """
 }

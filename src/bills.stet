@@ -10,29 +10,31 @@ import ./rules { Bylaws, Charge }
 
 pub type Amount = Euros where 0 < it <= 1_000_000
 
-// A payment of this amount, or with none, a waiver.
-pub data Credit { on: Date, amount: Amount? }
+// An entry in the ledger, with the day that it was paid or granted. A waiver's reason doesn't
+// affect a bill, so it isn't here, and only src/dues.stet handles it.
+pub data Entry { on: Date, kind: Kind }
+pub type Kind = payment(Amount) | waiver
 
-// One knitter's dues for one year. The credits are in any order, and none has been voided.
-pub data Bill { year: time.Year, charge: Charge?, credits: List<Credit> = [] }
+// One knitter's dues for one year. The entries are in any order, and none has been voided.
+pub data Bill { year: time.Year, charge: Charge?, entries: List<Entry> = [] }
 
 // ## What settles a year
 
-spec fn Credit.cents(self) -> Int {
-  if @amount is some(paid) { paid.units } else { 0 }
+spec fn Entry.cents(self) -> Int {
+  if @kind is :payment(paid) { paid.units } else { 0 }
 }
 
-spec fn cents_in(credits: [Credit]) -> Int { credits.sum(credit => credit.cents()) }
+spec fn cents_in(entries: [Entry]) -> Int { entries.sum(entry => entry.cents()) }
 
-spec fn cents_by(credits: [Credit], day: Date) -> Int {
-  credits.sum(credit => if credit.on <= day { credit.cents() } else { 0 })
+spec fn cents_by(entries: [Entry], day: Date) -> Int {
+  entries.sum(entry => if entry.on <= day { entry.cents() } else { 0 })
 }
 
 pub spec fn Bill.is_settled_by(self, day: Date) -> Bool {
-  charge = @charge else return any credit in @credits { credit.on <= day }
+  charge = @charge else return any entry in @entries { entry.on <= day }
   if charge == 0 { return @year <= day.year }
-  cents_by(@credits, day) >= charge.units
-    or any credit in @credits { credit.amount is none and credit.on <= day }
+  cents_by(@entries, day) >= charge.units
+    or any entry in @entries { entry.kind is :waiver and entry.on <= day }
 }
 
 // ## Working it out
@@ -41,49 +43,53 @@ pub spec fn Bill.is_settled_by(self, day: Date) -> Bool {
 pub fn Bill.settled_on(self) -> Date? {
   claim every day: Date { (result is some(on) and on <= day) == @is_settled_by(day) }
 
-  charge = @charge else return @credits.min_by(credit => credit.on)?.on
+  charge = @charge else return @entries.min_by(entry => entry.on)?.on
   if charge == 0 { return continuity.due_day(@year) }
 
-  in_order = @credits.sorted_by(credit => credit.on)
+  in_order = @entries.sorted_by(entry => entry.on)
   var left: Euros = charge
-  for at, credit in in_order {
+  for at, entry in in_order {
     invariant left > 0 and left.units == charge.units - cents_in(in_order[..at])
-    invariant every earlier in in_order[..at] { earlier.amount is not none }
+    invariant every earlier in in_order[..at] { earlier.kind is :payment(_) }
 
-    left -= credit.amount else left
+    match entry.kind {
+      :payment(amount) => left -= amount
+      :waiver => left = 0
+    }
+
     if left <= 0 {
-      prove every day: Date { (credit.on <= day) == @is_settled_by(day) } by {
-        split_at(@credits, in_order, at, day)
-        split_at(@credits, in_order, at + 1, day)
+      prove every day: Date { (entry.on <= day) == @is_settled_by(day) } by {
+        split_at(@entries, in_order, at, day)
+        split_at(@entries, in_order, at + 1, day)
       }
 
-      return credit.on
+      return entry.on
     }
   }
 
   prove every day: Date { not @is_settled_by(day) } by {
-    split_at(@credits, in_order, in_order.size, day)
+    split_at(@entries, in_order, in_order.size, day)
   }
 
   none
 }
 
-// Adds a credit, and returns what's then left to pay. If nothing was left, it returns none instead.
-pub fn Bill.add(edit self, credit: Credit) -> Euros? {
+// Adds an entry, and returns what's then left to pay. If nothing was left, it returns none instead.
+pub fn Bill.add(edit self, entry: Entry) -> Euros? {
   claim (result is none) == ((old self).settled_on() is not none)
   claim @year == old @year and @charge == old @charge
-  claim @credits == if result is none { old @credits } else { old @credits + [credit] }
+  claim @entries == if result is none { old @entries } else { old @entries + [entry] }
   claim if result is some(left) {
     if @settled_on() is none {
-      left > 0 and @charge is some(charge) and left.units == charge.units - cents_in(@credits)
+      left > 0 and @charge is some(charge) and left.units == charge.units - cents_in(@entries)
     } else {
       left == 0
     }
   }
 
   if @settled_on() is not none { return none }
-  @credits.push(credit)
-  if @settled_on() is none and @charge is some(charge) { charge - paid_in(@credits) } else { 0 }
+  @entries.push(entry)
+  if @settled_on() is none and @charge is some(charge) { charge - paid_in(@entries) } else { 0 }
 }
 
 // With no charge, any amount will do, so there's no figure for what's owing.
@@ -93,7 +99,7 @@ pub data Debt { charge: Charge?, paid: Euros, owing: Euros? }
 pub fn Bill.debt_on(self, day: Date) -> Debt? {
   claim (result is none) == @is_settled_by(day)
   claim if result is some(debt) {
-    debt.charge == @charge and debt.paid.units == cents_by(@credits, day) and match @charge {
+    debt.charge == @charge and debt.paid.units == cents_by(@entries, day) and match @charge {
       some(charge) => debt.owing is some(left) and left.units == charge.units - debt.paid.units
       none => debt.owing is none and debt.paid == 0
     }
@@ -106,16 +112,16 @@ pub fn Bill.debt_on(self, day: Date) -> Debt? {
   }
 
   if @settled_on() is some(on) and on <= day { return none }
-  paid = paid_in(@credits.filter(credit => credit.on <= day))
+  paid = paid_in(@entries.filter(entry => entry.on <= day))
   Debt { charge: @charge, paid, owing: @charge.map(charge => charge - paid) }
 }
 
-fn paid_in(credits: [Credit]) -> Euros {
-  claim result.units == cents_in(credits)
+fn paid_in(entries: [Entry]) -> Euros {
+  claim result.units == cents_in(entries)
 
   var paid: Euros = 0
-  for credit in credits {
-    if credit.amount is some(amount) { paid += amount }
+  for entry in entries {
+    if entry.kind is :payment(amount) { paid += amount }
   }
 
   paid
@@ -123,10 +129,10 @@ fn paid_in(credits: [Credit]) -> Euros {
 
 // ## A knitter's years
 
-// The bill of each year that has a credit, with the charge that its first one fixed.
+// The bill of each year that has an entry, with the charge that its first one fixed.
 pub type Recorded = Map<Int, Bill>
 
-// While the rates give a charge of 0, any credits and the charge that they fixed are set aside.
+// While the rates give a charge of 0, any entries and the charge that they fixed are set aside.
 pub fn for_year(
   recorded: Recorded,
   changes: Timeline,
@@ -138,7 +144,7 @@ pub fn for_year(
   } else {
     result.year == year
       and result.charge == rates.charge_for(changes, all_bylaws, year)
-      and result.credits.is_empty()
+      and result.entries.is_empty()
   }
 
   charge = rates.charge_for(changes, all_bylaws, year)

@@ -1,10 +1,10 @@
 import ./samples { date }
 
-fn paid(on: Str, amount: Amount) -> Credit { Credit { on: date(on), amount } }
-fn waived(on: Str) -> Credit { Credit { on: date(on), amount: none } }
+fn paid(on: Str, amount: Amount) -> Entry { Entry { on: date(on), kind: :payment(amount) } }
+fn waived(on: Str) -> Entry { Entry { on: date(on), kind: :waiver } }
 
-fn settled(charge: Charge?, take credits: List<Credit>) -> Date? {
-  Bill { year: 2026, charge, credits }.settled_on()
+fn settled(charge: Charge?, take entries: List<Entry>) -> Date? {
+  Bill { year: 2026, charge, entries }.settled_on()
 }
 
 test "instalments settle a year on the day that they reach the charge, in order of date" {
@@ -28,7 +28,7 @@ test "a charge of 0 needs no entry, and no charge needs one of any amount" {
   expect settled(none, [waived("2026-03-01")]) == date("2026-03-01")
 }
 
-test "a credit is taken while anything is left, and may exceed that" {
+test "an entry is taken while anything is left, and may exceed that" {
   var bill = Bill { year: 2026, charge: 30.00 }
   expect bill.add(paid("2026-01-31", 29.99)) == 0.01
   expect bill.add(paid("2026-02-10", 5.00)) == 0

@@ -8,7 +8,7 @@ import server/http { Created }
 import server/row
 import server/verbs { Verbs }
 import ./access { Holder, Treasurer }
-import ./bills { Amount, Bill, Credit }
+import ./bills { Amount, Bill, Entry }
 import ./bylaws
 import ./calendar
 import ./fields { Added, Day, Euros, Year }
@@ -27,71 +27,78 @@ pub fn add_routes(edit router: http.Router<Holder>) {
 
 type Reason = Text where 1 <= it.char_count() <= 2_000
 
-type Kind = payment | waiver
-Kind is Row
-
 data NewPayment is Json { year: Year, paid_on: Day, amount: Amount }
+data NewWaiver is Json { year: Year, granted_on: Day, reason: Reason }
+type NewEntry = payment(NewPayment) | waiver(NewWaiver)
+
+fn NewEntry.year(self) -> Year {
+  match self {
+    :payment(payment) => payment.year
+    :waiver(waiver) => waiver.year
+  }
+}
+
+fn NewEntry.entry(self) -> Entry {
+  match self {
+    :payment(payment) => Entry { on: payment.paid_on, kind: :payment(payment.amount) }
+    :waiver(waiver) => Entry { on: waiver.granted_on, kind: :waiver }
+  }
+}
+
 data Receipt is Json { id: Int, owing: Euros }
 
 fn add_payment(treasurer: Treasurer, edit tx: Tx, id: Int, new: NewPayment) -> Created<Receipt> {
-  payment = Credit { on: new.paid_on, amount: new.amount }
-  Created(record(treasurer, edit tx, id, new.year, payment, none))
+  Created(record(treasurer, edit tx, id, :payment(new)))
 }
-
-data NewWaiver is Json { year: Year, granted_on: Day, reason: Reason }
 
 fn add_waiver(treasurer: Treasurer, edit tx: Tx, id: Int, new: NewWaiver) -> Created<Added> {
-  waiver = Credit { on: new.granted_on, amount: none }
-  Created(Added { id: record(treasurer, edit tx, id, new.year, waiver, new.reason).id })
+  Created(Added { id: record(treasurer, edit tx, id, :waiver(new)).id })
 }
 
-fn record(
-  treasurer: Treasurer,
-  edit tx: Tx,
-  member_id: Int,
-  year: Year,
-  credit: Credit,
-  reason: Str?,
-) -> Receipt {
+fn record(treasurer: Treasurer, edit tx: Tx, member_id: Int, new: NewEntry) -> Receipt {
   // It's only saved for a year with something left to pay, and it fixes that year's charge.
-  claim before save_entry(_, _, saved_for, saved_year, charge, saved, _) {
+  claim before save_entry(_, _, saved_for, charge, saved) {
     saved_for == member_id
-      and saved_year == year
-      and saved == credit
-      and last find_bill(_, _, member_id, year) returned found
+      and saved == new
+      and last find_bill(_, _, member_id, new.year()) returned found
       and found.settled_on() is none
       and charge == found.charge
   }
 
+  (year, entry) = (new.year(), new.entry())
   _ = members.find(edit tx, member_id)
-  if credit.on > calendar.today(edit tx) {
+  if entry.on > calendar.today(edit tx) {
     fail error.new(422, "that day hasn't come yet", code: "future_date")
   }
 
   var bill = find_bill(treasurer, edit tx, member_id, year)
-  owing = bill.add(credit)
+  owing = bill.add(entry)
     else fail error.conflict("{year} has nothing left to pay", code: "already_settled")
-  Receipt {
-    id: save_entry(treasurer, edit tx, member_id, year, bill.charge, credit, reason),
-    owing,
-  }
+  Receipt { id: save_entry(treasurer, edit tx, member_id, bill.charge, new), owing }
 }
 
 fn save_entry(
   treasurer: Treasurer,
   edit tx: Tx,
   member_id: Int,
-  year: Year,
   charge: Charge?,
-  credit: Credit,
-  reason: Str?,
+  new: NewEntry,
 ) -> Int {
-  kind: Kind = if credit.amount is none { :waiver } else { :payment }
-  row.required(tx.execute_one<Added>("""
-    insert into {access.ledger(treasurer)} (member_id, year, charge, kind, settled_on, amount, reason)
-    values ({member_id}, {year}, {charge}, {kind}, {credit.on}, {credit.amount}, {reason})
-    returning *
-    """)).id
+  ledger_rows = access.ledger(treasurer)
+  added = match new {
+    :payment(payment) => tx.execute_one<Added>("""
+      insert into {ledger_rows} (member_id, year, charge, kind, settled_on, amount)
+      values ({member_id}, {payment.year}, {charge}, 'payment', {payment.paid_on}, {payment.amount})
+      returning *
+      """)
+    :waiver(waiver) => tx.execute_one<Added>("""
+      insert into {ledger_rows} (member_id, year, charge, kind, settled_on, reason)
+      values ({member_id}, {waiver.year}, {charge}, 'waiver', {waiver.granted_on}, {waiver.reason})
+      returning *
+      """)
+  }
+
+  row.required(added).id
 }
 
 // Fails with 409 unless they're a member on some day of that year. Until then their charge isn't
@@ -117,23 +124,27 @@ fn void_entry(treasurer: Treasurer, edit tx: Tx, id: Int) {
   )
 }
 
-data Entry is Json, Row {
+// An entry as the treasurer is shown it, whether or not it's voided.
+data EntryRecord {
   id: Int,
   year: Int,
-  kind: Kind,
-  settled_on: Date,
+  kind: Text,
+  on: Date,
   amount: Euros?,
   reason: Text?,
   recorded_at: Moment,
   voided_at: Moment?,
 }
 
-data Ledger is Json { items: List<Entry> }
+EntryRecord is Json { on as "settled_on" }
+EntryRecord is Row { on as "settled_on" }
+
+data Ledger is Json { items: List<EntryRecord> }
 
 fn show_ledger(treasurer: Treasurer, edit tx: Tx, id: Int) -> Ledger {
   _ = members.find(edit tx, id)
   Ledger {
-    items: tx.all<Entry>(
+    items: tx.all<EntryRecord>(
       "select * from {access.ledger(treasurer)} where member_id = {id} order by year, id"
     ),
   }

@@ -3,8 +3,8 @@
 import sql
 import time
 import server/db { Tx }
-import ./access { LiveEntry, Treasurer }
-import ./bills { Bill, Credit, Recorded }
+import ./access { EntryRow, Treasurer }
+import ./bills { Bill, Recorded }
 import ./continuity { Settled }
 import ./membership { Timeline }
 import ./rules { Bylaws }
@@ -47,18 +47,13 @@ pub fn bills_for(
 
 // Calls `visit` with each member's share of these entries, in the order of `ids`. It loads fewer
 // members at a time where they have many entries, but always the whole of a member's.
-fn for_each_member(
-  edit tx: Tx,
-  ids: [Int],
-  entries: sql.Rows<LiveEntry>,
-  visit: fn(Int, Recorded),
-) {
+fn for_each_member(edit tx: Tx, ids: [Int], entries: sql.Rows<EntryRow>, visit: fn(Int, Recorded)) {
   var done = 0, at_once = members_at_once
   while done < ids.size {
     batch = ids[done..].first_items(at_once)
     limit = if batch.size > 1 { some(entries_at_once) } else { none }
     loaded =
-      tx.all<LiveEntry>("select * from {entries} where member_id = any({batch}) limit {limit}")
+      tx.all<EntryRow>("select * from {entries} where member_id = any({batch}) limit {limit}")
     if loaded.size == limit {
       // Some may have been cut off, so none of them is used.
       at_once = batch.size.ceil_div(4)
@@ -72,15 +67,12 @@ fn for_each_member(
 }
 
 // The database sees to it that a year's live entries all have the same charge.
-fn by_member(ids: [Int], entries: [LiveEntry]) -> Map<Int, Recorded> {
+fn by_member(ids: [Int], rows: [EntryRow]) -> Map<Int, Recorded> {
   var recorded: Map<Int, Recorded> = Map.of(ids, id => (id, Map<Int, Bill>()))
-  for entry in entries {
-    edit bill = recorded[entry.member_id].get_or_insert(entry.year, Bill {
-      year: entry.year,
-      charge: entry.charge,
-    })
-
-    bill.credits.push(Credit { on: entry.settled_on, amount: entry.amount })
+  for row in rows {
+    edit bill =
+      recorded[row.member_id].get_or_insert(row.year, Bill { year: row.year, charge: row.charge })
+    bill.entries.push(row.entry())
   }
 
   recorded

@@ -6,15 +6,15 @@ part of bills
 // The order in which the treasurer records things never moves the day.
 pub proof fn order_is_ignored(bill: Bill, other: Bill) {
   require other.year == bill.year, other.charge == bill.charge
-  require is_permutation(other.credits, bill.credits)
+  require is_permutation(other.entries, bill.entries)
   claim other.settled_on() == bill.settled_on()
 }
 
 // The day doesn't show whether a knitter was waived, or paid what was left on the same day.
-pub proof fn waiver_looks_like_payment(waived: Bill, paid: Bill, rest: [Credit], payment: Credit) {
+pub proof fn waiver_looks_like_payment(waived: Bill, paid: Bill, rest: [Entry], payment: Entry) {
   require waived.year == paid.year, waived.charge == paid.charge
-  require waived.credits == rest + [Credit { on: payment.on, amount: none }]
-  require paid.credits == rest + [payment]
+  require waived.entries == rest + [Entry { on: payment.on, kind: :waiver }]
+  require paid.entries == rest + [payment]
   require if paid.charge is some(charge) {
     cents_by(rest, payment.on) + payment.cents() >= charge.units
   }
@@ -81,17 +81,17 @@ pub proof fn settled_year_never_reopens(
 
 // ## A step of `Bill.settled_on`
 
-// Compares the first `count` credits with those that were made by `day`.
-proof fn split_at(credits: [Credit], in_order: [Credit], count: Int, day: Date) {
-  require is_permutation(credits, in_order), 0 <= count <= in_order.size
-  claim if every credit in in_order[..count] { credit.on <= day } {
-    cents_by(credits, day) >= cents_in(in_order[..count])
+// Compares the first `count` entries with those that were made by `day`.
+proof fn split_at(entries: [Entry], in_order: [Entry], count: Int, day: Date) {
+  require is_permutation(entries, in_order), 0 <= count <= in_order.size
+  claim if every entry in in_order[..count] { entry.on <= day } {
+    cents_by(entries, day) >= cents_in(in_order[..count])
   }
 
-  claim if every credit in in_order[count..] { day < credit.on } {
-    cents_by(credits, day) <= cents_in(in_order[..count])
+  claim if every entry in in_order[count..] { day < entry.on } {
+    cents_by(entries, day) <= cents_in(in_order[..count])
   }
 
-  prove cents_by(credits, day) == cents_by(in_order, day)
+  prove cents_by(entries, day) == cents_by(in_order, day)
   prove in_order == in_order[..count] + in_order[count..]
 }
