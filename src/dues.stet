@@ -14,8 +14,7 @@ import ./calendar
 import ./fields { Added, Day, Euros, Year }
 import ./ledger
 import ./members
-import ./membership
-import ./rates
+import ./membership { Timeline }
 import ./rules { Charge }
 
 pub fn add_routes(edit router: http.Router<Holder>) {
@@ -60,9 +59,15 @@ fn record(treasurer: Treasurer, edit tx: Tx, member_id: Int, new: NewEntry) -> R
   claim before save_entry(_, _, saved_for, charge, saved) {
     saved_for == member_id
       and saved == new
-      and last find_bill(_, _, member_id, new.year()) returned found
+      and last find_bill(_, _, member_id, _, new.year()) returned found
       and found.settled_on() is none
       and charge == found.charge
+  }
+
+  // It's only saved for a year in which they're a member on some day.
+  claim before save_entry(_, _, _, _, _) {
+    last members.timeline(_, member_id) returned changes
+      and membership.is_member_in(changes, new.year())
   }
 
   (year, entry) = (new.year(), new.entry())
@@ -71,10 +76,28 @@ fn record(treasurer: Treasurer, edit tx: Tx, member_id: Int, new: NewEntry) -> R
     fail error.new(422, "that day hasn't come yet", code: "future_date")
   }
 
-  var bill = find_bill(treasurer, edit tx, member_id, year)
+  // Until they're a member their charge isn't known, and an entry would fix that there's none.
+  changes = members.timeline(edit tx, member_id)
+  if not membership.has_class_in(changes, year) {
+    fail error.conflict("that knitter isn't a member in {year}", code: "not_a_member")
+  }
+
+  var bill = find_bill(treasurer, edit tx, member_id, changes, year)
   owing = bill.add(entry)
     else fail error.conflict("{year} has nothing left to pay", code: "already_settled")
   Receipt { id: save_entry(treasurer, edit tx, member_id, bill.charge, new), owing }
+}
+
+fn find_bill(
+  treasurer: Treasurer,
+  edit tx: Tx,
+  member_id: Int,
+  changes: Timeline,
+  year: Year,
+) -> Bill {
+  timelines = Map.of_pairs([(member_id, changes)])
+  all_bylaws = bylaws.load(edit tx)
+  ledger.bills_for(treasurer, edit tx, timelines, all_bylaws, year)[member_id]
 }
 
 fn save_entry(
@@ -99,22 +122,6 @@ fn save_entry(
   }
 
   row.required(added).id
-}
-
-// Fails with 409 unless they're a member on some day of that year. Until then their charge isn't
-// known, and an entry would fix that there's none.
-fn find_bill(treasurer: Treasurer, edit tx: Tx, member_id: Int, year: Year) -> Bill {
-  claim if succeeds {
-    last members.timelines returned found and membership.is_member_in(found[member_id], year)
-  }
-
-  timelines = members.timelines(edit tx, [member_id])
-  if rates.charged_class(timelines[member_id], year) is none {
-    fail error.conflict("that knitter isn't a member in {year}", code: "not_a_member")
-  }
-
-  all_bylaws = bylaws.load(edit tx)
-  ledger.bills_for(treasurer, edit tx, timelines, all_bylaws, year)[member_id]
 }
 
 // A mistake stays in the ledger, but counts for nothing. Voiding it again changes nothing.

@@ -43,6 +43,8 @@ pub fn timelines(edit tx: Tx, ids: [Int]) -> Map<Int, Timeline> {
   found
 }
 
+pub fn timeline(edit tx: Tx, id: Int) -> Timeline { timelines(edit tx, [id])[id] }
+
 fn list_members(_: SignedIn<Holder>, paging: Paging) -> Page<Member> {
   db.page<Member>(access.members(), "id", paging.page())
 }

@@ -40,6 +40,15 @@ pub spec fn is_member_in(changes: [ClassChange], year: time.Year) -> Bool {
   any day: Date { day.year == year and class_on(changes, day) is not none }
 }
 
+// Says whether they're a member on any day of this year.
+pub fn has_class_in(changes: Timeline, year: time.Year) -> Bool {
+  claim result == is_member_in(changes, year)
+
+  proof is_member_at_start_or_joins(changes, year)
+  class_on(changes, Date { year, month: 1, day: 1 }) is not none
+    or changes.any(change => change.effective_on.year == year and change.class_id is not none)
+}
+
 // This change put them in a class by `day`, and they haven't left since.
 spec fn is_current(changes: [ClassChange], change: ClassChange, day: Date) -> Bool {
   change.class_id is not none and change.effective_on <= day and every other in changes {
