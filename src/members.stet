@@ -33,14 +33,10 @@ data MemberChange is Row { member_id: Int, change: ClassChange }
 
 // Returns each of these members' changes of class, in the order of `ids`.
 pub fn timelines(edit tx: Tx, ids: [Int]) -> Map<Int, Timeline> {
-  var found: Map<Int, Timeline> = Map.of(ids, id => (id, membership.in_date_order([])))
-  moves =
-    tx.all<MemberChange>("select * from {access.class_changes()} where member_id = any({ids})")
-  for member_id, own in moves.group_by(moved => moved.member_id) {
-    found[member_id] = membership.in_date_order(own.map(moved => moved.change))
-  }
-
-  found
+  var changes = Map.of(ids, id => (id, List<ClassChange>()))
+  rows = tx.all<MemberChange>("select * from {access.class_changes()} where member_id = any({ids})")
+  for moved in rows { changes[moved.member_id].push(moved.change) }
+  Map.of(ids, id => (id, membership.in_date_order(changes[id])))
 }
 
 pub fn timeline(edit tx: Tx, id: Int) -> Timeline { timelines(edit tx, [id])[id] }
@@ -69,10 +65,7 @@ data MemberRecord is Json { id: Int, name: Text, classes: List<ClassChange> }
 
 fn show_member(_: SignedIn<Holder>, edit tx: Tx, id: Int) -> MemberRecord {
   member = find(edit tx, id)
-  changes = tx.all<ClassChange>(
-    "select * from {access.class_changes()} where member_id = {id} order by effective_on"
-  )
-  MemberRecord { id, name: member.name, classes: changes }
+  MemberRecord { id, name: member.name, classes: timeline(edit tx, id) }
 }
 
 data NewName is Json { name: Name }
