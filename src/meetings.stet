@@ -17,6 +17,7 @@ import ./fields { Day, Name, Paging }
 import ./members { Member }
 import ./roll { Roll }
 import ./standings
+import ./terms
 
 pub fn add_routes(edit router: http.Router<Holder>) {
   router.read("GET /meetings", list_meetings)
@@ -98,7 +99,7 @@ spec fn is_draft_of(id: Int, cutoff: Date, new_start: Date) -> Bool {
 
 fn show_meeting(_: SignedIn<Holder>, edit tx: Tx, id: Int) -> Papers {
   // A meeting that has a certificate is answered from it, and never from the records.
-  claim before roll.draw_up(_, _, cutoff, new_start) { is_draft_of(id, cutoff, new_start) }
+  claim before roll.draw_up(_, _, _, cutoff, new_start) { is_draft_of(id, cutoff, new_start) }
   claim if succeeds {
     find_certificate(_, id) called and every find_certificate(_, _) returned found {
       if found is some(certificate) { result.is_copy_of(certificate) }
@@ -121,7 +122,7 @@ fn show_meeting(_: SignedIn<Holder>, edit tx: Tx, id: Int) -> Papers {
 
 fn certify(secretary: Secretary, edit tx: Tx, id: Int) -> Papers {
   // Certifying again draws up nothing, and returns the first certificate.
-  claim before roll.draw_up(_, _, cutoff, new_start) { is_draft_of(id, cutoff, new_start) }
+  claim before roll.draw_up(_, _, _, cutoff, new_start) { is_draft_of(id, cutoff, new_start) }
   claim if succeeds {
     find_certificate(_, id) called and every find_certificate(_, _) returned found {
       if found is some(certificate) { result.is_copy_of(certificate) }
@@ -134,7 +135,7 @@ fn certify(secretary: Secretary, edit tx: Tx, id: Int) -> Papers {
     meeting_id == id and last roll.draw_up returned drawn and drawn == saved
   }
 
-  claim before roll.draw_up(_, _, cutoff, _) {
+  claim before roll.draw_up(_, _, _, cutoff, _) {
     last calendar.today returned today and cutoff <= today
   }
 
@@ -172,7 +173,7 @@ fn save_certificate(
 // Works the roll out from the records as they are now.
 fn draft_roll(edit tx: Tx, meeting: Meeting) -> Roll {
   // It goes by the cutoff date, and not by today or the day of the meeting.
-  claim before roll.draw_up(_, _, cutoff, new_start) {
+  claim before roll.draw_up(_, _, _, cutoff, new_start) {
     cutoff == meeting.cutoff_on and new_start == meeting.terms_start_on
   }
 
@@ -183,6 +184,7 @@ fn draft_roll(edit tx: Tx, meeting: Meeting) -> Roll {
   all_bylaws = bylaws.load(edit tx)
   roll.draw_up(
     standings.load_knitters(edit tx, everyone, all_bylaws, meeting.cutoff_on),
+    terms.load(edit tx),
     all_bylaws,
     meeting.cutoff_on,
     meeting.terms_start_on,

@@ -5,7 +5,7 @@ import ./continuity
 import ./membership
 import ./rules { Bylaws, OfficeRules, Qualification }
 import ./standing { Knitter, Standing }
-import ./term_limits { Term }
+import ./term_limits { Term, TermsByMember }
 
 pub data Voter { member_id: Int, name: Text, class_id: Int, since: Date, continuous_years: Int }
 pub data Candidate { member_id: Int, name: Text }
@@ -22,21 +22,27 @@ pub data Roll {
 
 pub Roll is Json { is_saved = true }
 
-// A knitter with their standing on the cutoff date, which is worked out once for all of the lists.
+// A knitter with their terms, and their standing on the cutoff date, which is worked out once for
+// all of the lists.
 data Assessed { id: Int, name: Text, terms: List<Term>, standing: Standing? }
 
-fn assess(knitters: [Knitter], all_bylaws: [Bylaws], cutoff: Date) -> List<Assessed> {
+fn assess(
+  knitters: [Knitter],
+  all_terms: TermsByMember,
+  all_bylaws: [Bylaws],
+  cutoff: Date,
+) -> List<Assessed> {
   claim result.size == knitters.size and every at, knitter in knitters {
     result[at].id == knitter.id
       and result[at].name == knitter.name
-      and result[at].terms == knitter.terms
+      and result[at].terms == (all_terms.get(knitter.id) else [])
       and result[at].standing == knitter.standing_on(all_bylaws, cutoff)
   }
 
   knitters.map(knitter => Assessed {
     id: knitter.id,
     name: knitter.name,
-    terms: knitter.terms,
+    terms: all_terms.get(knitter.id) else [],
     standing: knitter.standing_on(all_bylaws, cutoff),
   })
 }
@@ -92,16 +98,26 @@ spec fn is_right_slate(
 
 // Returns none if no bylaws are in force on the cutoff date. `new_start` is the day on which those
 // who are elected would take office.
-pub fn draw_up(knitters: [Knitter], all_bylaws: [Bylaws], cutoff: Date, new_start: Date) -> Roll? {
+pub fn draw_up(
+  knitters: [Knitter],
+  all_terms: TermsByMember,
+  all_bylaws: [Bylaws],
+  cutoff: Date,
+  new_start: Date,
+) -> Roll? {
   claim (result is none) == (rules.in_force(all_bylaws, cutoff) is none)
   claim if result is some(drawn) and rules.in_force(all_bylaws, cutoff) is some(bylaws) {
     drawn.bylaws_id == bylaws.id
-      and are_right_voters(drawn.voters, assess(knitters, all_bylaws, cutoff), bylaws.rules.voting)
+      and are_right_voters(
+        drawn.voters,
+        assess(knitters, all_terms, all_bylaws, cutoff),
+        bylaws.rules.voting,
+      )
       and drawn.required_attendance == bylaws.rules.quorum.required_attendance(drawn.voters.size)
   }
 
   claim if result is some(drawn) and rules.in_force(all_bylaws, cutoff) is some(bylaws) {
-    everyone = assess(knitters, all_bylaws, cutoff)
+    everyone = assess(knitters, all_terms, all_bylaws, cutoff)
     drawn.offices.size == bylaws.rules.offices.size and every at, office in bylaws.rules.offices {
       is_right_slate(drawn.offices[at], office, everyone, new_start)
     }
@@ -122,7 +138,7 @@ pub fn draw_up(knitters: [Knitter], all_bylaws: [Bylaws], cutoff: Date, new_star
   }
 
   bylaws = try rules.in_force(all_bylaws, cutoff)
-  everyone = assess(knitters, all_bylaws, cutoff)
+  everyone = assess(knitters, all_terms, all_bylaws, cutoff)
   voters = voters_among(everyone, bylaws.rules.voting)
   Roll {
     bylaws_id: bylaws.id,

@@ -13,7 +13,7 @@ fn paid_up(id: Int, class_id: Int, joined_on: Str) -> Knitter {
 }
 
 fn drawn_on(knitters: [Knitter], all_bylaws: [Bylaws], day: Str) -> Roll? {
-  draw_up(knitters, all_bylaws, date(day), date(day))
+  draw_up(knitters, Map(), all_bylaws, date(day), date(day))
 }
 
 fn voter_ids(drawn: Roll?) -> List<Int> {
@@ -60,24 +60,23 @@ test "a candidate is barred at the limit, and only from that office" {
     Bylaws { id: 1, effective_on: date("2020-01-01"), rules: Rules { ..usual_rules(), offices } },
   ]
 
-  var knitters =
+  knitters =
     List.filled_by(4, i => paid_up(i + 1, 1, if i < 3 { "2023-01-01" } else { "2026-01-01" }))
-  for (at, office_id, year) in [
-    (0, 1, 2024),
-    (0, 1, 2025),
+  var all_terms = Map<Int, List<Term>>()
+  for (id, office_id, year) in [
+    (1, 1, 2024),
     (1, 1, 2025),
-    (2, 1, 2023),
-    (2, 1, 2024),
-    (0, 2, 2025),
+    (2, 1, 2025),
+    (3, 1, 2023),
+    (3, 1, 2024),
+    (1, 2, 2025),
   ] {
-    knitters[at].terms.push(term_limits.Term {
-      office_id,
-      starts_on: date("{year}-01-01"),
-      ends_on: date("{year}-12-31"),
-    })
+    all_terms.get_or_insert(id, [])
+      .push(Term { office_id, starts_on: date("{year}-01-01"), ends_on: date("{year}-12-31") })
   }
 
-  drawn = drawn_on(knitters, all_bylaws, "2026-01-01") else panic("bylaws are in force")
+  day = date("2026-01-01")
+  drawn = draw_up(knitters, all_terms, all_bylaws, day, day) else panic("bylaws are in force")
   expect drawn.offices[0].barred == [Candidate { member_id: 1, name: "knitter 1" }]
   expect drawn.offices[0].eligible.map(candidate => candidate.member_id) == [2, 3]
   expect drawn.offices[1].barred.is_empty()

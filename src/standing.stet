@@ -7,15 +7,9 @@ import ./continuity { Settled }
 import ./history { Event }
 import ./membership { Timeline }
 import ./rules { Bylaws }
-import ./term_limits { Term }
 
-pub data Knitter {
-  id: Int,
-  name: Text,
-  changes: Timeline,
-  settled: Settled,
-  terms: List<Term> = [],
-}
+// What a knitter's standing is worked out from.
+pub data Knitter { id: Int, name: Text, changes: Timeline, settled: Settled }
 
 pub data Standing { class_id: Int, since: Date, continuous_years: Int }
 

@@ -1,5 +1,4 @@
 // The routes that show standing, and the loading of what standing.stet works it out from.
-import sql { Row }
 import time { Date }
 import server/db { Page, Tx }
 import server/http { SignedIn }
@@ -12,7 +11,6 @@ import ./ledger
 import ./members { Member }
 import ./rules { Bylaws }
 import ./standing { Knitter, Report }
-import ./term_limits { Term }
 
 pub fn add_routes(edit router: http.Router<Holder>) {
   // These read every entry in each knitter's ledger.
@@ -22,8 +20,6 @@ pub fn add_routes(edit router: http.Router<Holder>) {
   })
 }
 
-data MemberTerm is Row { member_id: Int, term: Term }
-
 // Returns a knitter for each of these members, in the same order. They're only good for days up to
 // `day`, since a class that pays nothing would have settled years without end.
 pub fn load_knitters(
@@ -32,25 +28,15 @@ pub fn load_knitters(
   all_bylaws: [Bylaws],
   day: Date,
 ) -> List<Knitter> {
-  ids = wanted.map(member => member.id.value)
-  timelines = members.timelines(edit tx, ids)
-  var found = Map.of(wanted, member => {
+  timelines = members.timelines(edit tx, wanted.map(member => member.id.value))
+  var settled = ledger.settled_years(edit tx, timelines, all_bylaws, day.year)
+  wanted.map(member => {
     id = member.id.value
-    (id, Knitter { id, name: member.name, changes: timelines[id], settled: Map() })
+
+    // Their years are moved out, since a copy of everyone's would take twice the memory.
+    years = replace(edit settled[id], Map())
+    Knitter { id, name: member.name, changes: timelines[id], settled: years }
   })
-
-  for id, settled in take ledger.settled_years(edit tx, timelines, all_bylaws, day.year) {
-    found[id].settled = settled
-  }
-
-  for served in tx.all<MemberTerm>("select * from {access.terms()} where member_id = any({ids})") {
-    found[served.member_id].terms.push(served.term)
-  }
-
-  // `values()` would copy every knitter's years, and so take twice the memory.
-  var knitters = List<Knitter>()
-  for _, knitter in take found { knitters.push(knitter) }
-  knitters
 }
 
 fn show_standing(_: SignedIn<Holder>, edit tx: Tx, id: Int, when: When) -> Report {

@@ -6,6 +6,9 @@ import time { Date }
 pub data Term { office_id: Int, starts_on: Date, ends_on: Date }
 pub Term is Row
 
+// The terms of each member who has any.
+pub type TermsByMember = Map<Int, List<Term>>
+
 // They were out of office for too few days, between this term and the next, to make a break.
 spec fn runs_into(term: Term, next_start: Date, break_days: Int) -> Bool {
   time.days_between(term.ends_on, next_start) - 1 < break_days

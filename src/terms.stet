@@ -12,12 +12,24 @@ import server/verbs { Verbs }
 import ./access { Holder, Secretary, Terms }
 import ./fields { Day, Paging }
 import ./known
+import ./term_limits { Term, TermsByMember }
 
 pub fn add_routes(edit router: http.Router<Holder>) {
   router.read("GET /terms", list_terms)
   router.change("POST /terms", add_term)
   router.change("PATCH /terms/:id", move_end)
   router.change("DELETE /terms/:id", remove_term)
+}
+
+data MemberTerm is Row { member_id: Int, term: Term }
+
+pub fn load(edit tx: Tx) -> TermsByMember {
+  var found = Map<Int, List<Term>>()
+  for served in tx.all<MemberTerm>("select * from {access.terms()}") {
+    found.get_or_insert(served.member_id, []).push(served.term)
+  }
+
+  found
 }
 
 data TermRecord is Json, Row {
