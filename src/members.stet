@@ -36,10 +36,16 @@ pub fn timelines(edit tx: Tx, ids: [Int]) -> Map<Int, Timeline> {
   var changes = Map.of(ids, id => (id, List<ClassChange>()))
   rows = tx.all<MemberChange>("select * from {access.class_changes()} where member_id = any({ids})")
   for moved in rows { changes[moved.member_id].push(moved.change) }
-  Map.of(ids, id => (id, membership.in_date_order(changes[id])))
+
+  var found = Map<Int, Timeline>()
+  for id, own in take changes { found[id] = membership.in_date_order(own) }
+  found
 }
 
-pub fn timeline(edit tx: Tx, id: Int) -> Timeline { timelines(edit tx, [id])[id] }
+pub fn timeline(edit tx: Tx, id: Int) -> Timeline {
+  var found = timelines(edit tx, [id])
+  found.swap_remove(id) else panic("there's a timeline for each id")
+}
 
 fn list_members(_: SignedIn<Holder>, paging: Paging) -> Page<Member> {
   db.page<Member>(access.members(), "id", paging.page())

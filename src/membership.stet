@@ -13,10 +13,11 @@ pub type Timeline = List<ClassChange>
   where every at in 1..it.size { it[at - 1].effective_on < it[at].effective_on }
 
 // The table's primary key keeps two changes off one day, so the timeline's guard doesn't fail.
-pub fn in_date_order(changes: [ClassChange]) -> Timeline {
-  claim is_permutation(result, changes)
+pub fn in_date_order(take changes: List<ClassChange>) -> Timeline {
+  claim is_permutation(result, old changes)
 
-  changes.sorted_by(change => change.effective_on)
+  changes.sort_by(change => change.effective_on)
+  changes
 }
 
 // Returns the class that they're in, or none if they aren't a member on that day.
