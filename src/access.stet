@@ -214,7 +214,7 @@ pub fn is_in_ledger(_: Secretary, edit tx: Tx, member_id: Int) -> Bool {
   tx.one<Int>("select id from {Entries.rows()} where member_id = {member_id} limit 1") is not none
 }
 
-// An entry as the table has it, with whose bill it belongs to. Only a payment has an amount. The
+// An entry as the table has it, with the bill that it belongs to. Only a payment has an amount. The
 // column `settled_on` is the entry's own day, even for an instalment that settles nothing.
 pub data EntryRow { member_id: Int, year: time.Year, charge: Charge?, on: Date, amount: Amount? }
 

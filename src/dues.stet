@@ -111,12 +111,12 @@ fn save_entry(
   added = match new {
     :payment(payment) => tx.execute_one<Added>("""
       insert into {ledger_rows} (member_id, year, charge, kind, settled_on, amount)
-      values ({member_id}, {payment.year}, {charge}, 'payment', {payment.paid_on}, {payment.amount})
+      values ({member_id}, {new.year()}, {charge}, 'payment', {payment.paid_on}, {payment.amount})
       returning *
       """)
     :waiver(waiver) => tx.execute_one<Added>("""
       insert into {ledger_rows} (member_id, year, charge, kind, settled_on, reason)
-      values ({member_id}, {waiver.year}, {charge}, 'waiver', {waiver.granted_on}, {waiver.reason})
+      values ({member_id}, {new.year()}, {charge}, 'waiver', {waiver.granted_on}, {waiver.reason})
       returning *
       """)
   }
