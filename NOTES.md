@@ -83,8 +83,7 @@ These are the ones that neither SPEC.md nor README.md gives.
 - A term includes both its first and its last day. One that was cut short counts as a whole term.
   One that begins on or after a meeting's `terms_start_on` doesn't count at that meeting, even if
   the new term would join a run to it.
-- Nobody is nominated: every knitter who qualifies for an office is a candidate. An office that the
-  bylaws in force don't list has no candidates.
+- Nobody is nominated: every knitter who qualifies for an office is a candidate.
 - If the quorum's minimum is more than the roll, it's still what's required, so no vote can be valid.
 - A meeting with no bylaws in force on its cutoff date has no roll, and asking for it gets 409.
 - A meeting can be certified from its cutoff date on, so someone who pays later on that day may be

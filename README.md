@@ -1,49 +1,99 @@
 # Guild Members in Good Standing
 
-An HTTP service on Postgres that works out a guild's unbroken standing from dues, grace periods and
-waivers. For each meeting it gives the voting roll, the attendance needed and the candidates barred
-by term limits, and keeps them fixed once they're certified. NOTES.md has the finer rules.
+This service tells a guild who may vote and who may hold office at each meeting. The treasurer records
+dues and hardship waivers, and the secretary records members, terms of office and bylaws. From those
+it works out how long each knitter has been in unbroken standing. For a meeting it gives the voting
+roll, the attendance that a valid vote needs and the candidates who are barred by term limits. Once
+the secretary certifies that roll, it never changes.
+
+It's an HTTP service that keeps its data in Postgres. NOTES.md has the finer rules.
 
 ## Running it
 
-It needs Postgres 14 or later. `stet build` writes tmp/main, which creates its own tables.
+You need Postgres 14 or later, with an empty database. Build the server, and say where that is:
 
-    export DATABASE_URL=postgres://guild@localhost/guild
-    export ADMIN_TOKEN=$(openssl rand -hex 16)
-    tmp/main &    # HOST and PORT default to 127.0.0.1 and 8080
+```sh
+stet build
+export DATABASE_URL=postgres://guild@localhost/guild
+```
 
-A build from before there were rates won't start on a database that this one has opened, since it
-would take an instalment for a whole year's dues. Stop any that's running first.
+Then choose the admin's token, start the server and wait until it's up. It creates its own tables.
 
-To serve it under a name, list that in HOSTS, as in `HOSTS=guild.example.org`.
+```sh
+export ADMIN_TOKEN=$(openssl rand -hex 16)
+tmp/main > server.log 2>&1 &
+url=http://127.0.0.1:${PORT:-8080}
+curl -s -o /dev/null --retry 30 --retry-delay 1 --retry-connrefused $url/healthz
+```
 
-The admin makes the officers' accounts, and they do the rest. On an empty database:
+HOST and PORT default to 127.0.0.1 and 8080. To serve it under a name, list that in HOSTS, as in
+`HOSTS=guild.example.org`.
 
-    as() { curl -s -H "Authorization: Bearer $1" "127.0.0.1:${PORT:-8080}$2" ${3:+--json "$3"}; }
-    as $ADMIN_TOKEN /accounts '{"name": "Sirje", "role": "secretary"}'
-    as $ADMIN_TOKEN /accounts '{"name": "Tiina", "role": "treasurer"}'
-    secretary=$(as $ADMIN_TOKEN /accounts/2/token '{}' | cut -d'"' -f4)
-    treasurer=$(as $ADMIN_TOKEN /accounts/3/token '{}' | cut -d'"' -f4)
+If you're upgrading from a build that had no rates, stop it first. It would take an instalment for a
+whole year's dues, and won't start again once this one has opened the database. The entries that it
+saved have no charge, so each still settles its year.
 
-    as $secretary /classes '{"name": "full"}'
-    as $secretary /offices '{"name": "chair"}'
-    as $secretary /bylaws '{"effective_on": "2020-01-01", "rules": {
-      "grace_days": 30,
-      "dues": [{"class_id": 1, "amount": 25.00}],
-      "voting": {"class_ids": [1], "min_years": 1},
-      "quorum": {"comparison": "more_than", "numerator": 1, "denominator": 2, "minimum": 1},
-      "offices": [{"office_id": 1, "holders": {"class_ids": [1], "min_years": 1},
-                   "term_limit": {"max_terms": 1, "break_days": 365}}]}}'
-    as $secretary /members '{"name": "Anu", "class_id": 1, "joined_on": "2025-02-01"}'
-    as $secretary /terms '{"member_id": 1, "office_id": 1, "starts_on": "2025-04-01", "ends_on": "2026-03-31"}'
-    as $treasurer /members/1/payments '{"year": 2025, "paid_on": "2025-02-01", "amount": 25.00}'
-    as $treasurer /members/1/payments '{"year": 2026, "paid_on": "2026-01-10", "amount": 10.00}'
-    as $treasurer '/owing?on=2026-01-15'      # Anu owes 15.00
-    as $treasurer /members/1/waivers '{"year": 2026, "granted_on": "2026-01-20", "reason": "illness"}'
-    as $treasurer '/members/1/standing?on=2026-03-01'
+## From dues to a certified roll
 
-    as $secretary /meetings '{"title": "Spring meeting", "cutoff_on": "2026-03-01", "held_on": "2026-04-01"}'
-    as $secretary /meetings/1/certify '{}'    # Anu may vote, but is barred from the chair
+Go on in the same shell, with curl 7.82 or later. `as` sends one request with someone's token, and
+prints the reply on its own line. First the admin makes the officers' accounts.
+
+```sh
+as() { curl -s -w '\n' -H "Authorization: Bearer $1" "$url$2" ${3:+--json} ${3:+"$3"}; }
+as $ADMIN_TOKEN /accounts '{"name": "Sirje", "role": "secretary"}'
+as $ADMIN_TOKEN /accounts '{"name": "Tiina", "role": "treasurer"}'
+secretary=$(as $ADMIN_TOKEN /accounts/2/token '{}' | cut -d'"' -f4)
+treasurer=$(as $ADMIN_TOKEN /accounts/3/token '{}' | cut -d'"' -f4)
+```
+
+The secretary enters the bylaws, which allow one term in the chair, and a knitter who has served it.
+
+```sh
+as $secretary /classes '{"name": "full"}'
+as $secretary /offices '{"name": "chair"}'
+as $secretary /bylaws '{"effective_on": "2020-01-01", "rules": {
+  "grace_days": 30,
+  "dues": [{"class_id": 1, "amount": 25.00}],
+  "voting": {"class_ids": [1], "min_years": 1},
+  "quorum": {"comparison": "more_than", "numerator": 1, "denominator": 2, "minimum": 1},
+  "offices": [{"office_id": 1, "holders": {"class_ids": [1], "min_years": 1},
+               "term_limit": {"max_terms": 1, "break_days": 365}}]}}'
+as $secretary /members '{"name": "Anu", "class_id": 1, "joined_on": "2025-02-01"}'
+as $secretary /terms '{"member_id": 1, "office_id": 1, "starts_on": "2025-04-01", "ends_on": "2026-03-31"}'
+```
+
+The treasurer records Anu's dues. She still owes 15.00 for 2026, until that's waived within the grace
+period, so her standing is unbroken.
+
+```sh
+as $treasurer /members/1/payments '{"year": 2025, "paid_on": "2025-02-01", "amount": 25.00}'
+as $treasurer /members/1/payments '{"year": 2026, "paid_on": "2026-01-10", "amount": 10.00}'
+as $treasurer '/owing?on=2026-01-15'
+as $treasurer /members/1/waivers '{"year": 2026, "granted_on": "2026-01-20", "reason": "illness"}'
+as $treasurer '/members/1/standing?on=2026-03-01'
+```
+
+Last, the secretary enters a meeting and certifies its roll.
+
+```sh
+as $secretary /meetings '{"title": "Spring meeting", "cutoff_on": "2026-03-01", "held_on": "2026-04-01"}'
+as $secretary /meetings/1/certify '{}'
+```
+
+The reply says that Anu may vote, but is barred from the chair. It's spread over several lines here,
+and yours has its own `certified_at`.
+
+```json
+{"meeting": {"id": 1, "title": "Spring meeting", "held_on": "2026-04-01",
+             "cutoff_on": "2026-03-01", "terms_start_on": "2026-04-01"},
+ "certified_at": "2026-03-02T09:00:00Z",
+ "roll": {"bylaws_id": 1,
+          "voters": [{"member_id": 1, "name": "Anu", "class_id": 1,
+                      "since": "2025-02-01", "continuous_years": 1}],
+          "required_attendance": 1,
+          "offices": [{"office_id": 1, "eligible": [],
+                       "barred": [{"member_id": 1, "name": "Anu"}]}]}}
+```
 
 ## The rules
 
@@ -63,7 +113,8 @@ The admin makes the officers' accounts, and they do the rest. On an empty databa
   lapses. Settling that year's dues then reinstates them from that day, and their continuous years
   start again. Leaving ends standing, but changing class doesn't.
 - **A voter or a candidate** has to be in good standing or within grace on the cutoff date, in one
-  of the bylaws' `class_ids`, with `min_years` whole continuous years.
+  of the bylaws' `class_ids`, with `min_years` whole continuous years. Only the offices that those
+  bylaws list have candidates, so bylaws that leave out `offices` have none.
 - **Required attendance** is `at_least` or `more_than` a share of the roll, and never below
   `minimum`, which defaults to 1.
 - **A candidate is barred** after `max_terms` consecutive terms in that office. It takes
@@ -74,9 +125,11 @@ The admin makes the officers' accounts, and they do the rest. On an empty databa
 ## Routes
 
 Send a bearer token, and JSON. Dates are YYYY-MM-DD. An error is `{"error", "code"}`, where the code
-may be missing. A list marked * takes `limit` and `after`, and gives `items` and `next`. A write may
-carry an `Idempotency-Key`, so that a retry isn't done twice. But asking for a token again always
-makes a new one.
+may be missing. A list marked * takes `limit` and `after`, and gives `items` and `next`.
+
+A payment that's sent twice counts twice, unless both requests have the same `Idempotency-Key` header.
+Any write may carry a key, and a retry then gets the first reply. A key lasts 24 hours, and a
+different request with it gets 409 `key_reused`. But asking for a token again always makes a new one.
 
 | Who | Route | Takes or gives |
 |-|-|-|
@@ -90,10 +143,10 @@ makes a new one.
 | secretary | `POST /members`, `PATCH /members/:id` | `name`, and for a new one `class_id` and `joined_on` |
 | secretary | `DELETE /members/:id` | Removes the knitter and their changes of class, or gets 409 `in_use`. The id is never used again |
 | secretary | `PUT` or `DELETE /members/:id/classes/:date` | `class_id` from that date, or null for leaving |
-| secretary | `POST /terms`, `PATCH` or `DELETE /terms/:id` | As above. A patch takes `ends_on` |
-| secretary | `POST /bylaws`, `DELETE /bylaws/:id` | As above. `offices` and `term_limit` are optional. Leaving out `dues` gets 422 `dues_missing` if the bylaws in force on the day before give any rate, and an empty list means no rates. A rate is from 0 to 1,000,000, with at most two decimals |
+| secretary | `POST /terms`, `PATCH` or `DELETE /terms/:id` | As in the example. A patch takes `ends_on` |
+| secretary | `POST /bylaws`, `DELETE /bylaws/:id` | As in the example. `offices` and `term_limit` are optional. Leaving out `dues` gets 422 `dues_missing` if the bylaws in force on the day before give any rate, and an empty list means no rates. A rate is from 0 to 1,000,000, with at most two decimals |
 | secretary | `PUT /bylaws/:id/dues` | `dues`, which replaces that set's rates and nothing else, even if a certified meeting went by it. A charge that an entry has fixed stays, except while the rate is 0 |
-| secretary | `POST /meetings`, `DELETE /meetings/:id` | As above. `terms_start_on` defaults to `held_on` |
+| secretary | `POST /meetings`, `DELETE /meetings/:id` | As in the example. `terms_start_on` defaults to `held_on` |
 | secretary | `POST /meetings/:id/certify` | The same as `GET /meetings/:id`, now fixed |
 | any of them | `GET /classes`*, `/offices`*, `/members`*, `/members/:id`, `/meetings`* | |
 | any of them | `GET /terms`* | Takes `member_id` and `office_id` as filters |
