@@ -1,10 +1,10 @@
 # Guild Members in Good Standing
 
-This service tells a guild who may vote and who may hold office at each meeting. The treasurer records
-dues and hardship waivers, and the secretary records members, terms of office and bylaws. From those
-it works out how long each knitter has been in unbroken standing. For a meeting it gives the voting
-roll, the attendance that a valid vote needs and the candidates who are barred by term limits. Once
-the secretary certifies that roll, it never changes.
+This service tells a guild who may vote and who may hold office at each meeting. The treasurer
+records dues and hardship waivers, and the secretary records members, terms of office and bylaws.
+From those it works out how long each knitter has been in unbroken standing. For a meeting it gives
+the voting roll, the attendance that a valid vote needs and the candidates who are barred by term
+limits. Once the secretary certifies that roll, it never changes.
 
 It's an HTTP service that keeps its data in Postgres. NOTES.md has the finer rules.
 
@@ -62,8 +62,8 @@ as $secretary /members '{"name": "Anu", "class_id": 1, "joined_on": "2025-02-01"
 as $secretary /terms '{"member_id": 1, "office_id": 1, "starts_on": "2025-04-01", "ends_on": "2026-03-31"}'
 ```
 
-The treasurer records Anu's dues. She still owes 15.00 for 2026, until that's waived within the grace
-period, so her standing is unbroken.
+The treasurer records Anu's dues. She still owes 15.00 for 2026, until that's waived within the
+grace period, so her standing is unbroken.
 
 ```sh
 as $treasurer /members/1/payments '{"year": 2025, "paid_on": "2025-02-01", "amount": 25.00}'
@@ -100,14 +100,14 @@ and yours has its own `certified_at`.
 - **A year's charge** is the rate, in the bylaws in force on 1 January, of the knitter's class on
   that day, or else of the class in which they first join that year. The year's first payment or
   waiver fixes it, until all of that year's entries are voided. But while the rates and their class
-  give 0, the charge is 0 whatever was fixed. The entries stay in the ledger, and apply again if that
-  ends.
+  give 0, the charge is 0 whatever was fixed. The entries stay in the ledger, and apply again if
+  that ends.
 - **A year is settled** on the day that its payments total the charge, going by `paid_on`, or on the
   day that it's waived. A charge of 0 is settled from 1 January, and takes no entries. With no rate
   there's no charge, and one payment of any amount will do.
-- **A waiver is private.** Only the treasurer can tell it from a payment, on the same day, of what was
-  left to pay. That has a limit: a secretary who raises a rate before dues come in can see who still
-  settles, since a waiver covers the new rate and a payment of the old one doesn't.
+- **A waiver is private.** Only the treasurer can tell it from a payment, on the same day, of what
+  was left to pay. That has a limit: a secretary who raises a rate before dues come in can see who
+  still settles, since a waiver covers the new rate and a payment of the old one doesn't.
 - **Standing** begins on the first day that a member has settled the year they're in. Dues fall due
   on 1 January, and are in time for `grace_days` more days. The day after that, an unsettled member
   lapses. Settling that year's dues then reinstates them from that day, and their continuous years
@@ -127,9 +127,10 @@ and yours has its own `certified_at`.
 Send a bearer token, and JSON. Dates are YYYY-MM-DD. An error is `{"error", "code"}`, where the code
 may be missing. A list marked * takes `limit` and `after`, and gives `items` and `next`.
 
-A payment that's sent twice counts twice, unless both requests have the same `Idempotency-Key` header.
-Any write may carry a key, and a retry then gets the first reply. A key lasts 24 hours, and a
-different request with it gets 409 `key_reused`. But asking for a token again always makes a new one.
+A payment that's sent twice counts twice, unless both requests have the same `Idempotency-Key`
+header. Any write may carry a key, and a retry then gets the first reply. A key lasts 24 hours, and
+a different request with it gets 409 `key_reused`. But asking for a token again always makes a new
+one.
 
 | Who | Route | Takes or gives |
 |-|-|-|
@@ -158,100 +159,66 @@ different request with it gets 409 `key_reused`. But asking for a token again al
 
 ## How sure it is
 
-**Proved,** of the calculations, for any records that they're given:
-- A year is charged as "The rules" say. Once it has an entry (a payment or a waiver), it keeps the
-  charge that's stored with that entry, except while the rates and their class give 0.
-- A year is settled on exactly the first day by which its payments reach the charge or it's waived,
-  whatever their order. One with a charge of 0 is settled from 1 January, and one with no charge by
-  its earliest entry.
-- Once a member has paid a year in full or had it waived, no change of rates or class reopens it. Nor
-  does one move that day, except to 1 January while the charge is 0.
-- A year that would be settled with nothing paid is settled just as soon, whatever has been paid. The
-  days that standing goes by don't depend on the entries of a year whose charge is 0.
+**An officer can rely on what's worked out from the records.** Whatever they are, it's proved that
+the charges, standings, rolls, attendance and term limits follow the rules above. The database
+itself keeps a certified roll from changing. Saving and loading the records, and sending the
+answers, are only tested, since no proof sees what a SQL statement does or the JSON that's sent.
+
+**These are proved.**
+- A year is charged and settled as "The rules" say, whatever order its entries (its payments and
+  waivers) are in, and what's owing is right to the cent. A member owes exactly when their status
+  isn't `good`.
+- Once a member has paid a year in full or had it waived, no change of rates or class reopens it.
+  Standing ignores the entries of a year whose charge is 0.
 - A waiver settles a year on the same day as paying the rest that day would.
-- A year takes more entries until it's settled, and then takes none, even one with an earlier date.
-  Until then, what's owing is the charge less what has been paid, to the cent.
-- A member owes on a day exactly when they haven't settled that year by then, which is exactly when
-  their status isn't `good`. Nobody else is counted as owing.
-- Standing runs from the earliest day in the present membership on which the knitter was paid up,
-  and since which no grace period has been missed. It never reaches back across a lapse. Continuous
-  years are the anniversaries of that day.
-- A history has every joining, beginning of standing, lapse, reinstatement and leaving up to its
-  day, once each and in order, and nothing else. It shows an event exactly where membership or
-  standing changed overnight, and never a lapse in a year that was settled in time.
-- A knitter is `good` or `in_grace` exactly when they have the standing that a roll goes by, and
-  `good` only once the year is settled. A member without it is `lapsed` if they've had standing
-  since they last joined, and otherwise `unpaid`. `grace_ends_on` is the last day that's in time.
-- A roll goes by the latest bylaws to take effect by the cutoff date, and has exactly the knitters
-  who qualify under them on that date. Each voter has their own name, and the class, start of
-  standing and continuous years that they had on that date.
-- Required attendance is the fewest people who meet those bylaws' quorum.
-- Everyone who qualifies for an office is either eligible or barred, under their own name, and is
-  barred exactly when their run of consecutive terms has reached the limit. Only terms that began
-  before the meeting's `terms_start_on` count.
+- Standing never reaches back across a lapse, and is never cut short without one, unless the knitter
+  leaves. Their status, continuous years and last day of grace agree with it. Their history has each
+  event once, in order, and nothing else.
+- A roll has exactly the knitters who qualify on its cutoff date, under the bylaws then in force,
+  and asks for the fewest people who meet the quorum. A candidate is barred exactly when their run
+  of terms has reached the limit.
+- A meeting whose certificate is found is answered from that. Any other roll is shown or sent to be
+  saved just as it was drawn up, and is never certified before its cutoff date.
+- An entry is only sent to be saved if its knitter was found to be a member in its year, and that
+  year to have something left to pay. That every such entry is accepted is only tested.
+- A removal asks to delete just that knitter, exactly when it finds no term or entry of theirs.
+- The secretary's check lets in only the secretary, and the treasurer's only the treasurer.
 
-**Proved,** of the server:
-- If a meeting's certificate is found, showing or certifying the meeting gives that roll, and draws
-  up no other.
-- Otherwise the roll is drawn up by the meeting's own cutoff date and start of terms, and is shown or
-  sent to be saved unchanged. It's never certified before the cutoff date, by the database's clock.
-- A payment or a waiver is only sent to be saved if its knitter was found to be a member on some day
-  of its year, and that year to have something left to pay. It goes with the charge that was found.
-  That every such entry is accepted is only tested.
-- A removal asks the database to delete that knitter, and no other. It does so exactly when it finds
-  no term and no ledger entry of theirs.
-- The secretary's check lets in only the secretary, and the treasurer's only the treasurer. Those two
-  and the admin's let nobody in whose token fails a second check. That this check catches a replaced
-  token is only tested.
-
-No proof sees what a SQL statement does, or the JSON that's sent. So it's only tested that the
-calculations are given the right records, and that their answers reach the caller.
-
-**Checked by the database on every write:** a certificate is never changed or deleted, and nor is
-its meeting. No entry is added to a year that its entries have settled, or with another charge than
+**The database checks these on every write.** A certificate and its meeting are never changed or
+deleted. No entry is added to a year that its entries have settled, or with another charge than
 theirs, or in which its knitter is never a member. A member's terms in one office never overlap. No
-knitter is deleted while a term or a ledger entry names them, and neither is saved for one who's
-gone. The first admin has no stored token.
+term or entry names a knitter who's gone. The first admin has no stored token.
 
-**Checked by the compiler:** outside the treasurer's routes, only src/ledger.stet and src/access.stet
-can read the ledger's rows. What those two pass on is only tested: other officers get the day on
-which each year was settled, and the secretary can learn whether a knitter has any entry at all. The
-compiler also checks that a removal never calls the functions that open the ledger, the terms or the
-certificates for writing, and that correcting rates never calls those for the ledger or the
-certificates.
+**The compiler checks** that outside the treasurer's routes only src/ledger.stet and src/access.stet
+can read the ledger's rows, and that neither a removal nor a correction of rates opens the ledger or
+the certificates for writing. The proofs also rely on a knitter's changes of class being in order,
+which is checked on every load.
 
-**Checked on every load:** a knitter's changes of class are in order of date, with one to a day. The
-proofs of history and status rely on that.
+**These are only tested.**
+- The server's standings, debts, rolls and refusals agree with a model that lives through each day,
+  as drawn records are entered and corrected. That's for three to five knitters over four years.
+- No reply tells anyone but the treasurer a waiver from a payment of the rest on the same day, and
+  the log has neither the knitter nor the reason. Timing isn't compared, and the admin can get a
+  treasurer's token (NOTES.md).
+- Each route asks for the right officer, and a replaced token stops working, even for a write that
+  was still being sent.
+- A removal changes nobody else's records, a correction changes only a set's rates, and entries from
+  before there were rates give the same standing.
+- The rules hold through races, crashes and retries.
 
-**Only tested:**
-- Saving and loading the records and their fixed charges, leaving out voided entries, finding a
-  certificate, and writing the replies, with the pages and the total of who owes. Drawn classes,
-  rates, instalments, waivers, bylaws, terms and meetings are entered, corrected and certified in no
-  order of date, while knitters are added and removed. The standings, debts, rolls and refusals are
-  compared with a model that lives through each day. That's for three to five knitters over four
-  years.
-- That correcting rates changes nothing else in a set of bylaws, and when leaving out `dues` is
-  refused. Both are among the drawn steps.
-- That a removal finds a knitter's terms and entries, takes them off every list, and changes nobody
-  else's standing, dues or terms. Also that it's refused in the same words for a waiver as for a
-  payment, and that the id isn't used again.
-- That entries from before there were rates have no charge, and give the same standing.
-- That no reply tells anyone but the treasurer a waiver from a payment of the rest on the same day.
-  One scene is played with each, and every reply to the secretary, the admin and a stranger has to be
-  the same, byte for byte. That doesn't compare timing. Other tests change rates beforehand, change
-  rates and classes afterward, and find neither the knitter nor the reason in the server's log. The
-  admin can get a treasurer's token (NOTES.md).
-- Which role a token has and which check each route uses; and races, crashes and retries.
-- That a replaced token stops working, even for a write that was still being sent.
-- Size. The scripts in test/ run the built server on three guilds:
-  - 500 knitters with 50 years of 52 instalments, which is 1.3 million entries. `/standings`,
-    `/owing` and the roll each take about two seconds.
-  - 10,000 knitters with 50 years of two instalments, and 20 offices. A page of who owes takes about
-    0.15 s, and the roll up to two seconds. Removing a knitter with a change of class on every day of
-    400 years takes about 0.2 s.
-  - 2,000 knitters with from none to 150,000 entries each, all in one year.
+## Sizes and limits
 
-  By hand, the roll of 10,000 knitters with 50 years of twelve instalments took up to 9 s. Standings,
-  who owes and rolls get 500 after 10 s of CPU time, of which those 6 million entries took about half.
-  A roll worked for 2 million settled years, as with 40,000 knitters. At 4 million it was refused for
-  needing more than a request's 256 MiB. Years with a charge of 0 count toward that.
+Standings, who owes and rolls get 500 after 10 s of CPU time, and a request may use 256 MiB. The
+scripts in test/ run the built server on three guilds.
+
+- The first has 500 knitters with 50 years of 52 instalments, which is 1.3 million entries.
+  `/standings`, `/owing` and the roll each take about two seconds.
+- The second has 10,000 knitters with 50 years of two instalments, and 20 offices. A page of who
+  owes takes about 0.15 s, and the roll up to two seconds. Removing a knitter with a change of class
+  on every day of 400 years takes about 0.2 s.
+- The third has 2,000 knitters with from none to 150,000 entries each, all in one year.
+
+By hand, the roll of 10,000 knitters with 50 years of twelve instalments took up to 9 s, and used
+about half of the CPU time that's allowed. A roll worked for 2 million settled years, as with 40,000
+knitters. At 4 million it was refused for needing more than a request's memory. Years with a charge
+of 0 count toward that.
